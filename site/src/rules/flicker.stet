@@ -1,0 +1,100 @@
+// How much flicker reaches each home on one day, and what the stops cost. There's no geometry
+// here: the shadows have already been reduced to the minutes in which they cross a home.
+import ./track { Track, earliest_minute, longest_run_down, minutes_in_day }
+
+// The minutes that a rotor takes to stop once it's switched off.
+pub type RunDown = Int where 0 <= it <= longest_run_down
+pub type Kilowatts = Int where 0 <= it <= 100_000
+pub type Allowance = Int where 0 <= it <= minutes_in_day, "Enter whole minutes, from 0 to 1440."
+
+// `power` is what the turbine would make in the day's wind.
+pub data Rotor { power: Kilowatts, run_down: RunDown, track: Track }
+
+// One turbine's shadow lies on a home from minute `start` up to minute `end`.
+pub data Pass { rotor: Size, start: Int, end: Int } where 0 <= start < end <= minutes_in_day
+
+pub data Home { allowance: Allowance, passes: List<Pass> }
+
+pub type Motion = turning | slowing | still
+
+// A slowing rotor still flickers, so it only counts as still once it has been off for the whole of
+// its run-down. That may take in several clips that touch.
+pub fn Rotor.is_still(self, minute: Int) -> Bool {
+  claim result == not is_moving(self, minute)
+
+  for earlier in minute - @run_down..=minute {
+    if not @track.is_off(earlier) { return false }
+  }
+
+  true
+}
+
+pub fn Rotor.motion(self, minute: Int) -> Motion {
+  if not @track.is_off(minute) { return :turning }
+  if @is_still(minute) { :still } else { :slowing }
+}
+
+// In kilowatt-minutes. A turbine makes nothing from the moment that it's switched off.
+pub fn Rotor.lost_energy(self) -> Int { @power * @track.clips.sum(clip => clip.minutes()) }
+
+pub fn lost_energy(rotors: [Rotor]) -> Int { rotors.sum(rotor => rotor.lost_energy()) }
+
+pub fn Pass.covers(self, minute: Int) -> Bool { @start <= minute < @end }
+
+pub fn Home.is_shaded(self, minute: Int) -> Bool { @passes.any(pass => pass.covers(minute)) }
+
+pub fn Home.flickers(self, rotors: [Rotor], minute: Int) -> Bool {
+  claim result == is_disturbed(self, rotors, minute)
+
+  @passes.any(pass => pass.covers(minute) and not rotors[pass.rotor].is_still(minute))
+}
+
+// The next three functions are the brief's rules, written out with no help from the code above.
+// A rotor is moving if it was switched on at any time during its last run-down.
+pub spec fn is_moving(rotor: Rotor, minute: Int) -> Bool {
+  any earlier in minute - rotor.run_down..=minute {
+    every clip in rotor.track.clips { earlier < clip.start or clip.end <= earlier }
+  }
+}
+
+pub spec fn is_disturbed(home: Home, rotors: [Rotor], minute: Int) -> Bool {
+  any pass in home.passes {
+    pass.start <= minute < pass.end
+      and pass.rotor < rotors.size
+      and is_moving(rotors[pass.rotor], minute)
+  }
+}
+
+pub spec fn disturbed_minutes(home: Home, rotors: [Rotor]) -> Int {
+  range_list(0, minutes_in_day).count(minute => is_disturbed(home, rotors, minute))
+}
+
+// Each minute counts once, however many turbines shade the home in it.
+pub fn Home.flicker_minutes(self, rotors: [Rotor]) -> Int {
+  claim result == disturbed_minutes(self, rotors)
+
+  var total = 0
+  for minute in 0..minutes_in_day {
+    invariant total == range_list(0, minute).count(done => is_disturbed(self, rotors, done))
+
+    if @flickers(rotors, minute) { total += 1 }
+  }
+
+  total
+}
+
+// The flicker that the home would get if no turbine ever stopped.
+pub fn Home.shaded_minutes(self) -> Int {
+  var total = 0
+  for minute in 0..minutes_in_day {
+    if @is_shaded(minute) { total += 1 }
+  }
+
+  total
+}
+
+pub fn are_all_within(homes: [Home], rotors: [Rotor]) -> Bool {
+  claim result == every home in homes { disturbed_minutes(home, rotors) <= home.allowance }
+
+  homes.all(home => home.flicker_minutes(rotors) <= home.allowance)
+}
