@@ -82,3 +82,26 @@ pub fn Track.set_locked(edit self, index: Size, is_locked: Bool) {
 
   @clips[index].is_locked = is_locked
 }
+
+// The same track, with only its locked clips.
+pub fn Track.without_unlocked(self) -> Track {
+  claim result.clips == @locked_clips()
+
+  Track { clips: @locked_clips() }
+}
+
+// Makes sure that the turbine is off in this minute. Minutes that come in order grow one clip.
+pub fn Track.switch_off(edit self, minute: Int) {
+  require earliest_minute <= minute < minutes_in_day
+  claim @locked_clips() == old @locked_clips()
+  claim every other: Int {
+    @is_off(other) == (other == minute or (old self).is_off(other))
+  }
+
+  if @is_off(minute) { return }
+  if @clips.last() is some(last) and last.end == minute and not last.is_locked {
+    @clips[@clips.size - 1].end = minute + 1
+  } else {
+    @clips.push(Clip { start: minute, end: minute + 1 })
+  }
+}
