@@ -1,6 +1,6 @@
 // The blanket curfew, which stops a turbine whenever its shadow is on any home. It's wasteful but
 // always safe, so it's both what a proposal is measured against and what it can fall back on.
-import ./flicker { Home, Rotor, disturbed_minutes, is_disturbed, is_moving }
+import ./flicker { Home, Rotor, disturbed_minutes, is_disturbed, is_moving, price }
 import ./track { minutes_in_day }
 
 // The turbines and their settings are the same, and so are their locked clips.
@@ -15,8 +15,15 @@ pub spec fn only_unlocked_differ(before: [Rotor], after: [Rotor]) -> Bool {
 
 pub fn without_unlocked(rotors: [Rotor]) -> List<Rotor> {
   claim only_unlocked_differ(rotors, result)
+  claim result.sum(price) <= rotors.sum(price)
 
-  rotors.map(rotor => Rotor { ..rotor, track: rotor.track.without_unlocked() })
+  rotors.map(with_locked_only)
+}
+
+fn with_locked_only(rotor: Rotor) -> Rotor {
+  claim price(result) <= price(rotor)
+
+  Rotor { ..rotor, track: rotor.track.without_unlocked() }
 }
 
 // Has a rotor standing still from `start` up to `end`, by switching it off early enough.

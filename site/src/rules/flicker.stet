@@ -4,7 +4,7 @@ import ./track { Track, earliest_minute, longest_run_down, minutes_in_day }
 
 // The minutes that a rotor takes to stop once it's switched off.
 pub type RunDown = Int where 0 <= it <= longest_run_down
-pub type Kilowatts = Int where 0 <= it <= 100_000
+pub type Kilowatts = Int where 1 <= it <= 100_000
 pub type Allowance = Int where 0 <= it <= minutes_in_day, "Enter whole minutes, from 0 to 1440."
 
 // `power` is what the turbine would make in the day's wind.
@@ -35,9 +35,23 @@ pub fn Rotor.motion(self, minute: Int) -> Motion {
 }
 
 // In kilowatt-minutes. A turbine makes nothing from the moment that it's switched off.
-pub fn Rotor.lost_energy(self) -> Int { @power * @track.clips.sum(clip => clip.minutes()) }
+pub spec fn price(rotor: Rotor) -> Int {
+  rotor.power * rotor.track.clips.sum(clip => clip.end - clip.start)
+}
 
-pub fn lost_energy(rotors: [Rotor]) -> Int { rotors.sum(rotor => rotor.lost_energy()) }
+pub fn Rotor.lost_energy(self) -> Int {
+  claim result == price(self)
+
+  @power * @track.clips.sum(clip => clip.minutes())
+}
+
+pub fn lost_energy(rotors: [Rotor]) -> Int {
+  claim result == rotors.sum(price)
+
+  var total = 0
+  for rotor in rotors { total += rotor.lost_energy() }
+  total
+}
 
 pub fn Pass.covers(self, minute: Int) -> Bool { @start <= minute < @end }
 

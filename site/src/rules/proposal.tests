@@ -1,0 +1,124 @@
+import random
+import ./flicker { RunDown, home, rotor }
+import ./track { Clip, clip, locked }
+
+test "a stop is just long enough, and allows for the run-down" {
+  proposed = propose([home(30, [(0, 500, 540)])], [rotor([], run_down: 3)])
+  expect proposed[0].track.clips.map(stop => stop.minutes()) == [13]
+}
+
+test "one stop serves two homes where their shadows overlap" {
+  homes = [home(30, [(0, 500, 540)]), home(30, [(0, 530, 570)])]
+  expect propose(homes, [rotor([])])[0].track.clips == [clip(528, 540)]
+}
+
+test "the smaller turbine is stopped, and not while another shades the home anyway" {
+  homes = [home(30, [(0, 500, 520), (1, 515, 540)])]
+  proposed = propose(homes, [rotor([], power: 3000), rotor([], power: 800)])
+  expect proposed[0].track.clips.is_empty()
+  expect lost_energy(proposed) == 12 * 800
+  expect proposed[1].track.clips[0].start >= 518
+}
+
+test "a locked clip is kept, and built on to save a second run-down" {
+  proposed = propose([home(20, [(0, 500, 540)])], [rotor([locked(490, 510), clip(100, 200)])])
+  expect proposed[0].track.clips == [locked(490, 510), clip(510, 520)]
+}
+
+test "stops that aren't needed are taken away" {
+  proposed = propose([home(40, [(0, 500, 540)])], [rotor([clip(500, 540), locked(1, 2)])])
+  expect proposed[0].track.clips == [locked(1, 2)]
+  expect propose([], []).is_empty()
+}
+
+test "a plan that's already as cheap as any is left as it is" {
+  for start in [498, 507, 528] {
+    own = [rotor([clip(start, start + 12)])]
+    expect propose([home(30, [(0, 500, 540)])], own) == own
+  }
+}
+
+type Few = Int where 0 <= it <= 40
+type Which = Int where 0 <= it <= 2
+
+// The proof holds even if the search fails, but then the planner would get a blanket curfew.
+test "the search keeps every allowance by itself" (
+  shadows: [(Which, Which, Few, Few)],
+  locks: [(Which, Few, Few)],
+  allowances: (Few, Few, Few),
+  run_down: RunDown,
+  is_late: Bool,
+) {
+  from = if is_late { 1359 } else { 0 }
+  homes = [(0, allowances.0), (1, allowances.1), (2, allowances.2)].map(((index, allowance)) => {
+    own = shadows.filter(shadow => shadow.0 == index)
+    home(
+      allowance,
+      own.map(
+        ((_, which, start, length)) => (Size(which), from + start, from + start + length + 1)
+      ),
+    )
+  })
+
+  rotors = [0, 1, 2].map(index => {
+    clips = locks
+      .filter(lock => lock.0 == index)
+      .map(((_, start, length)) => locked(from + start, from + start + length + 1))
+    rotor(clips, power: 500 + 400 * index, run_down: if index == 0 { 1 } else { run_down })
+  })
+
+  expect are_all_within(homes, suggest(homes, rotors))
+}
+
+const span = 6
+
+// Tries every way to switch two rotors off and on in a few minutes, with none of the page's code.
+fn least_energy(homes: [Home], rotors: [Rotor]) -> Int {
+  var least = Int.max_value()
+  for first in 0..1 << span {
+    for second in 0..1 << span {
+      still = [first, second]
+      is_enough = homes.all(it => minutes_of_flicker(it, still) <= it.allowance)
+      if is_enough {
+        least = min(least, energy_to_hold(rotors[0], first) + energy_to_hold(rotors[1], second))
+      }
+    }
+  }
+
+  least
+}
+
+// Bit n of `still[r]` says that rotor r is still in minute n.
+fn minutes_of_flicker(shaded: Home, still: [Int]) -> Int {
+  var bits = 0
+  for pass in shaded.passes {
+    bits |= ((1 << pass.end) - (1 << pass.start)) & ~still[pass.rotor]
+  }
+
+  u64(bits).count_ones()
+}
+
+fn energy_to_hold(stopped: Rotor, still: Int) -> Int {
+  var off = 0
+  for shift in 0..=stopped.run_down { off |= still << shift }
+  stopped.power * u64(off).count_ones()
+}
+
+test "on 150 small farms, no plan at all is cheaper than the proposal" {
+  set_time_limit(120s)
+  var rng = random.new(7)
+  for _ in 0..150 {
+    rotors = [0, 1].map(_ => rotor([], power: rng.between(1, 9), run_down: rng.below(3)))
+    homes = [0, 1, 2].map(
+      _ => home(
+        rng.below(4),
+        [0, 1].map(index => {
+          start = rng.below(span)
+          (Size(index), start, start + 1 + rng.below(span - start))
+        }),
+      )
+    )
+
+    expect lost_energy(propose(homes, rotors)) == least_energy(homes, rotors)
+  }
+}

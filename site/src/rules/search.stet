@@ -1,0 +1,104 @@
+// Looks for cheap stops. This is a covering problem with no quick exact answer, so it builds a good
+// plan greedily, and then keeps tearing out a part and rebuilding it. Nothing here is trusted:
+// proposal.stet checks what it finds.
+import random { Rng }
+import ./board { Board, Cell }
+import ./flicker { Home, Rotor }
+import ./track { minutes_in_day }
+
+// The seed is fixed, so the same farm always gets the same proposal.
+const seed = 1
+const usual_rounds = 300
+
+// How far a rebuild may overrate a window, which is what makes one round differ from another.
+const whim = 0.6
+
+// A stretch of minutes in which one home could be spared. Its worth is the overrun that it takes
+// away for each unit of energy, at every home, so a stop that serves several homes wins.
+data Window { home: Size, start: Int, end: Int, worth: F64 }
+
+// Returns the cells to hold still, in order, beyond what the rotors' clips already do.
+pub fn find_holds(homes: [Home], rotors: [Rotor], rounds: Int = usual_rounds) -> List<Cell> {
+  var board = Board(homes, rotors), rng = random.new(seed)
+  build(edit board, edit rng, 0.0)
+  for _ in 0..rounds {
+    (mark, cost) = (board.mark(), board.cost)
+    for _ in 0..=rng.below(3) { tear_out(edit board, edit rng) }
+    build(edit board, edit rng, whim)
+    if board.cost > cost { board.rewind(mark) }
+  }
+
+  board.cells.filter(cell => board.is_held(cell))
+}
+
+fn build(edit board: Board, edit rng: Rng, noise: F64) {
+  while best_window(edit board, edit rng, noise) is some(window) {
+    for minute in window.start..window.end { board.spare(window.home, minute) }
+  }
+
+  trim(edit board, edit rng)
+}
+
+// It's none once every home is within its allowance. A good window nearly always has an edge where
+// something changes, so only those that grow from such a minute are tried.
+fn best_window(edit board: Board, edit rng: Rng, noise: F64) -> Window? {
+  var windows = List<Window>()
+  for home in 0..board.home_count() {
+    if not board.is_over(home) { continue }
+    for minute in 0..minutes_in_day {
+      if not board.flickers(home, minute) { continue }
+      for step in [1, -1] {
+        behind = minute - step
+        if board.flickers(home, behind) and board.is_alike(home, minute, behind) { continue }
+        window = grow(edit board, home, minute, step)
+        windows.push(Window { ..window, worth: window.worth * (1.0 + noise * rng.float()) })
+      }
+    }
+  }
+
+  windows.max_by(window => window.worth)
+}
+
+// Tries ever longer windows from one minute, forward or backward, and leaves the board as it was.
+fn grow(edit board: Board, home: Size, from: Int, step: Int) -> Window {
+  (mark, cost, overrun) = (board.mark(), board.cost, board.overrun)
+  var best = Window { home, start: from, end: from + 1, worth: 0.0 }, minute = from
+  while board.is_over(home) and board.flickers(home, minute) {
+    board.spare(home, minute)
+
+    // A window can be free, if other stops have the turbine off anyway.
+    worth = F64(overrun - board.overrun) / F64(max(board.cost - cost, 1))
+    if worth >= best.worth {
+      best = Window { home, start: min(from, minute), end: max(from, minute) + 1, worth }
+    }
+
+    minute += step
+  }
+
+  board.rewind(mark)
+  best
+}
+
+// Shortens the stops from both ends, for as long as that saves energy and leaves nobody over.
+fn trim(edit board: Board, edit rng: Rng) {
+  var held = board.cells.filter(cell => board.is_held(cell))
+  if rng.chance(0.5) { held.reverse() }
+  for cell in held + held.reversed() {
+    (mark, cost) = (board.mark(), board.cost)
+    board.release(cell)
+    if board.overrun > 0 or board.cost == cost { board.rewind(mark) }
+  }
+}
+
+// Lets go of the cells round a random one that's held, for its own rotor or for all of them.
+fn tear_out(edit board: Board, edit rng: Rng) {
+  held = board.cells.filter(cell => board.is_held(cell))
+  middle = rng.choice(held) else return
+  reach = 1 << rng.below(7)
+  takes_all = rng.chance(0.5)
+  for cell in held {
+    if (cell.minute - middle.minute).abs() < reach and (takes_all or cell.rotor == middle.rotor) {
+      board.release(cell)
+    }
+  }
+}
