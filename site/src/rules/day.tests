@@ -1,0 +1,31 @@
+import ./example { example_farm }
+import ./sun { date_of }
+import ./track { locked }
+
+fn passes_on(date: Str) -> List<List<(Int, Int, Int)>> {
+  homes = homes_on_open_date(Farm { ..example_farm(), date: date_of(date) })
+  homes.map(home => home.passes.map(pass => (Int(pass.rotor), pass.start, pass.end)))
+}
+
+// These were worked out apart from this code, with NOAA's solar equations and a ray in 3D.
+test "the example's shadows cross each home when they should" {
+  expect passes_on("2027-02-10") == [
+    [(0, 509, 555)],
+    [(1, 507, 557)],
+    [(1, 894, 956), (3, 620, 634)],
+    [(1, 940, 983)],
+    [(2, 956, 986), (3, 941, 984)],
+  ]
+  expect passes_on("2027-12-21")
+    == [[], [(0, 635, 680)], [(2, 748, 778), (3, 585, 638)], [(2, 826, 858), (3, 722, 776)], []]
+  expect passes_on("2027-06-21").all(passes => passes.is_empty())
+}
+
+test "a proposal goes to the right turbines after one has been removed" {
+  var moor = example_farm()
+  moor.remove(:turbine(2))
+  propose_stops(edit moor)
+  expect flicker.are_all_within(homes_on_open_date(moor), rotors_of(moor))
+  expect moor.track(1).clips == [locked(530, 550)]
+  expect moor.track(2).clips.is_empty() and not moor.track(4).clips.is_empty()
+}

@@ -1,0 +1,126 @@
+// The planner's document: what stands where, what has been agreed, and each date's stops.
+import json { Json }
+import time { Date }
+import ./flicker { Allowance, Kilowatts, RunDown }
+import ./shadow { Point, Tower }
+import ./sun { Location }
+import ./track { Track }
+
+pub table Model | label: Str | rated: Kilowatts | hub_height: Int | blade_length: Int {
+  small         | "0.85 MW"  | 850              | 65              | 26
+  medium        | "2 MW"     | 2000             | 80              | 45
+  large         | "4.2 MW"   | 4200             | 112             | 68
+}
+
+// In meters a second. Outside this range the rotors wouldn't turn, so there'd be nothing to plan.
+pub type Wind = Int where 4 <= it <= 25
+
+// A typical power curve.
+table percent_of_rated(wind: Wind) -> Int {
+  4    => 4
+  5    => 10
+  6    => 18
+  7    => 29
+  8    => 44
+  9    => 62
+  10   => 80
+  11   => 94
+  else => 100
+}
+
+pub fn Model.power(self, wind: Wind) -> Kilowatts { @rated * percent_of_rated(wind) / 100 }
+
+pub type Name = Text where not it.is_blank(), "Enter a name."
+
+pub data Turbine { name: Name, place: Point, model: Model = :medium, run_down: RunDown = 2 }
+pub data House { name: Name, place: Point, allowance: Allowance = 30 }
+
+pub fn Turbine.tower(self) -> Tower {
+  Tower {
+    place: @place,
+    hub_height: F64(@model.hub_height),
+    blade_length: F64(@model.blade_length),
+  }
+}
+
+// Something that stands on the plan, by its id.
+pub type Piece = turbine(Int) | house(Int)
+
+pub data Farm {
+  location: Location,
+  date: Date,
+  wind: Wind = 9,
+  turbines: Map<Int, Turbine> = Map(),
+  houses: Map<Int, House> = Map(),
+  stops: Map<Date, Map<Int, Track>> = Map(),  // By date, and then by the turbine's id.
+}
+
+pub Farm is Json
+
+// A turbine's track on the date that's open.
+pub fn Farm.track(self, turbine: Int) -> Track { @stops.get(@date)?.get(turbine) else Track() }
+
+pub fn Farm.set_track(edit self, turbine: Int, take track: Track) {
+  @stops.get_or_insert(@date, Map())[turbine] = track
+  @forget_empty_tracks()
+}
+
+// A farm whose stops have all been removed is then equal to one that never had any.
+fn Farm.forget_empty_tracks(edit self) {
+  for _, edit tracks in @stops { tracks.retain((_, track) => not track.clips.is_empty()) }
+  @stops.retain((_, tracks) => not tracks.is_empty())
+}
+
+pub fn Farm.add_turbine(edit self, place: Point) -> Piece {
+  id = free_id(@turbines.keys())
+  @turbines[id] = Turbine { name: free_name("T", @turbines.values().map(it => "{it.name}")), place }
+  :turbine(id)
+}
+
+pub fn Farm.add_house(edit self, place: Point) -> Piece {
+  id = free_id(@houses.keys())
+  @houses[id] = House { name: free_name("House ", @houses.values().map(it => "{it.name}")), place }
+  :house(id)
+}
+
+fn free_id(taken: [Int]) -> Int {
+  var id = 1
+  while taken.has(id) { id += 1 }
+  id
+}
+
+fn free_name(stem: Str, taken: [Text]) -> Name {
+  var number = taken.size + 1
+  while taken.has("{stem}{number}") { number += 1 }
+  "{stem}{number}"
+}
+
+pub fn Farm.place_of(self, piece: Piece) -> Point? {
+  match piece {
+    :turbine(id) => @turbines.get(id)?.place
+    :house(id) => @houses.get(id)?.place
+  }
+}
+
+pub fn Farm.places(self) -> List<Point> {
+  @turbines.values().map(it => it.place) + @houses.values().map(it => it.place)
+}
+
+pub fn Farm.move(edit self, piece: Piece, place: Point) {
+  match piece {
+    :turbine(id) => @turbines[id].place = place
+    :house(id) => @houses[id].place = place
+  }
+}
+
+// A turbine's stops go with it, on every date.
+pub fn Farm.remove(edit self, piece: Piece) {
+  match piece {
+    :house(id) => @houses.retain((other, _) => other != id)
+    :turbine(id) => {
+      @turbines.retain((other, _) => other != id)
+      for _, edit tracks in @stops { tracks.retain((other, _) => other != id) }
+      @forget_empty_tracks()
+    }
+  }
+}
