@@ -30,18 +30,21 @@ table percent_of_rated(wind: Wind) -> Int {
 
 pub fn Model.power(self, wind: Wind) -> Kilowatts { @rated * percent_of_rated(wind) / 100 }
 
+// One of these, standing in the middle of the plan.
+pub fn Model.tower(self) -> Tower {
+  Tower {
+    place: Point { east: 0, north: 0 },
+    hub_height: F64(@hub_height),
+    blade_length: F64(@blade_length),
+  }
+}
+
 pub type Name = Text where not it.is_blank(), "Enter a name."
 
 pub data Turbine { name: Name, place: Point, model: Model = :medium, run_down: RunDown = 2 }
 pub data House { name: Name, place: Point, allowance: Allowance = 30 }
 
-pub fn Turbine.tower(self) -> Tower {
-  Tower {
-    place: @place,
-    hub_height: F64(@model.hub_height),
-    blade_length: F64(@model.blade_length),
-  }
-}
+pub fn Turbine.tower(self) -> Tower { Tower { ..@model.tower(), place: @place } }
 
 // Something that stands on the plan, by its id.
 pub type Piece = turbine(Int) | house(Int)

@@ -1,0 +1,25 @@
+// The colors of the ground and the sky, as the sun rises and sets.
+data Shade { elevation: F64, red: F64, green: F64, blue: F64 }
+
+fn shade(elevation: F64, red: F64, green: F64, blue: F64) -> Shade {
+  Shade { elevation, red, green, blue }
+}
+
+const grounds: List<Shade> = [
+  shade(-8.0, 38.0, 50.0, 74.0),
+  shade(-1.0, 122.0, 112.0, 122.0),
+  shade(3.0, 226.0, 184.0, 122.0),
+  shade(10.0, 218.0, 204.0, 140.0),
+  shade(25.0, 188.0, 210.0, 150.0),
+]
+
+pub fn ground_color(elevation: F64) -> (Int, Int, Int) { blend(grounds, elevation) }
+
+fn blend(shades: [Shade], elevation: F64) -> (Int, Int, Int) {
+  next = shades.partition_point(it => it.elevation < elevation).clamp(1, shades.size - 1)
+  (low, high) = (shades[next - 1], shades[next])
+  part = ((elevation - low.elevation) / (high.elevation - low.elevation)).clamp(0.0, 1.0)
+  (mix(low.red, high.red, part), mix(low.green, high.green, part), mix(low.blue, high.blue, part))
+}
+
+fn mix(from: F64, to: F64, part: F64) -> Int { (from + (to - from) * part).to_int_clamped(0, 255) }
