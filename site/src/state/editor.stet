@@ -14,3 +14,4 @@ pub live houses = @farm.houses
 pub live suns = sun.path(@location, @date)
 pub live homes = day.homes_of(@turbines.values(), @houses.values(), @suns)
 pub live rotors = day.rotors_of(@farm)
+pub live saved_clips = @rotors.flat_map(rotor => rotor.track.clips)
