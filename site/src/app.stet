@@ -1,9 +1,26 @@
+// A planner for stopping wind turbines, so that no home gets more shadow flicker than it agreed to.
+import widgets/toasts
+import widgets/tooltips
+import ./views/homes { Homes }
 import ./views/plan { Plan }
+import ./views/summary { Summary }
 import ./views/timeline { Timeline }
+import ./views/toolbar { Toolbar }
 
 view Page() {
   <div class="app dark">
-    <header class="bar"><h1>"Turbine Shadow Curfew"</h1></header>
-    <main class="workspace"><Plan/><Timeline/></main>
+    <Toolbar/>
+    <main class="workspace">
+      <div class="stage">
+        <Plan/>
+        <Timeline/>
+      </div>
+      <aside class="panel">
+        <Summary/>
+        <Homes/>
+      </aside>
+    </main>
+    <toasts.ToastList/>
+    <tooltips.Tooltips/>
   </div>
 }

@@ -10,3 +10,10 @@ pub fn clock(minute: Int) -> Text {
 pub fn times(start: Int, end: Int) -> Text { "{clock(start)}–{clock(end)}" }
 
 expect [0, 548, 1440, -3].map(clock) == ["00:00", "09:08", "24:00", "23:57"]
+
+// Writes kilowatt-minutes as kilowatt-hours, to the nearest one.
+pub fn energy(kilowatt_minutes: Int) -> Text {
+  "{((kilowatt_minutes + 30) / 60).with_commas()} kWh"
+}
+
+expect [0, 29, 30, 301_320].map(energy) == ["0 kWh", "0 kWh", "1 kWh", "5,022 kWh"]

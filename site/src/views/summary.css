@@ -1,0 +1,12 @@
+.summary { display: grid; gap: 10px }
+p, dl, dd { margin: 0 }
+
+.verdict { display: flex; align-items: center; gap: 8px; color: var(--spared); font-size: 15px; font-weight: 650 }
+.verdict.over { color: var(--flicker) }
+
+dl { display: grid; grid-template-columns: 1.25fr 1fr; gap: 8px }
+dl > div { display: block; padding: 8px 10px; border-radius: var(--radius); background: var(--chrome) }
+dt, dd, .blanket { color: var(--muted-foreground); font-size: 12px; font-weight: 400 }
+.figure { color: var(--foreground); font-size: 21px; font-weight: 650; line-height: 1.3; font-variant-numeric: tabular-nums }
+
+.buttons { display: grid; grid-template-columns: 1.25fr 1fr; gap: 8px }

@@ -1,0 +1,90 @@
+import test_tabs { BrowserTab, css, open_tab, wait }
+
+with test_tabs
+
+pub fn flicker_minutes(tab: BrowserTab) -> List<Int> {
+  tab.texts(css(".homes .minutes"))
+    .map(text => text.strip_suffix(" min")?.to_int() else panic("not minutes"))
+}
+
+pub fn figures(tab: BrowserTab) -> List<Text> { tab.texts(css(".summary dd")) }
+
+pub fn propose(tab: BrowserTab) {
+  tab.click("Propose stops")
+  wait(100ms)
+}
+
+pub fn enter(tab: BrowserTab, field: Str, text: Str) {
+  tab.type(field, text)
+  tab.press("enter")
+}
+
+// At 9 m/s, T2 makes 2,604 kW and the others 1,240 kW each. Beck Cottage is shaded for 30 minutes
+// by T3 and for 43 by T4, but for only 45 in all.
+test "the example's figures are right" {
+  tab = open_tab("/")
+  expect flicker_minutes(tab) == [28, 50, 76, 43, 45]
+  expect tab.is_visible("4 homes are over their allowance")
+  expect figures(tab) == ["413 kWh", "0.3% of the day’s output", "20 min", "1 stop, 1 locked"]
+
+  // That's 48 minutes of T1, 53 + 92 of T2, 32 of T3, and 16 + 45 of T4.
+  expect tab.is_visible("Stopping for every shadow would cost 9,207 kWh.")
+}
+
+test "a proposal brings every home within its allowance, and can be undone" {
+  tab = open_tab("/")
+  propose(tab)
+  expect flicker_minutes(tab) == [28, 20, 30, 15, 20]
+  expect tab.is_visible("Every home is within its allowance")
+  expect figures(tab) == ["5,022 kWh", "3.3% of the day’s output", "155 min", "7 stops, 1 locked"]
+
+  propose(tab)
+  expect tab.is_visible(
+    "Every home is already within its allowance, and nothing cheaper was found."
+  )
+  tab.click("Undo")
+  expect figures(tab)[0] == "413 kWh" and tab.is_disabled("Undo")
+  tab.click("Redo")
+  expect figures(tab)[0] == "5,022 kWh"
+
+  tab.click("Clear unlocked")
+  expect figures(tab)[3] == "1 stop, 1 locked" and tab.is_disabled("Clear unlocked")
+}
+
+test "an allowance that's entered is used, even if Enter wasn't pressed" {
+  tab = open_tab("/")
+  enter(tab, "Minutes allowed at Old Forge", "50")
+  expect tab.is_visible("3 homes are over their allowance")
+  tab.type("Minutes allowed at Heather Lea", "0")
+  propose(tab)
+  expect flicker_minutes(tab) == [0, 50, 30, 15, 20]
+}
+
+test "an allowance that makes no sense is turned down" {
+  tab = open_tab("/")
+  for text in ["-1", "1441", "ten", ""] {
+    tab.type("Minutes allowed at Old Forge", text)
+    tab.press("tab")
+    expect tab.texts(css(".tally"))[1] == "50 / 20"
+  }
+
+  expect tab.is_disabled("Undo") and tab.value("Minutes allowed at Old Forge") == "20"
+}
+
+test "an allowance goes to the right home in a sorted table" {
+  tab = open_tab("/")
+  tab.click(css("th button", text: "Home"))
+  enter(tab, "Minutes allowed at Beck Cottage", "7")
+  expect tab.texts(css(".homes .name"))[0] == "Beck Cottage"
+  expect tab.texts(css(".tally")) == ["28 / 30", "50 / 20", "76 / 30", "43 / 15", "45 / 7"]
+}
+
+test "work outlasts a reload, and Undo never erases another tab's" {
+  first = open_tab("/")
+  propose(first)
+  second = open_tab("/")
+  enter(second, "Minutes allowed at Old Forge", "5")
+  expect first.is_visible("1 home is over its allowance") and first.is_disabled("Undo")
+  first.reload()
+  expect figures(first)[0] == "5,022 kWh" and first.value("Minutes allowed at Old Forge") == "5"
+}
