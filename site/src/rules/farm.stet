@@ -68,6 +68,12 @@ pub fn Farm.set_track(edit self, turbine: Int, take track: Track) {
   @forget_empty_tracks()
 }
 
+pub fn Farm.change_track(edit self, turbine: Int, make_change: fn(edit Track)) {
+  var track = @track(turbine)
+  make_change(edit track)
+  @set_track(turbine, track)
+}
+
 // A farm whose stops have all been removed is then equal to one that never had any.
 fn Farm.forget_empty_tracks(edit self) {
   for _, edit tracks in @stops { tracks.retain((_, track) => not track.clips.is_empty()) }

@@ -112,3 +112,11 @@ pub fn are_all_within(homes: [Home], rotors: [Rotor]) -> Bool {
 
   homes.all(home => home.flicker_minutes(rotors) <= home.allowance)
 }
+
+// For each home, the minutes of flicker that would come back if this one clip were removed.
+pub fn spared_by(homes: [Home], rotors: [Rotor], rotor: Size, clip: Size) -> List<Int> {
+  var without: List<Rotor> = rotors
+  without[rotor].track.set_locked(clip, false)
+  without[rotor].track.remove(clip)
+  homes.map(home => home.flicker_minutes(without) - home.flicker_minutes(rotors))
+}

@@ -3,13 +3,23 @@ import storage
 import extra/undo
 import ../rules/day
 import ../rules/example { example_farm }
-import ../rules/farm { Farm }
+import ../rules/farm { Farm, Piece }
 import ../rules/sun
+import ../rules/track { Track }
 
-live store = storage.slot("farm", example_farm(), on.outside_change: forget_history())
+// A clip is known by its turbine's id, and its index in that turbine's track.
+pub type Selection = nothing | piece(Piece) | clip(Int, Size)
+
+// A drag shows a draft of the farm, which is only saved when that pointer is lifted.
+data Drag { pointer: Int, draft: Farm }
+
+live store = storage.slot("farm", example_farm(), on.outside_change: hear_other_tab())
 var history = undo.History<Farm>.new(max_steps: 200)
+var drag: Drag? = none
+pub var selection = Selection.nothing
 
-pub live farm = @store.value
+pub live farm = @drag?.draft else @store.value
+pub live is_dragging = @drag is not none
 pub live can_undo = @history.can_undo()
 pub live can_redo = @history.can_redo()
 
@@ -24,25 +34,88 @@ pub live homes = day.homes_of(@turbines.values(), @houses.values(), @suns)
 pub live rotors = day.rotors_of(@farm)
 pub live saved_clips = day.rotors_of(@store.value).flat_map(rotor => rotor.track.clips)
 
+pub fn select(chosen: Selection) { @selection = chosen }
+
 // Makes one step that Undo can take back. Returns false if that left the farm as it was.
 pub fn change(make_change: fn(edit Farm)) -> ignorable Bool {
+  cancel_drag()
   var changed = copy @store.value
   make_change(edit changed)
   if changed == @store.value { return false }
   @history.record(@store.value)
-  @store.set(changed)
+  save(changed)
   true
 }
 
+// Changes a turbine's track, and leaves the clip at this index selected.
+pub fn change_clip(turbine: Int, index: Size, make_change: fn(edit Track)) {
+  change((edit farm) => farm.change_track(turbine, make_change))
+  select(:clip(turbine, index))
+}
+
 pub fn undo_step() {
+  cancel_drag()
   var restored = copy @store.value
-  if @history.undo(edit restored) { @store.set(restored) }
+  if @history.undo(edit restored) { save(restored) }
 }
 
 pub fn redo_step() {
+  cancel_drag()
   var restored = copy @store.value
-  if @history.redo(edit restored) { @store.set(restored) }
+  if @history.redo(edit restored) { save(restored) }
 }
 
-// Another tab has changed the farm, and undoing a step from here would erase its work.
-fn forget_history() { @history.clear() }
+fn save(changed: Farm) {
+  if not stays_selected(changed) { @selection = :nothing }
+  @store.set(changed)
+}
+
+// An index could come to mean another clip, so a clip only stays selected while it's unchanged.
+fn stays_selected(next: Farm) -> Bool {
+  match @selection {
+    :nothing => true
+    :piece(piece) => next.place_of(piece) is not none
+    :clip(turbine, index) => next.date == @farm.date
+      and next.track(turbine).clips.get(index) == @farm.track(turbine).clips.get(index)
+  }
+}
+
+// Undoing a step from here, or finishing a drag, would erase the other tab's work.
+fn hear_other_tab() {
+  @history.clear()
+  @drag = none
+  @selection = :nothing
+}
+
+pub fn begin_drag(pointer: Int) {
+  cancel_drag()
+  @drag = Drag { pointer, draft: @store.value }
+}
+
+// This turns false if a drag is called off, so that the rest of it does nothing.
+pub fn is_dragged_by(pointer: Int) -> Bool { @drag?.pointer == pointer }
+
+// Each preview starts again from the farm as it was before the drag.
+pub fn preview(pointer: Int, make_change: fn(edit Farm)) {
+  if not is_dragged_by(pointer) { return }
+  var draft = copy @store.value
+  make_change(edit draft)
+  @drag = Drag { pointer, draft }
+}
+
+pub fn finish_drag(pointer: Int) {
+  if not is_dragged_by(pointer) { return }
+  if @farm != @store.value {
+    @history.record(@store.value)
+    @store.set(@farm)
+  }
+
+  @drag = none
+}
+
+pub fn cancel_drag() {
+  @drag = none
+  if @selection is :clip(turbine, index) and index >= @farm.track(turbine).clips.size {
+    @selection = :nothing
+  }
+}

@@ -8,6 +8,7 @@ import ./home_lane { HomeLane }
 import ./lane { Row, left_of }
 import ./sky
 import ./transport { Transport }
+import ./turbine_lane { TurbineLane }
 
 // The pixels that a label of the ruler needs.
 const tick_room = 64.0
@@ -34,6 +35,14 @@ pub view Timeline() {
           view heading() { <span class="muted">"Drag to scrub"</span> }
           <Ruler/>
         </Row>
+        for index, id in editor.turbines.keys() key id {
+          <TurbineLane
+            id={id}
+            rotor_index={index}
+            name={editor.turbines[id].name}
+            rotor={editor.rotors[index]}
+          />
+        }
         for index, id in editor.houses.keys() key id {
           <HomeLane name={editor.houses[id].name} home={editor.homes[index]}/>
         }

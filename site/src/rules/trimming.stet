@@ -1,0 +1,60 @@
+// What a drag along a track does. A clip goes as far as it can, and stops at its neighbor.
+import ./track { Clip, Track, earliest_minute, minutes_in_day }
+
+pub type Part = start | end | whole
+
+// A part of the clip at some index.
+pub data Grip { index: Size, part: Part }
+
+// What's under a pointer at this time. An edge can be caught from `slack` minutes away, but the
+// middle third of a clip always moves it.
+pub fn grip_at(track: Track, time: F64, slack: F64) -> Grip? {
+  nearest = try track.clips.min_by(clip => distance(clip, time))
+  if distance(nearest, time) > slack { return none }
+  inside = min(slack, F64(nearest.minutes()) / 3.0)
+  part: Part = if time < F64(nearest.start) + inside {
+    :start
+  } else if time > F64(nearest.end) - inside {
+    :end
+  } else {
+    :whole
+  }
+
+  Grip { index: try track.clips.find(nearest), part }
+}
+
+// It's negative inside the clip.
+fn distance(clip: Clip, time: F64) -> F64 { max(F64(clip.start) - time, time - F64(clip.end)) }
+
+// How far something that lies from `start` to `end` could spread before it met another clip.
+fn room_around(track: Track, start: Int, end: Int) -> (Int, Int) {
+  before = track.clips.map(clip => Int(clip.end)).filter(edge => edge <= start)
+  after = track.clips.map(clip => Int(clip.start)).filter(edge => edge >= end)
+  (before.max() else earliest_minute, after.min() else minutes_in_day)
+}
+
+// Moves a part of a clip by some minutes. The clip stays at least a minute long.
+pub fn drag(edit track: Track, grip: Grip, minutes: Int) {
+  claim every i, clip in old track.clips {
+    if clip.is_locked or i != grip.index { track.clips[i] == clip }
+  }
+
+  Clip { start, end, .. } = track.clips[grip.index]
+  (low, high) = room_around(track, start, end)
+  match grip.part {
+    :start => track.reshape(grip.index, (start + minutes).clamp(low, end - 1), end)
+    :end => track.reshape(grip.index, start, (end + minutes).clamp(start + 1, high))
+    :whole => {
+      shift = minutes.clamp(low - start, high - end)
+      track.reshape(grip.index, start + shift, end + shift)
+    }
+  }
+}
+
+// Adds a clip that reaches from `anchor` toward `to`, which may be earlier. Returns false if
+// there's no room.
+pub fn draw(edit track: Track, anchor: Int, to: Int) -> ignorable Bool {
+  (low, high) = room_around(track, anchor, anchor)
+  (start, end) = (max(min(anchor, to), low), min(max(anchor, to), high))
+  start < end and track.add(Clip { start, end })
+}
