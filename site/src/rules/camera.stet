@@ -35,3 +35,8 @@ pub fn bar_meters(camera: Placement) -> Int {
     meters => F64(meters) * camera.scale <= 120.0
   ) else 20
 }
+
+pub fn place_under(camera: Placement, x: F64, y: F64) -> Point {
+  (east, south) = camera.point_under(x, y)
+  Point.near(east, -south)
+}

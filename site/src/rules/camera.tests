@@ -9,5 +9,6 @@ test "a fitted plan shows every place" (places: [Point]) {
 test "north is up, and east is to the right" {
   camera = Placement { x: 100.0, y: 100.0, scale: 0.5 }
   expect to_screen(camera, Point { east: 40, north: 60 }) == (120.0, 70.0)
+  expect place_under(camera, 120.0, 70.0) == Point { east: 40, north: 60 }
   expect bar_meters(camera) == 200
 }

@@ -39,6 +39,10 @@ pub fn Point.near(east: F64, north: F64) -> Point {
   }
 }
 
+pub fn Point.moved(self, east: F64, north: F64) -> Point {
+  Point.near(F64(@east) + east, F64(@north) + north)
+}
+
 pub fn Point.distance_to(self, other: Point) -> F64 {
   F64(other.east - @east).hypot(F64(other.north - @north))
 }

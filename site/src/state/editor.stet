@@ -7,6 +7,9 @@ import ../rules/farm { Farm, Piece }
 import ../rules/sun
 import ../rules/track { Track }
 
+// A press that moves by fewer pixels than this is a click, and not a drag.
+pub const click_slack = 3.0
+
 // A clip is known by its turbine's id, and its index in that turbine's track.
 pub type Selection = nothing | piece(Piece) | clip(Int, Size)
 

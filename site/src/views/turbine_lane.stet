@@ -10,9 +10,6 @@ import ../state/editor
 import ../state/playhead
 import ./lane { Row, Stretch, left_of, scrub_to, time_under }
 
-// A press that moves by fewer pixels than this is only a click.
-const click_slack = 3.0
-
 // Where a drag began. It has no grip if that was on the empty lane, where it draws a new clip.
 data Press { x: F64, time: F64, grip: Grip?, has_moved: Bool = false }
 
@@ -34,7 +31,7 @@ pub view TurbineLane(id: Int, rotor_index: Size, name: Str, rotor: Rotor) {
 
   fn follow(event: PointerEvent) {
     if editor.is_dragged_by(event.id) and @press is some(began) {
-      if not began.has_moved and (event.x - began.x).abs() < click_slack { return }
+      if not began.has_moved and (event.x - began.x).abs() < editor.click_slack { return }
       @press = Press { ..began, has_moved: true }
       if began.grip is some(grip) {
         trim(event, id, grip, began.time)

@@ -1,0 +1,24 @@
+// Putting a new turbine or house on the plan.
+import ../rules/shadow { Point }
+import ./editor
+
+pub type Kind = turbine | house
+
+// What the next click on the plan will put there.
+pub var kind: Kind? = none
+
+pub fn toggle(chosen: Kind) {
+  @kind = if @kind == chosen { none } else { chosen }
+}
+
+pub fn stop() { @kind = none }
+
+pub fn place(chosen: Kind, at: Point) {
+  var added = editor.Selection.nothing
+  editor.change((edit farm) => {
+    added = :piece(if chosen == :turbine { farm.add_turbine(at) } else { farm.add_house(at) })
+  })
+
+  editor.select(added)
+  stop()
+}

@@ -1,0 +1,82 @@
+// A piece that stands on the plan, and can be selected, dragged, or moved by the arrow keys.
+import ../rules/camera
+import ../rules/farm { Piece }
+import ../rules/shadow { Point }
+import ../state/editor
+import ../state/placing
+import ../state/viewport
+
+// Where the pointer and the piece were when a drag began.
+data Press { x: F64, y: F64, place: Point, has_moved: Bool = false }
+
+pub view Movable(piece: Piece, name: Str, place: Point, children: view()) {
+  var press: Press? = none
+
+  // While a new piece is being placed, the press goes through to the plan.
+  fn begin(event: PointerEvent) {
+    if event.button != 0 or placing.kind is not none { return }
+    event.stop_propagation()
+    editor.begin_drag(event.id)
+    editor.select(:piece(piece))
+    @press = Press { x: event.client_x, y: event.client_y, place }
+  }
+
+  fn follow(event: PointerEvent) {
+    began = @press else return
+    (right, down) = (event.client_x - began.x, event.client_y - began.y)
+    if not began.has_moved and right.hypot(down) < editor.click_slack { return }
+    @press = Press { ..began, has_moved: true }
+    scale = viewport.placement.scale
+    editor.preview(
+      event.id,
+      (edit farm) => farm.move(piece, began.place.moved(right / scale, -down / scale)),
+    )
+  }
+
+  fn finish(event: PointerEvent) {
+    @press = none
+    editor.finish_drag(event.id)
+  }
+
+  fn nudge(event: KeyEvent) {
+    (east, north) = match event.key {
+      "ArrowLeft" => (-1.0, 0.0)
+      "ArrowRight" => (1.0, 0.0)
+      "ArrowUp" => (0.0, 1.0)
+      "ArrowDown" => (0.0, -1.0)
+      else => return
+    }
+
+    event.prevent_default()
+    event.stop_propagation()
+    meters = if event.shift { 50.0 } else { 10.0 }
+    editor.change(
+      (edit farm) => farm.move(
+        piece,
+        (farm.place_of(piece) else place).moved(east * meters, north * meters),
+      )
+    )
+  }
+
+  (x, y) = camera.to_screen(viewport.placement, place)
+
+  <g
+    class="movable"
+    transform="translate({x} {y})"
+    role="button"
+    tabindex="0"
+    aria-label={name}
+    aria-pressed={editor.selection == :piece(piece)}
+    on.focus={editor.select(:piece(piece))}
+    on.keydown={nudge(event)}
+    on.pointerdown={begin(event)}
+    on.pointermove={follow(event)}
+    on.pointerup={finish(event)}
+    on.pointercancel={
+      @press = none
+      editor.cancel_drag()
+    }
+  >
+    children()
+  </g>
+}

@@ -1,0 +1,91 @@
+import test_tabs { BoundingBox, BrowserTab, css, open_tab }
+import ./summary { flicker_minutes }
+
+with test_tabs
+
+pub fn piece(name: Str) -> Text { css(".movable[aria-label='{name}']") }
+
+fn middle(box: BoundingBox) -> (F64, F64) { (box.x + box.width / 2.0, box.y + box.height / 2.0) }
+
+// Where a piece stands on the screen.
+fn foot_of(tab: BrowserTab, name: Str) -> (F64, F64) {
+  middle(tab.bounding_box(css("[aria-label='{name}'] :is(.foot, .glow)")))
+}
+
+fn point_to(tab: BrowserTab, spot: (F64, F64)) {
+  plan = tab.bounding_box(css("#plan"))
+  tab.point_at(css("#plan"), spot.0 - plan.x, spot.1 - plan.y)
+}
+
+pub fn drag_piece(tab: BrowserTab, name: Str, onto: Str) {
+  target = foot_of(tab, onto)
+  point_to(tab, foot_of(tab, name))
+  tab.pointer_down()
+  point_to(tab, target)
+}
+
+fn pixels_to_the_meter(tab: BrowserTab) -> F64 {
+  (foot_of(tab, "T4").0 - foot_of(tab, "T1").0) / 940.0
+}
+
+test "the plan is to scale, and so is its scale bar" {
+  tab = open_tab("/")
+  tab.resize(1400, 900)
+  scale = pixels_to_the_meter(tab)
+  expect (foot_of(tab, "T1").1 - foot_of(tab, "Old Forge").1).is_near(500.0 * scale, 1.0)
+  expect tab.texts(css(".scale")) == ["200 m"]
+  expect tab.bounding_box(css(".scale")).width.is_near(200.0 * scale, 1.0)
+}
+
+// At 15:48 the sun is 8.65° high at a bearing of 230.05°, so a hub 80 m up is 526 m away on the
+// ground.
+test "a rotor's shadow is drawn where the sun puts it" {
+  tab = open_tab("/")
+  (scale, foot) = (pixels_to_the_meter(tab), foot_of(tab, "T1"))
+  hub = middle(tab.bounding_boxes(css(".disc"))[0])
+  expect ((hub.0 - foot.0) / scale).is_near(403.0, 2.0)
+    and ((foot.1 - hub.1) / scale).is_near(338.0, 2.0)
+}
+
+test "a house that's dragged gets the flicker of its new place, in one step" {
+  tab = open_tab("/")
+  drag_piece(tab, "Old Forge", "Curlew Farm")
+  expect flicker_minutes(tab)[1] > 70
+  tab.pointer_up()
+  expect foot_of(tab, "Old Forge").0.is_near(foot_of(tab, "Curlew Farm").0, 1.0)
+  tab.click("Undo")
+  expect flicker_minutes(tab) == [28, 50, 76, 43, 45] and tab.is_disabled("Undo")
+}
+
+test "a new piece goes where the plan is clicked, even after a zoom" {
+  tab = open_tab("/")
+  tab.click("Zoom in")
+  tab.click("Add house")
+  point_to(tab, (300.0, 250.0))
+  for _ in 0..2 {
+    tab.pointer_down()
+    tab.pointer_up()
+  }
+
+  (x, y) = foot_of(tab, "House 6")
+  expect x.is_near(300.0, 1.0) and y.is_near(250.0, 1.0) and tab.count(css(".house")) == 6
+}
+
+test "a turbine can be added and moved from the keyboard" {
+  tab = open_tab("/")
+  tab.press_in("Add turbine", "enter")
+  before = foot_of(tab, "T5")
+  tab.press_in(piece("T5"), "shift+up")
+  expect (before.1 - foot_of(tab, "T5").1).is_near(50.0 * pixels_to_the_meter(tab), 1.0)
+  expect tab.is_visible("Add a stop to T5")
+}
+
+test "dragging the ground pans the plan, and changes nothing" {
+  tab = open_tab("/")
+  before = foot_of(tab, "T1")
+  point_to(tab, (400.0, 100.0))
+  tab.pointer_down()
+  point_to(tab, (450.0, 100.0))
+  tab.pointer_up()
+  expect foot_of(tab, "T1").0.is_near(before.0 + 50.0, 1.0) and tab.is_disabled("Undo")
+}
