@@ -18,3 +18,6 @@
 }
 
 body { background: var(--chrome) }
+
+/* Toasts go over the plan, where they hide nothing that's being edited. */
+.toasts { --toasts-inset: 108px auto auto 10px }

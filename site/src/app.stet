@@ -2,6 +2,7 @@
 import widgets/toasts
 import widgets/tooltips
 import ./views/homes { Homes }
+import ./views/inspector { Inspector }
 import ./views/plan { Plan }
 import ./views/summary { Summary }
 import ./views/timeline { Timeline }
@@ -18,6 +19,7 @@ view Page() {
       <aside class="panel">
         <Summary/>
         <Homes/>
+        <Inspector/>
       </aside>
     </main>
     <toasts.ToastList/>

@@ -13,7 +13,7 @@ pub table Model | label: Str | rated: Kilowatts | hub_height: Int | blade_length
 }
 
 // In meters a second. Outside this range the rotors wouldn't turn, so there'd be nothing to plan.
-pub type Wind = Int where 4 <= it <= 25
+pub type Wind = Int where 4 <= it <= 25, "Enter a whole number, from 4 to 25."
 
 // A typical power curve.
 table percent_of_rated(wind: Wind) -> Int {

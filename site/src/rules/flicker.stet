@@ -3,7 +3,7 @@
 import ./track { Track, earliest_minute, longest_run_down, minutes_in_day }
 
 // The minutes that a rotor takes to stop once it's switched off.
-pub type RunDown = Int where 0 <= it <= longest_run_down
+pub type RunDown = Int where 0 <= it <= longest_run_down, "Enter whole minutes, from 0 to 10."
 pub type Kilowatts = Int where 1 <= it <= 100_000
 pub type Allowance = Int where 0 <= it <= minutes_in_day, "Enter whole minutes, from 0 to 1440."
 

@@ -6,7 +6,9 @@ import ./sun { Sun }
 // The plan reaches this far from its middle, in meters, each way.
 pub const plan_reach = 20_000
 
-pub type Meters = Int where -plan_reach <= it <= plan_reach
+pub type Meters = Int
+  where -plan_reach <= it <= plan_reach, "Enter whole meters, up to 20,000 either way."
+
 pub data Point { east: Meters, north: Meters }
 pub Point is Json
 

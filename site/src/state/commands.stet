@@ -1,6 +1,7 @@
 // Things that the planner can ask for from more than one place.
 import widgets/toasts
 import ../rules/day
+import ../rules/farm { Piece }
 import ../rules/flicker { lost_energy }
 import ../rules/trimming { Grip }
 import ../rules/wording { clock, energy }
@@ -14,7 +15,7 @@ pub action propose() {
   await sleep(30ms)
   if editor.change((edit farm) => day.propose_stops(edit farm)) {
     toasts.show(
-      "Every home is within its allowance, for {energy(lost_energy(editor.rotors))}.",
+      "These stops give up {energy(lost_energy(editor.rotors))}, and leave no home over its allowance.",
       kind: :success,
     )
   } else {
@@ -27,6 +28,8 @@ pub fn clear_unlocked() {
     for id in farm.turbines.keys() { farm.set_track(id, farm.track(id).without_unlocked()) }
   })
 }
+
+pub fn remove_piece(piece: Piece) { editor.change((edit farm) => farm.remove(piece)) }
 
 // The length of a stop that's added by a button, in minutes.
 const usual_stop = 10

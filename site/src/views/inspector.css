@@ -1,0 +1,13 @@
+.inspector { display: grid; gap: 8px; outline: none }
+
+header { display: flex; align-items: center; justify-content: space-between; height: 28px }
+h2 { margin: 0; overflow: hidden; font-size: 14px; text-overflow: ellipsis; white-space: nowrap }
+
+.fields { display: grid; grid-template-columns: repeat(3, minmax(0, 1fr)); align-items: end; gap: 8px }
+.fields .note { grid-column: span 2; padding-bottom: 7px }
+label { gap: 2px; color: var(--muted-foreground); font-size: 12px; font-weight: 400 }
+input, select { width: 100%; min-width: 0; color: var(--foreground) }
+input:invalid { border-color: var(--flicker) }
+
+.note { margin: 0; color: var(--muted-foreground); font-size: 12px }
+.passes { display: flex; flex-wrap: wrap; gap: 6px }
