@@ -21,3 +21,19 @@ body { background: var(--chrome) }
 
 /* Toasts go over the plan, where they hide nothing that's being edited. */
 .toasts { --toasts-inset: 108px auto auto 10px }
+
+/* This covers its parent, and its thumb has no width, so the value is just what's under the pointer. */
+.unseen-slider {
+  position: absolute;
+  inset: 0;
+  width: 100%;
+  height: 100%;
+  margin: 0;
+  padding: 0;
+  appearance: none;
+  opacity: 0;
+  cursor: col-resize;
+}
+
+.unseen-slider::-webkit-slider-thumb { width: 1px; height: 26px; border: 0; appearance: none }
+.unseen-slider::-moz-range-thumb { width: 1px; height: 26px; border: 0 }

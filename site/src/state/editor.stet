@@ -1,5 +1,6 @@
 // The farm that's open, and all that follows from it. It's saved in the browser at each change.
 import storage
+import time { Date }
 import extra/undo
 import ../rules/day
 import ../rules/example { example_farm }
@@ -54,6 +55,12 @@ pub fn change(make_change: fn(edit Farm)) -> ignorable Bool {
 pub fn change_clip(turbine: Int, index: Size, make_change: fn(edit Track)) {
   change((edit farm) => farm.change_track(turbine, make_change))
   select(:clip(turbine, index))
+}
+
+// This isn't a step for Undo, which goes back to the date on which a change was made.
+pub fn open_date(chosen: Date) {
+  cancel_drag()
+  save(Farm { ..@store.value, date: chosen })
 }
 
 pub fn undo_step() {

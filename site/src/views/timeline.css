@@ -35,10 +35,7 @@
 
 .ruler { position: relative; height: 26px; border-radius: 5px }
 .ruler:has(:focus-visible) { outline: 2px solid var(--sun); outline-offset: -2px }
-.sky, .ruler input { position: absolute; inset: 0; width: 100%; height: 100% }
-.ruler input { margin: 0; padding: 0; appearance: none; opacity: 0; cursor: col-resize }
-.ruler input::-webkit-slider-thumb { width: 1px; height: 26px; border: 0; appearance: none }
-.ruler input::-moz-range-thumb { width: 1px; height: 26px; border: 0 }
+.sky { position: absolute; inset: 0; width: 100%; height: 100% }
 
 .tick {
   position: absolute;

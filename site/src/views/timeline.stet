@@ -87,6 +87,7 @@ view Ruler() {
     }
     <input
       type="range"
+      class="unseen-slider"
       aria-label="Time of day"
       aria-valuetext={clock(playhead.minute)}
       min={shown.start}

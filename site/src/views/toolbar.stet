@@ -1,10 +1,13 @@
 // The bar along the top of the page.
 import icons { Icon }
 import ../state/editor
+import ./calendar { Calendar }
+import ./files { FileTools }
 
 pub view Toolbar() {
   <header class="toolbar">
     <h1><img src="/icon.svg" alt="" width="28" height="28"/>"Turbine Shadow Curfew"</h1>
+    <Calendar/>
     <div class="tools">
       <button
         class="icon ghost"
@@ -24,6 +27,7 @@ pub view Toolbar() {
       >
         <Icon name={icons.redo_2}/>
       </button>
+      <FileTools/>
     </div>
   </header>
 }

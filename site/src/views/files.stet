@@ -1,0 +1,60 @@
+// Saving the farm to a file, opening one, and starting afresh.
+import browser
+import icons { Icon }
+import json
+import uploads
+import widgets/menus
+import widgets/toasts
+import ../rules/example { example_farm }
+import ../rules/farm { Farm }
+import ../rules/timetable
+import ../state/editor
+import ../state/viewport
+
+pub view FileTools() {
+  <uploads.FileButton
+    class="ghost"
+    accept=".json,application/json"
+    multiple={false}
+    on.files={for file in value { open(file) }}
+  >
+    <Icon name={icons.folder_open}/><span class="word">"Open"</span>
+  </uploads.FileButton>
+  <menus.Menu class="ghost">
+    view label() { <Icon name={icons.menu}/><span class="word">"Farm"</span> }
+    <menus.MenuItem on.click={download(json.encode(editor.farm), "wind-farm.json")}>
+      "Save to a file"
+    </menus.MenuItem>
+    <menus.MenuItem
+      disabled={editor.farm.stops.is_empty()}
+      on.click={download(timetable.to_csv(editor.farm), "stops.csv")}
+    >
+      "Download the stops as CSV"
+    </menus.MenuItem>
+    <menus.MenuItem on.click={switch_to(Farm { location: editor.location, date: editor.date })}>
+      "Start an empty plan"
+    </menus.MenuItem>
+    <menus.MenuItem on.click={switch_to(example_farm())}>"Open the example"</menus.MenuItem>
+  </menus.Menu>
+}
+
+fn download(text: Str, name: Str) { Files.download(File([text], name)) }
+
+action open(file: File) {
+  queue if running
+
+  if await Files.read_text(file) is some(text) and json.try_decode<Farm>(text) is some(opened) {
+    switch_to(opened)
+  } else {
+    toasts.show("That isn’t a farm that this page saved, so nothing was changed.", kind: :error)
+  }
+}
+
+fn switch_to(other: Farm) {
+  editor.select(:nothing)
+  if editor.change((edit farm) => farm = other) {
+    toasts.show("Undo brings back the farm that you had.")
+  }
+
+  viewport.show_all()
+}

@@ -1,0 +1,50 @@
+import test_tabs { BrowserTab, css, open_tab, wait }
+import ./summary { figures, flicker_minutes, propose }
+
+with test_tabs
+
+fn choose(tab: BrowserTab, item: Str) {
+  tab.click("Farm")
+  tab.click(item)
+}
+
+fn open_file(tab: BrowserTab, contents: [u8]) {
+  tab.add_file("farm.json", "application/json", contents)
+  tab.type(css("input[type=file]"), "farm.json")
+  wait(100ms)
+}
+
+test "a saved farm opens in another browser, with its stops" {
+  tab = open_tab("/")
+  propose(tab)
+  choose(tab, "Save to a file")
+  other = open_tab("/", browser: "laptop")
+  open_file(other, tab.downloads()[0].body)
+  expect flicker_minutes(other) == [28, 20, 30, 15, 20] and figures(other)[3] == "7 stops, 1 locked"
+}
+
+test "a file that isn't a farm changes nothing" {
+  tab = open_tab("/")
+  choose(tab, "Save to a file")
+  open_file(tab, tab.downloads()[0].text().replace(`"allowance":30`, `"allowance":-1`))
+  expect tab.is_visible("That isn’t a farm that this page saved, so nothing was changed.")
+  expect tab.is_disabled("Undo")
+}
+
+test "the stops download as a spreadsheet" {
+  tab = open_tab("/")
+  choose(tab, "Download the stops as CSV")
+  expect tab.downloads()[0].text().lines()[1..]
+    == ["T1,2027-02-10 08:50,2027-02-10 09:10,20,yes,413.3"]
+}
+
+test "an empty plan says what to do, and can be undone" {
+  tab = open_tab("/")
+  choose(tab, "Start an empty plan")
+  expect tab.is_visible("Add a turbine, and a house near it")
+    and tab.is_visible("There are no homes yet")
+  expect figures(tab) == ["0 kWh", "0.0% of the day’s output", "0 min", "0 stops, 0 locked"]
+  expect tab.is_disabled("Propose stops")
+  tab.click("Undo")
+  expect flicker_minutes(tab) == [28, 50, 76, 43, 45]
+}
