@@ -6,7 +6,11 @@
 }
 
 .workspace { display: grid; grid-template: minmax(0, 1fr) / minmax(0, 1fr) 350px }
-.stage { display: grid; grid-template: minmax(0, 1fr) auto / minmax(0, 1fr) }
+.stage { display: grid; grid-template: minmax(0, 1fr) auto fit-content(48%) / minmax(0, 1fr) }
+.stage.divided { grid-template-rows: min(var(--plan-height), 100% - 140px) auto minmax(0, 1fr) }
+
+.divider { height: 5px; background: var(--line); cursor: row-resize }
+.divider:is(:hover, :focus-visible, .dragging) { outline: none; background: var(--sun) }
 
 .panel {
   display: flex;
@@ -22,6 +26,7 @@
 @media (max-width: 860px) {
   .app { display: block; height: auto }
   .workspace { display: block }
-  .stage { grid-template-rows: 46vh auto }
+  .stage, .stage.divided { grid-template-rows: 44vh auto }
+  .divider { display: none }
   .panel { border-left: 0 }
 }

@@ -1,28 +1,75 @@
 // A planner for stopping wind turbines, so that no home gets more shadow flicker than it agreed to.
+import extra/panes/divider { Divider }
 import widgets/toasts
 import widgets/tooltips
+import ./state/editor
+import ./state/viewport
 import ./views/homes { Homes }
 import ./views/inspector { Inspector }
+import ./views/keys
 import ./views/plan { Plan }
 import ./views/summary { Summary }
 import ./views/timeline { Timeline }
 import ./views/toolbar { Toolbar }
 
+const least_plan_height = 160
+
+// This leaves room for the toolbar and a few rows of the timeline.
+fn most_plan_height() -> Int { max(Window.size().1 - 200, least_plan_height) }
+
+// A button that's let go in another window may never be reported.
+task cancel_drag_on_leaving {
+  loop {
+    await Window.wait_for(["blur"])
+    editor.cancel_drag()
+  }
+}
+
 view Page() {
-  <div class="app dark">
+  <div class="app dark" on.keydown={keys.press(event)}>
     <Toolbar/>
     <main class="workspace">
-      <div class="stage">
-        <Plan/>
-        <Timeline/>
-      </div>
+      <Stage/>
       <aside class="panel">
         <Summary/>
         <Homes/>
         <Inspector/>
       </aside>
     </main>
+    <keys.Help/>
     <toasts.ToastList/>
     <tooltips.Tooltips/>
+  </div>
+}
+
+// The timeline is as tall as its rows need, until someone moves the divider above it.
+view Stage() {
+  var plan_height: Int? = none
+  var height_at_grab = 0
+  var most = most_plan_height()
+
+  fn grab() {
+    @height_at_grab = viewport.size.1.to_int_clamped()
+    @most = most_plan_height()
+  }
+
+  <div
+    class="stage"
+    class.divided={@plan_height is not none}
+    style.--plan-height="{@plan_height else 0}px"
+  >
+    <Plan/>
+    <Divider
+      class="divider"
+      label="Height of the plan"
+      is_stacked={true}
+      size={viewport.size.1.to_int_clamped()}
+      least={least_plan_height}
+      most={@most}
+      on.grab={grab()}
+      on.move={@plan_height = (@height_at_grab + value).clamp(least_plan_height, @most)}
+      on.release={}
+    />
+    <Timeline/>
   </div>
 }

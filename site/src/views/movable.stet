@@ -49,6 +49,7 @@ pub view Movable(piece: Piece, name: Str, place: Point, children: view()) {
 
     event.prevent_default()
     event.stop_propagation()
+    if editor.is_dragging { return }
     meters = if event.shift { 50.0 } else { 10.0 }
     editor.change(
       (edit farm) => farm.move(

@@ -3,6 +3,7 @@ import icons { Icon }
 import ../state/editor
 import ./calendar { Calendar }
 import ./files { FileTools }
+import ./keys
 
 pub view Toolbar() {
   <header class="toolbar">
@@ -28,6 +29,9 @@ pub view Toolbar() {
         <Icon name={icons.redo_2}/>
       </button>
       <FileTools/>
+      <button class="icon ghost" aria-label="Help" data-tip="Help" on.click={keys.show_help()}>
+        <Icon name={icons.circle_question_mark}/>
+      </button>
     </div>
   </header>
 }

@@ -1,0 +1,80 @@
+import test_tabs { css, open_tab, wait }
+import ./plan { drag_piece, piece }
+import ./summary { figures, flicker_minutes }
+import ./timeline { point_at_time }
+import ./turbine_lane { clips, drag }
+
+with test_tabs
+
+test "a stop that's just been drawn can be locked, unlocked and removed by its keys" {
+  tab = open_tab("/")
+  drag(tab, "T2", 600.0, 630.0)
+  for key in ["l", "delete"] { tab.press(key) }
+  expect clips(tab, "T2") == ["T2 locked stop 10:00–10:30"]
+  for key in ["l", "backspace", "backspace"] { tab.press(key) }
+  expect clips(tab, "T2").is_empty()
+  tab.press("ctrl+z")
+  expect clips(tab, "T2") == ["T2 stop 10:00–10:30"]
+  tab.press("ctrl+shift+z")
+  expect clips(tab, "T2").is_empty()
+}
+
+test "keys move the playhead and the date, and propose" {
+  tab = open_tab("/")
+  for key in ["left", "left", "right", "]", "[", "p"] { tab.press(key) }
+  wait(100ms)
+  expect tab.texts(css(".clock")) == ["15:47"] and figures(tab)[0] == "5,022 kWh"
+  tab.press_in("Time of day", "right")
+  expect tab.texts(css(".clock")) == ["15:48"]
+  tab.press_in("Day of the year", "right")
+  expect tab.texts(css(".clock")) == ["15:48"] and tab.value("Date") == "2027-02-11"
+}
+
+test "Escape calls off a drag, and other keys wait for its end" {
+  tab = open_tab("/")
+  drag_piece(tab, "Old Forge", "Curlew Farm")
+  for key in ["delete", "]", "up", "escape"] { tab.press(key) }
+  tab.pointer_up()
+
+  point_at_time(tab, "Track of T2", 500.0)
+  tab.pointer_down()
+  point_at_time(tab, "Track of T2", 560.0)
+  tab.press("escape")
+  point_at_time(tab, "Track of T2", 570.0)
+  tab.pointer_up()
+  expect flicker_minutes(tab) == [28, 50, 76, 43, 45] and tab.is_disabled("Undo")
+  expect tab.is_visible("Site")
+}
+
+test "Escape stops the placing of a house" {
+  tab = open_tab("/")
+  tab.click("Add house")
+  expect tab.is_visible("Click where the house stands")
+  tab.press("escape")
+  expect not tab.is_visible("Click where the house stands")
+}
+
+test "typing in a field runs no shortcuts" {
+  tab = open_tab("/")
+  tab.focus(piece("T1"))
+  for key in ["p", "backspace", "]"] { tab.press_in("Name", key) }
+  wait(100ms)
+  expect figures(tab)[0] == "413 kWh" and tab.count(css(".turbine")) == 4
+}
+
+test "the help opens and closes" {
+  tab = open_tab("/")
+  tab.click("Help")
+  expect tab.has_text(css("dialog"), "at least 3° high")
+  tab.press("escape")
+  expect tab.count(css("dialog")) == 0
+}
+
+test "the space bar plays, unless a button has the focus" {
+  tab = open_tab("/")
+  tab.press("space")
+  expect tab.is_visible("Pause")
+  tab.press_in("Time of day", "space")
+  tab.press_in("Next day", "space")
+  expect tab.is_visible("Play the day") and tab.value("Date") == "2027-02-11"
+}
