@@ -39,14 +39,13 @@ pub view TurbineLane(id: Int, rotor_index: Size, name: Str, rotor: Rotor) {
         draw(event, id, began.time)
       }
     } else {
-      @press = none
       @hovered = grip_under(event, id)?.part
     }
   }
 
   fn finish(event: PointerEvent) {
-    began = replace(edit @press, none) else return
     if not editor.is_dragged_by(event.id) { return }
+    began = replace(edit @press, none) else return
     editor.finish_drag(event.id)
     if not began.has_moved { scrub_to(event) }
     if editor.selection is :clip(_, index) { Window.focus("clip-{id}-{index}") }
@@ -128,6 +127,13 @@ fn draw(event: PointerEvent, turbine: Int, from: F64) {
 }
 
 view ClipButton(turbine: Int, name: Str, index: Size, clip: Clip) {
+  fn choose() {
+    editor.select(:clip(turbine, index))
+    if clip.end <= playhead.shown.start or clip.start >= playhead.shown.end {
+      playhead.jump(clip.start)
+    }
+  }
+
   // The arrows move the clip. With Shift they move its end, and with Alt its start.
   fn nudge(event: KeyEvent) {
     minutes = match event.key {
@@ -151,8 +157,8 @@ view ClipButton(turbine: Int, name: Str, index: Size, clip: Clip) {
     aria-pressed={editor.selection == :clip(turbine, index)}
     style.left="{left_of(clip.start)}%"
     style.width="{left_of(clip.end) - left_of(clip.start)}%"
-    on.focus={if not editor.is_dragging { editor.select(:clip(turbine, index)) }}
-    on.click={if event.click_count == 0 { editor.select(:clip(turbine, index)) }}
+    on.focus={if not editor.is_dragging { choose() }}
+    on.click={if event.click_count == 0 { choose() }}
     on.keydown={nudge(event)}
   >
     if clip.is_locked { <Icon name={icons.lock}/> }

@@ -99,3 +99,24 @@ test "a drag doesn't overwrite what another tab saves meanwhile" {
   first.pointer_up()
   expect clips(first, "T2").is_empty() and clips(first, "T3") == ["T3 stop 15:48–15:58"]
 }
+
+test "a second finger takes over from the first, and its drag is saved" {
+  tab = open_tab("/")
+  lane = css("[aria-label='Track of T2']")
+  tab.finger_down(lane, 20.0, 10.0)
+  tab.finger_down(lane, 300.0, 10.0, finger: 2)
+  tab.finger_move(lane, 350.0, 10.0, finger: 2)
+  tab.finger_move(lane, 60.0, 10.0)
+  tab.finger_up()
+  tab.finger_up(finger: 2)
+  drawn = clips(tab, "T2")
+  tab.reload()
+  expect drawn.size == 1 and clips(tab, "T2") == drawn
+}
+
+test "a clip that's out of sight comes into it when it gets the focus" {
+  tab = open_tab("/")
+  for _ in 0..3 { tab.click("Zoom in on the timeline") }
+  tab.focus("T1 locked stop 08:50–09:10")
+  expect tab.texts(css(".tick")).has("09:00")
+}
