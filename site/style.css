@@ -19,9 +19,6 @@
 
 body { background: var(--chrome) }
 
-/* Toasts go over the plan, where they hide nothing that's being edited. */
-.toasts { --toasts-inset: 108px auto auto 10px }
-
 /* This covers its parent, and its thumb has no width, so the value is just what's under the pointer. */
 .unseen-slider {
   position: absolute;

@@ -1,4 +1,12 @@
 .app {
+  /* The look's own surfaces, tinted to match the night sky. */
+  --background: var(--chrome);
+  --card: var(--chrome);
+  --popover: #1f2638;
+  --muted: #232b3f;
+  --secondary: #283149;
+  --accent: #2e3854;
+
   display: grid;
   grid-template: auto minmax(0, 1fr) / minmax(0, 1fr);
   height: 100dvh;

@@ -31,6 +31,11 @@ view Page() {
     <main class="workspace">
       <Stage/>
       <aside class="panel">
+        if editor.is_unreadable {
+          <p class="alert warning" role="alert">
+            "Your saved farm couldn’t be read, so this is the example."
+          </p>
+        }
         <Summary/>
         <Homes/>
         <Inspector/>

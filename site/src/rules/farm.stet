@@ -61,7 +61,11 @@ pub data Farm {
 pub Farm is Json
 
 // A turbine's track on the date that's open.
-pub fn Farm.track(self, turbine: Int) -> Track { @stops.get(@date)?.get(turbine) else Track() }
+pub fn Farm.track(self, turbine: Int) -> Track { @track_on(@date, turbine) }
+
+pub fn Farm.track_on(self, date: Date, turbine: Int) -> Track {
+  @stops.get(date)?.get(turbine) else Track()
+}
 
 pub fn Farm.set_track(edit self, turbine: Int, take track: Track) {
   @stops.get_or_insert(@date, Map())[turbine] = track

@@ -9,8 +9,8 @@ pub fn to_csv(farm: Farm) -> Text {
   var out = csv.Writer.for_people(',')
   out.write_row(["Turbine", "Switch off", "Switch on", "Minutes", "Locked", "kWh given up"])
   for date in farm.stops.keys().sorted() {
-    on_date = Farm { ..farm, date }
-    stops = farm.turbines.keys().flat_map(id => on_date.track(id).clips.map(clip => (id, clip)))
+    stops =
+      farm.turbines.keys().flat_map(id => farm.track_on(date, id).clips.map(clip => (id, clip)))
     for (id, clip) in stops.sorted_by(stop => stop.1.start) {
       turbine = farm.turbines[id]
       energy = F64(turbine.model.power(farm.wind) * clip.minutes()) / 60.0

@@ -2,9 +2,8 @@
 import widgets/toasts
 import ../rules/day
 import ../rules/farm { Piece }
-import ../rules/flicker { lost_energy }
 import ../rules/trimming { Grip }
-import ../rules/wording { clock, energy }
+import ../rules/wording { clock }
 import ./editor
 import ./playhead
 
@@ -13,12 +12,7 @@ pub action propose() {
 
   // A large farm takes a moment, so let the button show that it's working first.
   await sleep(30ms)
-  if editor.change((edit farm) => day.propose_stops(edit farm)) {
-    toasts.show(
-      "These stops give up {energy(lost_energy(editor.rotors))}, and leave no home over its allowance.",
-      kind: :success,
-    )
-  } else {
+  if not editor.change((edit farm) => day.propose_stops(edit farm)) {
     toasts.show("Every home is already within its allowance, and nothing cheaper was found.")
   }
 }

@@ -47,9 +47,10 @@ pub fn zoom(factor: F64, fixed: F64) {
   show(start.round().to_int_clamped(), minutes.to_int_clamped())
 }
 
+// Zooms, and puts the playhead in the middle.
 pub fn zoom_at_playhead(factor: F64) {
-  keep_in_sight()
-  zoom(factor, F64(@minute) + 0.5)
+  zoom(factor, F64(@minute))
+  pan_to(@minute - @shown.minutes() / 2)
 }
 
 fn show(start: Int, minutes: Int) {

@@ -13,9 +13,16 @@
 .planned { fill: var(--stop) }
 .open { fill: #fff }
 
+.caption { width: 84px; margin-left: -8px; color: var(--muted-foreground); font-size: 11px; line-height: 1.25 }
+
 .months { display: flex; color: var(--muted-foreground); font-size: 10px; line-height: 12px }
 .months span { flex: 1; text-align: center }
 
-@media (max-width: 860px) {
-  .calendar { order: 1; flex-basis: 100%; flex-wrap: wrap }
+@media (max-width: 1180px) {
+  .caption { display: none }
+}
+
+@media (max-width: 1000px) {
+  .calendar { order: 1; flex-basis: 100%; gap: 8px }
+  .year { min-width: 100px }
 }

@@ -43,6 +43,7 @@ pub view Calendar() {
       </button>
     </div>
     <YearChart/>
+    <span class="caption">"Flicker through the year"</span>
   </div>
 }
 

@@ -1,4 +1,4 @@
-.homes { --row-background: var(--panel); flex: none; margin: 0; border: 0; background: none }
+.homes { --row-background: var(--panel); flex: none; margin: 0; padding: 0; border: 0; background: none }
 .homes :global(table) { width: 100%; min-width: 0; table-layout: fixed; font-size: 13px }
 .homes :global(:is(th, td)) { height: 32px; min-width: 0; padding: 0 2px; background: var(--panel); vertical-align: middle }
 .homes :global(th:nth-child(2)) { width: 132px }

@@ -1,4 +1,11 @@
-.inspector { display: grid; gap: 8px; outline: none }
+.inspector { display: grid; gap: 8px; background: var(--panel); outline: none }
+
+/* What's selected stays in sight, however long the table above it is. */
+.has-selection { position: sticky; bottom: -14px; z-index: 3; padding-bottom: 14px }
+
+@media (max-width: 860px) {
+  .has-selection { position: static; order: -1; border-bottom: 1px solid var(--line) }
+}
 
 header { display: flex; align-items: center; justify-content: space-between; height: 28px }
 h2 { margin: 0; overflow: hidden; font-size: 14px; text-overflow: ellipsis; white-space: nowrap }

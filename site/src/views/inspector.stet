@@ -9,7 +9,12 @@ import ../state/playhead
 import ./stop_inspector { StopInspector }
 
 pub view Inspector() {
-  <section class="inspector" aria-label="Details" tabindex="-1">
+  <section
+    class="inspector"
+    class.has-selection={editor.selection != :nothing}
+    aria-label="Details"
+    tabindex="-1"
+  >
     match editor.selection {
       :nothing => <SiteSettings/>
       :clip(id, index) => <StopInspector turbine={id} index={index}/>
@@ -99,7 +104,7 @@ view TurbineSettings(id: Int, turbine: Turbine) {
       </select>
     </label>
     <label>
-      "Min to stop"
+      "Minutes to stop"
       <input
         inputmode="numeric"
         value={turbine.run_down}

@@ -38,7 +38,7 @@ test "a proposal leaves a locked stop alone, however useless, and replaces it on
 test "a slower rotor flickers for longer, and a larger one costs more" {
   tab = open_tab("/")
   tab.focus(piece("T1"))
-  enter(tab, "Min to stop", "10")
+  enter(tab, "Minutes to stop", "10")
   expect flicker_minutes(tab)[0] == 36
   tab.type("Size", "4.2 MW")
   expect figures(tab)[0] == "868 kWh"

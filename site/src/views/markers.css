@@ -39,3 +39,8 @@ text { text-anchor: middle; font-weight: 600 }
 .tally rect { fill: #17604f }
 .over .tally rect { fill: #b92f1d }
 .tally text { fill: #fff; font-size: 10.5px; font-variant-numeric: tabular-nums }
+
+/* A phone's plan is small, so its pieces are too. */
+@media (max-width: 560px) {
+  .turbine, .house { scale: 0.72 }
+}

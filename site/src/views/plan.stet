@@ -42,7 +42,9 @@ pub view Plan() {
       on.pointermove={if @pointers.move(event) is some(motion) { viewport.follow(motion) }}
       on.pointerup={if @pointers.lift(event) { tap(event) }}
       on.pointercancel={@pointers.cancel(event)}
-      on.wheel.prevent={if not editor.is_dragging { viewport.follow(gestures.wheel(event, always_zooms: true)) }}
+      on.wheel.prevent={
+        if not editor.is_dragging { viewport.follow(gestures.wheel(event, always_zooms: true)) }
+      }
     >
       <Shadows/>
       <Pieces/>

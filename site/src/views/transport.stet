@@ -17,6 +17,7 @@ pub view Transport() {
     </button>
     <span class="clock">{clock(playhead.minute)}</span>
     <ul class="legend">
+      <li class="key-shadow">"Shadow on a home"</li>
       <li class="key-stop">"Stopped"</li>
       <li class="key-slowing">"Still slowing"</li>
       <li class="key-flicker">"Flicker"</li>

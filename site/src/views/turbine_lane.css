@@ -48,6 +48,16 @@
 
 @container (min-width: 64px) {
   .length { display: inline }
+
+  /* This hints that the end can be dragged. */
+  .clip:not(.locked)::after {
+    content: "";
+    position: absolute;
+    inset: 6px 4px 6px auto;
+    width: 4px;
+    border-inline: 1px solid #101830;
+    opacity: 0.6;
+  }
 }
 
 .slowing { top: 3px; height: 22px; background: var(--hatching) }
