@@ -3,8 +3,9 @@
 import extra/gestures { Placement }
 import ./shadow { Point }
 
-// An empty or tiny farm is shown with this many meters round it.
-const least_span = 900.0
+// Even an empty plan shows this many meters, which leaves room for a turbine's shadows.
+const least_width = 2000.0
+const least_height = 675.0
 
 // Pixels that are left free for the labels.
 const margin = 56.0
@@ -14,7 +15,7 @@ pub fn fit(places: [Point], width: F64, height: F64) -> Placement {
   (middle_east, span_east) = middle_and_span(places.map(place => F64(place.east)))
   (middle_north, span_north) = middle_and_span(places.map(place => F64(place.north)))
   scale =
-    min(room(width) / max(span_east, least_span), room(height) / max(span_north, least_span * 0.75))
+    min(room(width) / max(span_east, least_width), room(height) / max(span_north, least_height))
   Placement { x: width / 2.0 - middle_east * scale, y: height / 2.0 + middle_north * scale, scale }
 }
 

@@ -1,6 +1,7 @@
 // Putting a new turbine or house on the plan.
 import ../rules/shadow { Point }
 import ./editor
+import ./viewport
 
 pub type Kind = turbine | house
 
@@ -14,6 +15,8 @@ pub fn toggle(chosen: Kind) {
 pub fn stop() { @kind = none }
 
 pub fn place(chosen: Kind, at: Point) {
+  // The timeline gains a row, which would otherwise shift the plan under the new piece.
+  viewport.hold_still()
   var added = editor.Selection.nothing
   editor.change((edit farm) => {
     added = :piece(if chosen == :turbine { farm.add_turbine(at) } else { farm.add_house(at) })

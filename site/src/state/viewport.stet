@@ -27,6 +27,9 @@ pub fn follow(motion: Motion) {
 
 pub fn zoom(scale: F64) { follow(Motion { x: @size.0 / 2.0, y: @size.1 / 2.0, scale }) }
 
+// Stops the plan from fitting itself to its frame.
+pub fn hold_still() { @moved = @placement }
+
 pub fn show_all() {
   @framed = editor.farm.places()
   @moved = none

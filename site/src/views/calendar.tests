@@ -56,3 +56,10 @@ test "the year's chart shows the winter's flicker, and follows the layout" {
   wait(1s)
   expect bar_height(tab, "shaded", 170) > 0.0
 }
+
+test "a date can be typed a digit at a time" {
+  tab = open_tab("/")
+  tab.focus("Date")
+  for digit in "01042028".chars { tab.press("{digit}") }
+  expect tab.value("Date") == "2028-01-04" and tab.attribute("Day of the year", "max") == "366"
+}

@@ -102,6 +102,9 @@ pub view Help() {
           <li>
             "A rotor flickers until it has stopped, so the hatched start of a stop spares nobody."
           </li>
+          <li>
+            "The faint bands on the plan are the ground that each rotor shades during the day."
+          </li>
           <li>"A proposal replaces the unlocked stops, and leaves the locked ones alone."</li>
           <li>
             "The arrow keys move a stop, a turbine or a house that has the focus. With Shift they move a stop’s end, and with Alt its start."

@@ -20,6 +20,7 @@ text { text-anchor: middle; font-weight: 600 }
 .walls, .roof { stroke: #2b2a3f; stroke-width: 1.2; stroke-linejoin: round }
 .walls { fill: #fffaf0 }
 .roof { fill: #4a4e6b }
+.over .roof { fill: #b92f1d }
 .window { fill: var(--sun) }
 
 .glow { fill: none }
@@ -39,8 +40,3 @@ text { text-anchor: middle; font-weight: 600 }
 .tally rect { fill: #17604f }
 .over .tally rect { fill: #b92f1d }
 .tally text { fill: #fff; font-size: 10.5px; font-variant-numeric: tabular-nums }
-
-/* A phone's plan is small, so its pieces are too. */
-@media (max-width: 560px) {
-  .turbine, .house { scale: 0.72 }
-}

@@ -1,4 +1,4 @@
-// The turbines and houses that stand on the plan. They keep their size on the screen at any zoom.
+// The turbines and houses that stand on the plan. They're drawn in pixels, and not to scale.
 import ../rules/farm { House, Turbine }
 import ../rules/flicker { Home, Motion }
 import ../state/editor

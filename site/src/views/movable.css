@@ -8,3 +8,5 @@
   stroke-width: 1.5;
   stroke-dasharray: 4 3;
 }
+
+.crowded:not(:hover, :focus, [aria-pressed="true"]) :global(:is(.name, .tally)) { display: none }

@@ -6,6 +6,10 @@ import ../state/editor
 import ../state/placing
 import ../state/viewport
 
+// Pieces shrink a little as the plan zooms out, and a crowd of them keep their labels until asked.
+live piece_scale = (viewport.placement.scale * 3.5).clamp(0.72, 1.0)
+live is_crowded = viewport.placement.scale < 0.3 and editor.turbines.size + editor.houses.size > 16
+
 // Where the pointer and the piece were when a drag began.
 data Press { x: F64, y: F64, place: Point, has_moved: Bool = false }
 
@@ -63,7 +67,8 @@ pub view Movable(piece: Piece, name: Str, place: Point, children: view()) {
 
   <g
     class="movable"
-    transform="translate({x} {y})"
+    class.crowded={@is_crowded}
+    transform="translate({x} {y}) scale({@piece_scale})"
     role="button"
     tabindex="0"
     aria-label={name}

@@ -57,9 +57,9 @@ test "a house that's dragged gets the flicker of its new place, in one step" {
   expect flicker_minutes(tab) == [28, 50, 76, 43, 45] and tab.is_disabled("Undo")
 }
 
-test "a new piece goes where the plan is clicked, even after a zoom" {
+test "a new piece goes where the plan is clicked, whether or not it's zoomed" {
   tab = open_tab("/")
-  tab.click("Zoom in")
+  if each(false, true) { tab.click("Zoom in") }
   tab.click("Add house")
   point_to(tab, (300.0, 250.0))
   for _ in 0..2 {

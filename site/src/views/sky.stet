@@ -7,7 +7,7 @@ fn shade(elevation: F64, red: F64, green: F64, blue: F64) -> Shade {
 
 const grounds: List<Shade> = [
   shade(-8.0, 38.0, 50.0, 74.0),
-  shade(-1.0, 122.0, 112.0, 122.0),
+  shade(-1.0, 118.0, 112.0, 152.0),
   shade(3.0, 232.0, 192.0, 136.0),
   shade(9.0, 216.0, 214.0, 156.0),
   shade(22.0, 190.0, 216.0, 160.0),

@@ -88,3 +88,19 @@ test "work outlasts a reload, and Undo never erases another tab's" {
   first.reload()
   expect figures(first)[0] == "5,022 kWh" and first.value("Minutes allowed at Old Forge") == "5"
 }
+
+test "a home's bar shows its flicker, what it would be without stops, and its allowance" {
+  tab = open_tab("/")
+  (whole, left, mark) = (
+    tab.bounding_boxes(css(".unstopped"))[0],
+    tab.bounding_boxes(css(".bars .left"))[0],
+    tab.bounding_boxes(css(".mark"))[0],
+  )
+  expect (left.width / whole.width).is_near(28.0 / 46.0, 0.01)
+  expect ((mark.x + mark.width / 2.0 - whole.x) / whole.width).is_near(30.0 / 46.0, 0.01)
+  expect tab.texts(css(".meter.over")) == ["50 min", "76 min", "43 min", "45 min"]
+  expect tab.texts(css(".house.over .name"))
+    == ["Old Forge", "Curlew Farm", "The Manse", "Beck Cottage"]
+  propose(tab)
+  expect tab.count(css(".meter.over, .house.over")) == 0
+}

@@ -11,7 +11,7 @@ import ./transport { Transport }
 import ./turbine_lane { TurbineLane }
 
 // The pixels that a label of the ruler needs.
-const tick_room = 64.0
+const tick_room = 56.0
 
 var lane_width = 1000.0
 
