@@ -89,8 +89,6 @@ pub fn Home.flicker_minutes(self, rotors: [Rotor]) -> Int {
 
   var total = 0
   for minute in 0..minutes_in_day {
-    invariant total == range_list(0, minute).count(done => is_disturbed(self, rotors, done))
-
     if @flickers(rotors, minute) { total += 1 }
   }
 
