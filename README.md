@@ -51,7 +51,7 @@ minutes in which each shadow is on each home, so the rest is only tested:
   farms, but on a real one a cheaper plan may exist.
 - Passing the farm's turbines, wind and stops to those functions, and storing what they return.
 - All that the page shows and does: its figures, bands and shadows, dragging, Undo, files and two
-  tabs at once. The faint bands that show a day's sweep on the plan have only been looked at.
+  tabs at once.
 
 ## What it assumes
 

@@ -1,5 +1,5 @@
 import test_tabs { BoundingBox, BrowserTab, css, open_tab }
-import ./summary { flicker_minutes }
+import ./summary { flicker_minutes, propose }
 
 with test_tabs
 
@@ -88,4 +88,27 @@ test "dragging the ground pans the plan, and changes nothing" {
   point_to(tab, (450.0, 100.0))
   tab.pointer_up()
   expect foot_of(tab, "T1").0.is_near(before.0 + 50.0, 1.0) and tab.is_disabled("Undo")
+}
+
+test "the compass has the afternoon's sun in the southwest" {
+  tab = open_tab("/")
+  (dial, sun) = (middle(tab.bounding_box(css("circle.rim"))), middle(tab.bounding_box(css(".sun"))))
+  expect (sun.0 - dial.0).atan2(dial.1 - sun.1).to_degrees().is_near(230.0 - 360.0, 1.0)
+}
+
+// At noon the sun is 21° high, so the lowest blade tip, 35 m up, is 91 m north of the tower.
+test "a day's sweep comes as near to its tower as the noon shadow does" {
+  tab = open_tab("/")
+  sweep = tab.bounding_boxes(css(".sweep"))[0]
+  gap = foot_of(tab, "T1").1 - sweep.y - sweep.height
+  expect (gap / pixels_to_the_meter(tab)).is_near(91.0, 2.0)
+}
+
+test "only the stopped turbines have shadows that stand still" {
+  tab = open_tab("/")
+  propose(tab)
+  motions = [1, 2, 3, 4].map(
+    n => tab.attribute(css("g:nth-child({n}) > g > .shadow"), "data-motion") else ""
+  )
+  expect motions == ["turning", "still", "turning", "still"]
 }

@@ -85,3 +85,19 @@ test "zooming keeps the playhead in sight" {
   tab.type("Scroll the timeline", "500")
   expect tab.texts(css(".tick")) == ["08:25", "08:30", "08:35", "08:40", "08:45"]
 }
+
+test "the playhead is drawn in the middle of its minute" {
+  tab = open_tab("/")
+  tab.type("Time of day", "940")
+  band = tab.bounding_box(css("[aria-label='Flicker 15:40–16:23']"))
+  line = tab.bounding_box(css(".playhead"))
+  expect (line.x + line.width / 2.0).is_near(band.x + band.width * 0.5 / 43.0, 0.5)
+}
+
+test "scrolling to the right moves a zoomed timeline later" {
+  tab = open_tab("/")
+  for _ in 0..3 { tab.click("Zoom in on the timeline") }
+  before = ruler_limit(tab, "min")
+  tab.scroll_by(css("#ruler"), tab.bounding_box(css("#ruler")).width / 4.0, 0.0)
+  expect (ruler_limit(tab, "min") - before).is_near(19.0, 1.0)
+}
