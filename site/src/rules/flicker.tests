@@ -46,3 +46,10 @@ test "the energy given up is each turbine's power for as long as it's off" {
   rotors = [rotor([clip(0, 10), locked(50, 55)]), rotor([clip(5, 7)], power: 2000)]
   expect lost_energy(rotors) == 13_000
 }
+
+test "a clip is credited with the run-down that it saves the next, and not with shared minutes" {
+  homes = [home(0, [(0, 500, 520)]), home(0, [(0, 500, 520), (1, 505, 530)]), home(0, [(1, 0, 9)])]
+  rotors = [rotor([locked(500, 510), clip(510, 520)]), rotor([])]
+  expect spared_by(homes, rotors, 0, 0) == [10, 3, 0]
+  expect spared_by(homes, rotors, 0, 1) == [10, 0, 0]
+}

@@ -79,6 +79,10 @@ pub fn Track.remove(edit self, index: Size) -> ignorable Bool {
 
 pub fn Track.set_locked(edit self, index: Size, is_locked: Bool) {
   require index < @clips.size
+  claim @clips.size == old @clips.size
+  claim every i, clip in old @clips {
+    @clips[i] == if i == index { Clip { ..clip, is_locked } } else { clip }
+  }
 
   @clips[index].is_locked = is_locked
 }
