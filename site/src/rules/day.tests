@@ -3,8 +3,10 @@ import ./sun { date_of }
 import ./track { locked }
 
 fn passes_on(date: Str) -> List<List<(Int, Int, Int)>> {
-  homes = homes_on_open_date(Farm { ..example_farm(), date: date_of(date) })
-  homes.map(home => home.passes.map(pass => (Int(pass.rotor), pass.start, pass.end)))
+  var moor = example_farm()
+  moor.date = date_of(date)
+  homes_on_open_date(moor)
+    .map(home => home.passes.map(pass => (Int(pass.rotor), pass.start, pass.end)))
 }
 
 // These were worked out apart from this code, with NOAA's solar equations and a ray in 3D.

@@ -6,15 +6,16 @@ import ./sun { Location }
 import ./track { Clip, Track }
 
 pub fn example_farm() -> Farm {
-  var moor = Farm {
-    location: Location { latitude: 54.6, longitude: -2.1, clock_offset: 0.0 },
-    date: Date { year: 2027, month: 2, day: 10 },
-  }
-
-  moor.turbines[1] = Turbine { name: "T1", place: at(-420, -170) }
-  moor.turbines[2] = Turbine { name: "T2", place: at(-60, -60), model: :large, run_down: 3 }
-  moor.turbines[3] = Turbine { name: "T3", place: at(250, -230) }
-  moor.turbines[4] = Turbine { name: "T4", place: at(520, -40) }
+  var moor = Farm(
+    Location { latitude: 54.6, longitude: -2.1, clock_offset: 0.0 },
+    Date { year: 2027, month: 2, day: 10 },
+    turbines: [
+      Turbine { name: "T1", place: at(-420, -170) },
+      Turbine { name: "T2", place: at(-60, -60), model: :large, run_down: 3 },
+      Turbine { name: "T3", place: at(250, -230) },
+      Turbine { name: "T4", place: at(520, -40) },
+    ],
+  )
 
   moor.houses[1] = House { name: "Heather Lea", place: at(-800, 130) }
   moor.houses[2] = House { name: "Old Forge", place: at(-560, 330), allowance: 20 }

@@ -49,16 +49,50 @@ pub fn Turbine.tower(self) -> Tower { Tower { ..@model.tower(), place: @place } 
 // Something that stands on the plan, by its id.
 pub type Piece = turbine(Int) | house(Int)
 
-pub data Farm {
+pub type Farm {
+  pub location: Location,
+  pub date: Date,
+  pub wind: Wind = 9,
+  pub readonly turbines: Map<Int, Turbine> = Map(),
+  pub houses: Map<Int, House> = Map(),
+  pub readonly stops: Map<Date, Map<Int, Track>> = Map(),  // By date, and then by the turbine's id.
+}
+  // Ids are used again, so stops that had no turbine would go to the next one that's added.
+  claim every _, tracks in @stops {
+    every id, _ in tracks { @turbines.has(id) }
+  }
+
+pub Farm is Json {
+  is_saved = true
+  version = 2
+
+  // Version 1 could hold stops for a turbine that it lacked. They were never shown or exported.
+  fn upgrade(take old: FarmV1) -> Farm {
+    FarmV1 { location, date, wind, turbines, houses, stops } = take old
+    var kept = stops
+    for _, edit tracks in kept { tracks.retain((id, _) => turbines.has(id)) }
+    kept.retain((_, tracks) => not tracks.is_empty())
+    Farm { location, date, wind, turbines, houses, stops: kept }
+  }
+}
+
+data FarmV1 {
   location: Location,
   date: Date,
   wind: Wind = 9,
   turbines: Map<Int, Turbine> = Map(),
   houses: Map<Int, House> = Map(),
-  stops: Map<Date, Map<Int, Track>> = Map(),  // By date, and then by the turbine's id.
+  stops: Map<Date, Map<Int, Track>> = Map(),
 }
 
-pub Farm is Json
+pub FarmV1 is Json
+
+// The turbines get ids from 1 up.
+pub fn Farm.new(location: Location, date: Date, turbines: [Turbine] = []) -> Farm {
+  var farm = Farm { location, date }
+  for index, turbine in turbines { farm.turbines[index + 1] = turbine }
+  farm
+}
 
 // A turbine's track on the date that's open.
 pub fn Farm.track(self, turbine: Int) -> Track { @track_on(@date, turbine) }
@@ -68,6 +102,7 @@ pub fn Farm.track_on(self, date: Date, turbine: Int) -> Track {
 }
 
 pub fn Farm.set_track(edit self, turbine: Int, take track: Track) {
+  if not @turbines.has(turbine) { return }
   @stops.get_or_insert(@date, Map())[turbine] = track
   @forget_empty_tracks()
 }
@@ -85,9 +120,18 @@ fn Farm.forget_empty_tracks(edit self) {
 }
 
 pub fn Farm.add_turbine(edit self, place: Point) -> Piece {
+  // It takes no other turbine's place, and has no stops on any date.
+  claim result is :turbine(added)
+    and not (old @turbines).has(added)
+    and every date: Date { @track_on(date, added).clips.is_empty() }
+
   id = free_id(@turbines.keys())
   @turbines[id] = Turbine { name: free_name("T", @turbines.values().map(it => "{it.name}")), place }
   :turbine(id)
+}
+
+pub fn Farm.change_turbine(edit self, id: Int, make_change: fn(edit Turbine)) {
+  make_change(edit @turbines[id])
 }
 
 pub fn Farm.add_house(edit self, place: Point) -> Piece {
@@ -131,8 +175,8 @@ pub fn Farm.remove(edit self, piece: Piece) {
   match piece {
     :house(id) => @houses.retain((other, _) => other != id)
     :turbine(id) => {
-      @turbines.retain((other, _) => other != id)
       for _, edit tracks in @stops { tracks.retain((other, _) => other != id) }
+      @turbines.retain((other, _) => other != id)
       @forget_empty_tracks()
     }
   }

@@ -29,3 +29,37 @@ test "power follows the wind, up to the turbine's rating" {
 test "a farm reads back as it was saved" {
   expect json.try_decode<Farm>(json.encode(example_farm())) == example_farm()
 }
+
+// As version 1 wrote it. Turbine 2 has two stops, but isn't there.
+pub const with_stray_stops = """
+  \{"location":\{"latitude":54.6,"longitude":-2.1,"clock_offset":0},"date":"2027-02-10","wind":12,
+  "turbines":[[1,\{"name":"T1","place":\{"east":-420,"north":-170},"model":"small","run_down":3}]],
+  "houses":[[1,\{"name":"Heather Lea","place":\{"east":-800,"north":130},"allowance":25}]],
+  "stops":\{"2027-02-10":[[1,\{"clips":[\{"start":530,"end":550,"is_locked":true}]}],
+  [2,\{"clips":[\{"start":600,"end":630,"is_locked":true}]}]],
+  "2027-03-01":[[2,\{"clips":[\{"start":1,"end":2}]}]]}}
+  """
+
+test "an older farm loses the stops of a turbine that it lacks, and nothing else" {
+  var opened = json.decode<Farm>(with_stray_stops)
+  var expected = Farm(example_farm().location, date_of("2027-02-10"), turbines: [
+    Turbine { ..example_farm().turbines[1], model: :small, run_down: 3 },
+  ])
+  expected.wind = 12
+  expected.houses[1] = House { ..example_farm().houses[1], allowance: 25 }
+  expected.set_track(1, track_of([locked(530, 550)]))
+  expect opened == expected
+  expect opened.add_turbine(middle) == :turbine(2) and opened.track(2).clips.is_empty()
+}
+
+test "a farm of this version isn't read if it has stops for a turbine that it lacks" {
+  saved = json.encode(example_farm())
+  expect json.try_decode<Farm>(saved.replace(`[[1,{"clips"`, `[[4,{"clips"`)) is not none
+  expect json.try_decode<Farm>(saved.replace(`[[1,{"clips"`, `[[5,{"clips"`)) is none
+}
+
+test "a turbine that isn't there can't be given stops" {
+  var moor = example_farm()
+  moor.set_track(5, track_of([clip(1, 2)]))
+  expect moor == example_farm()
+}

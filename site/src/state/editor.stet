@@ -4,7 +4,7 @@ import time { Date }
 import extra/undo
 import ../rules/day
 import ../rules/example { example_farm }
-import ../rules/farm { Farm, Piece }
+import ../rules/farm { Farm, Piece, Turbine }
 import ../rules/sun
 import ../rules/track { Track }
 
@@ -52,6 +52,10 @@ pub fn change(make_change: fn(edit Farm)) -> ignorable Bool {
   true
 }
 
+pub fn change_turbine(id: Int, make_change: fn(edit Turbine)) {
+  change((edit farm) => farm.change_turbine(id, make_change))
+}
+
 // Changes a turbine's track, and leaves the clip at this index selected.
 pub fn change_clip(turbine: Int, index: Size, make_change: fn(edit Track)) {
   change((edit farm) => farm.change_track(turbine, make_change))
@@ -61,7 +65,9 @@ pub fn change_clip(turbine: Int, index: Size, make_change: fn(edit Track)) {
 // This isn't a step for Undo, which goes back to the date on which a change was made.
 pub fn open_date(chosen: Date) {
   cancel_drag()
-  save(Farm { ..@store.value, date: chosen })
+  var opened = copy @store.value
+  opened.date = chosen
+  save(opened)
 }
 
 pub fn undo_step() {

@@ -31,7 +31,7 @@ pub view FileTools() {
     >
       "Download the stops as CSV"
     </menus.MenuItem>
-    <menus.MenuItem on.click={switch_to(Farm { location: editor.location, date: editor.date })}>
+    <menus.MenuItem on.click={switch_to(Farm(editor.location, editor.date))}>
       "Start an empty plan"
     </menus.MenuItem>
     <menus.MenuItem on.click={switch_to(example_farm())}>"Open the example"</menus.MenuItem>

@@ -1,5 +1,7 @@
 import test_tabs { BrowserTab, css, open_tab, wait }
+import ../rules/farm { with_stray_stops }
 import ./summary { figures, flicker_minutes, propose }
+import ./turbine_lane { clips }
 
 with test_tabs
 
@@ -29,6 +31,20 @@ test "a file that isn't a farm changes nothing" {
   open_file(tab, tab.downloads()[0].text().replace(`"allowance":30`, `"allowance":-1`))
   expect tab.is_visible("That isn’t a farm that this page saved, so nothing was changed.")
   expect tab.is_disabled("Undo")
+}
+
+test "a new turbine doesn't get stray stops, from a file or from the browser's storage" {
+  tab = open_tab("/")
+  if each(true, false) {
+    open_file(tab, with_stray_stops)
+  } else {
+    tab.store(:local, "farm", with_stray_stops)
+    tab.reload()
+  }
+
+  tab.press_in("Add turbine", "enter")
+  expect tab.texts(css(".turbine .name")) == ["T1", "T2"]
+  expect clips(tab, "T1") == ["T1 locked stop 08:50–09:10"] and clips(tab, "T2").is_empty()
 }
 
 test "the stops download as a spreadsheet" {

@@ -91,14 +91,14 @@ view TurbineSettings(id: Int, turbine: Turbine) {
       "Name"
       <input
         value={turbine.name}
-        on.change={editor.change((edit farm) => farm.turbines[id].name = copy value)}
+        on.change={editor.change_turbine(id, (edit changed) => changed.name = copy value)}
       />
     </label>
     <label>
       "Size"
       <select
         value={turbine.model}
-        on.change={editor.change((edit farm) => farm.turbines[id].model = value)}
+        on.change={editor.change_turbine(id, (edit changed) => changed.model = value)}
       >
         for model in Model.all { <option value={model.name}>{model.label}</option> }
       </select>
@@ -108,7 +108,7 @@ view TurbineSettings(id: Int, turbine: Turbine) {
       <input
         inputmode="numeric"
         value={turbine.run_down}
-        on.change={editor.change((edit farm) => farm.turbines[id].run_down = value)}
+        on.change={editor.change_turbine(id, (edit changed) => changed.run_down = value)}
       />
     </label>
   </div>
