@@ -3,7 +3,7 @@ import time { Date }
 import ./farm { Farm, House, Turbine }
 import ./shadow { Point }
 import ./sun { Location }
-import ./track { Clip, Track }
+import ./track { Clip }
 
 pub fn example_farm() -> Farm {
   var moor = Farm(
@@ -24,9 +24,8 @@ pub fn example_farm() -> Farm {
   moor.houses[5] = House { name: "Beck Cottage", place: at(900, 230), allowance: 20 }
 
   // This stop has been promised to a neighbor, so the planner has locked it.
-  var promised = Track()
-  promised.add(Clip { start: 8 * 60 + 50, end: 9 * 60 + 10, is_locked: true })
-  moor.set_track(1, promised)
+  moor.change_track(1, (edit track) => _ = track.add(Clip { start: 8 * 60 + 50, end: 9 * 60 + 10 }))
+  moor.set_locked(1, 0, true)
   moor
 }
 

@@ -3,8 +3,9 @@ import json { Json }
 import time { Date }
 import ./flicker { Allowance, Kilowatts, RunDown }
 import ./shadow { Point, Tower }
+import ./stops { Stops, clips_on, keeps_locks, put_track, tidy }
 import ./sun { Location }
-import ./track { Track }
+import ./track { Clip, Track }
 
 pub table Model | label: Str | rated: Kilowatts | hub_height: Int | blade_length: Int {
   small         | "0.85 MW"  | 850              | 65              | 26
@@ -55,12 +56,14 @@ pub type Farm {
   pub wind: Wind = 9,
   pub readonly turbines: Map<Int, Turbine> = Map(),
   pub houses: Map<Int, House> = Map(),
-  pub readonly stops: Map<Date, Map<Int, Track>> = Map(),  // By date, and then by the turbine's id.
+  pub readonly stops: Stops = Map(),
 }
   // Ids are used again, so stops that had no turbine would go to the next one that's added.
   claim every _, tracks in @stops {
     every id, _ in tracks { @turbines.has(id) }
   }
+  // A locked stop stays as it is until it's unlocked, or its turbine is removed.
+  claim every method except [set_locked, remove] { keeps_locks(old @stops, @stops) }
 
 pub Farm is Json {
   is_saved = true
@@ -68,10 +71,9 @@ pub Farm is Json {
 
   // Version 1 could hold stops for a turbine that it lacked. They were never shown or exported.
   fn upgrade(take old: FarmV1) -> Farm {
-    FarmV1 { location, date, wind, turbines, houses, stops } = take old
-    var kept = stops
-    for _, edit tracks in kept { tracks.retain((id, _) => turbines.has(id)) }
-    kept.retain((_, tracks) => not tracks.is_empty())
+    FarmV1 { location, date, wind, turbines, houses, stops: all } = take old
+    var kept = all
+    tidy(edit kept, turbines.keys())
     Farm { location, date, wind, turbines, houses, stops: kept }
   }
 }
@@ -94,29 +96,89 @@ pub fn Farm.new(location: Location, date: Date, turbines: [Turbine] = []) -> Far
   farm
 }
 
+// The site, the turbines and the houses are the same, and so are the stops of the other dates.
+pub spec fn only_open_stops_differ(before: Farm, after: Farm) -> Bool {
+  identical(after.location, before.location)
+    and after.date == before.date
+    and after.wind == before.wind
+    and identical(after.turbines, before.turbines)
+    and identical(after.houses, before.houses)
+    and every date: Date {
+      every id: Int {
+        date == before.date or clips_on(after.stops, date, id) == clips_on(before.stops, date, id)
+      }
+    }
+}
+
+pub spec fn only_track_differs(before: Farm, after: Farm, turbine: Int) -> Bool {
+  only_open_stops_differ(before, after) and every id: Int {
+    id == turbine
+      or clips_on(after.stops, before.date, id) == clips_on(before.stops, before.date, id)
+  }
+}
+
 // A turbine's track on the date that's open.
 pub fn Farm.track(self, turbine: Int) -> Track { @track_on(@date, turbine) }
 
 pub fn Farm.track_on(self, date: Date, turbine: Int) -> Track {
+  claim result.clips == clips_on(@stops, date, turbine)
+
   @stops.get(date)?.get(turbine) else Track()
 }
 
-pub fn Farm.set_track(edit self, turbine: Int, take track: Track) {
-  if not @turbines.has(turbine) { return }
-  @stops.get_or_insert(@date, Map())[turbine] = track
-  @forget_empty_tracks()
+// Returns false if there's no such turbine, or if the track's locked clips aren't those that it
+// has.
+pub fn Farm.set_track(edit self, turbine: Int, take track: Track) -> ignorable Bool {
+  claim result
+    == (@turbines.has(turbine)
+      and (old track).clips.filter(clip => clip.is_locked)
+        == clips_on(old @stops, @date, turbine).filter(clip => clip.is_locked))
+  claim if result {
+    clips_on(@stops, @date, turbine) == (old track).clips
+  } else {
+    identical(self, old self)
+  }
+
+  claim only_track_differs(old self, self, turbine)
+
+  if not @turbines.has(turbine) { return false }
+  if track.locked_clips() != @track(turbine).locked_clips() { return false }
+  put_track(edit @stops, @date, turbine, track)
+  tidy(edit @stops, @turbines.keys())
+  true
 }
 
+// This can't lock or unlock a clip, or touch one that's locked.
 pub fn Farm.change_track(edit self, turbine: Int, make_change: fn(edit Track)) {
+  claim only_track_differs(old self, self, turbine)
+
   var track = @track(turbine)
   make_change(edit track)
   @set_track(turbine, track)
 }
 
-// A farm whose stops have all been removed is then equal to one that never had any.
-fn Farm.forget_empty_tracks(edit self) {
-  for _, edit tracks in @stops { tracks.retain((_, track) => not track.clips.is_empty()) }
-  @stops.retain((_, tracks) => not tracks.is_empty())
+pub fn Farm.set_locked(edit self, turbine: Int, index: Size, is_locked: Bool) {
+  claim only_track_differs(old self, self, turbine)
+  claim clips_on(@stops, @date, turbine).size == clips_on(old @stops, @date, turbine).size
+  claim every i, clip in clips_on(old @stops, @date, turbine) {
+    clips_on(@stops, @date, turbine)[i]
+      == if i == index { Clip { ..clip, is_locked } } else { clip }
+  }
+
+  var track = @track(turbine)
+  track.set_locked(index, is_locked)
+  put_track(edit @stops, @date, turbine, track)
+  tidy(edit @stops, @turbines.keys())
+}
+
+// Removes the unlocked stops of the date that's open.
+pub fn Farm.clear_unlocked(edit self) {
+  claim only_open_stops_differ(old self, self)
+  claim every id: Int {
+    clips_on(@stops, @date, id) == clips_on(old @stops, @date, id).filter(clip => clip.is_locked)
+  }
+
+  for id in @turbines.keys() { @set_track(id, @track(id).without_unlocked()) }
 }
 
 pub fn Farm.add_turbine(edit self, place: Point) -> Piece {
@@ -172,12 +234,18 @@ pub fn Farm.move(edit self, piece: Piece, place: Point) {
 
 // A turbine's stops go with it, on every date.
 pub fn Farm.remove(edit self, piece: Piece) {
+  claim every date: Date {
+    every id: Int {
+      clips_on(@stops, date, id)
+        == if piece == :turbine(id) { [] } else { clips_on(old @stops, date, id) }
+    }
+  }
+
   match piece {
     :house(id) => @houses.retain((other, _) => other != id)
     :turbine(id) => {
-      for _, edit tracks in @stops { tracks.retain((other, _) => other != id) }
       @turbines.retain((other, _) => other != id)
-      @forget_empty_tracks()
+      tidy(edit @stops, @turbines.keys())
     }
   }
 }

@@ -47,7 +47,8 @@ test "an older farm loses the stops of a turbine that it lacks, and nothing else
   ])
   expected.wind = 12
   expected.houses[1] = House { ..example_farm().houses[1], allowance: 25 }
-  expected.set_track(1, track_of([locked(530, 550)]))
+  expected.set_track(1, track_of([clip(530, 550)]))
+  expected.set_locked(1, 0, true)
   expect opened == expected
   expect opened.add_turbine(middle) == :turbine(2) and opened.track(2).clips.is_empty()
 }
@@ -62,4 +63,33 @@ test "a turbine that isn't there can't be given stops" {
   var moor = example_farm()
   moor.set_track(5, track_of([clip(1, 2)]))
   expect moor == example_farm()
+}
+
+test "a track isn't stored if it drops, moves, unlocks or adds a locked stop" {
+  var moor = example_farm()
+  refused: List<List<Clip>> = [
+    [],
+    [locked(530, 551)],
+    [clip(530, 550)],
+    [locked(530, 550), locked(1, 2)],
+  ]
+  for clips in refused { expect not moor.set_track(1, track_of(clips)) }
+
+  moor.change_track(1, (edit track) => track = Track())
+  expect moor == example_farm()
+  expect moor.set_track(1, track_of([clip(1, 2), locked(530, 550)]))
+  expect moor.track(1).clips == [clip(1, 2), locked(530, 550)]
+}
+
+test "clearing leaves the locked stops, and the other dates" {
+  var moor = example_farm()
+  first_date = moor.date
+  moor.date = date_of("2027-02-11")
+  moor.set_track(2, track_of([clip(5, 9)]))
+  moor.date = first_date
+  before = copy moor
+  moor.set_track(1, track_of([clip(1, 2), locked(530, 550)]))
+  moor.set_track(2, track_of([clip(3, 4)]))
+  moor.clear_unlocked()
+  expect moor == before
 }

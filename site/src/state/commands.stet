@@ -17,11 +17,7 @@ pub action propose() {
   }
 }
 
-pub fn clear_unlocked() {
-  editor.change((edit farm) => {
-    for id in farm.turbines.keys() { farm.set_track(id, farm.track(id).without_unlocked()) }
-  })
-}
+pub fn clear_unlocked() { editor.change((edit farm) => farm.clear_unlocked()) }
 
 pub fn remove_piece(piece: Piece) { editor.change((edit farm) => farm.remove(piece)) }
 
@@ -55,11 +51,11 @@ pub fn edge_of(turbine: Int, grip: Grip) -> Int {
 }
 
 pub fn toggle_lock(turbine: Int, index: Size) {
-  editor.change_clip(
-    turbine,
-    index,
-    (edit track) => track.set_locked(index, not track.clips[index].is_locked),
-  )
+  editor.change((edit farm) => {
+    farm.set_locked(turbine, index, not farm.track(turbine).clips[index].is_locked)
+  })
+
+  editor.select(:clip(turbine, index))
 }
 
 pub fn remove_stop(turbine: Int, index: Size) {
