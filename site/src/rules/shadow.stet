@@ -49,9 +49,23 @@ pub fn Point.distance_to(self, other: Point) -> F64 {
   F64(other.east - @east).hypot(F64(other.north - @north))
 }
 
+// Whether the blades' shadow is on a house in this light. The proofs take this as given, and only
+// tests say that the geometry is right.
+pub spec fn falls_on(tower: Tower, house: Point, light: Light?) -> Bool {
+  not (tower.place.distance_to(house) > tower.reach())
+    and light is some(ray)
+    and tower.shades(F64(house.east - tower.place.east), F64(house.north - tower.place.north), ray)
+}
+
+pub spec fn is_in_runs(found: [(Int, Int)], at: Int) -> Bool {
+  any run in found { run.0 <= at < run.1 }
+}
+
 // The stretches of the day, each a start and an end, in which the blades' shadow is on a house.
 // `lights` has the light of each minute.
 pub fn Tower.crossings(self, house: Point, lights: [Light?]) -> List<(Int, Int)> {
+  claim every minute, light in lights { is_in_runs(result, minute) == falls_on(self, house, light) }
+
   if @place.distance_to(house) > @reach() { return [] }
   (east, north) = (F64(house.east - @place.east), F64(house.north - @place.north))
   runs(lights.size, minute => lights[minute] is some(light) and @shades(east, north, light))
@@ -66,9 +80,14 @@ fn Tower.shades(self, east: F64, north: F64, light: Light) -> Bool {
 }
 
 // The stretches of numbers below `count` that pass a test, each as a start and an end.
-pub fn runs(count: Int, passes: fn(Int) -> Bool) -> List<(Int, Int)> {
+pub fn runs(count: Int, passes: pure fn(Int) -> Bool) -> List<(Int, Int)> {
+  claim every at: Int { is_in_runs(result, at) == (0 <= at < count and passes(at)) }
+
   var found = List<(Int, Int)>()
   for at in 0..count {
+    invariant every run in found { 0 <= run.0 < run.1 <= at }
+    invariant every done in 0..at { is_in_runs(found, done) == passes(done) }
+
     if not passes(at) { continue }
     if found.last() is some((_, end)) and end == at {
       found[found.size - 1].1 = at + 1

@@ -37,6 +37,9 @@ pub fn at(location: Location, date: Date, minute: Int) -> Sun {
 
 // The sun in each minute of a day.
 pub fn path(location: Location, date: Date) -> List<Sun> {
+  claim result.size == minutes_in_day
+  claim every minute, sun in result { identical(sun, at(location, date, minute)) }
+
   List.filled_by(minutes_in_day, minute => at(location, date, minute))
 }
 

@@ -1,7 +1,6 @@
 // A home's row of the timeline, which shows when it gets flicker and when the stops spare it.
+import ../rules/bands
 import ../rules/flicker { Home }
-import ../rules/shadow { runs }
-import ../rules/track { minutes_in_day }
 import ../rules/wording { times }
 import ../state/editor
 import ./lane { Row, Stretch, scrub_to }
@@ -9,11 +8,8 @@ import ./lane { Row, Stretch, scrub_to }
 pub view HomeLane(name: Str, home: Home) {
   var is_scrubbing = false
 
-  live flickers = runs(minutes_in_day, minute => home.flickers(editor.rotors, minute))
-  live spared = runs(
-    minutes_in_day,
-    minute => home.is_shaded(minute) and not home.flickers(editor.rotors, minute),
-  )
+  live flickers = bands.flickering(home, editor.rotors)
+  live spared = bands.spared(home, editor.rotors)
 
   <Row>
     view heading() { <span class="name">{name}</span> }

@@ -1,8 +1,8 @@
 // A turbine's row of the timeline, where its stop clips are drawn, moved and trimmed.
 import icons { Icon }
+import ../rules/bands
 import ../rules/flicker { Rotor }
-import ../rules/shadow { runs }
-import ../rules/track { Clip, minutes_in_day }
+import ../rules/track { Clip }
 import ../rules/trimming { Grip, Part, grip_at }
 import ../rules/wording { times }
 import ../state/commands
@@ -17,9 +17,8 @@ pub view TurbineLane(id: Int, rotor_index: Size, name: Str, rotor: Rotor) {
   var press: Press? = none
   var hovered: Part? = none
 
-  live passes = editor.homes.flat_map(home => home.passes.filter(pass => pass.rotor == rotor_index))
-  live on_homes = runs(minutes_in_day, minute => @passes.any(pass => pass.covers(minute)))
-  live slowing = runs(minutes_in_day, minute => rotor.motion(minute) == :slowing)
+  live on_homes = bands.on_homes(editor.homes, rotor_index)
+  live slowing = bands.slowing(rotor)
 
   fn begin(event: PointerEvent) {
     if event.button != 0 { return }
