@@ -1,12 +1,81 @@
 // Turns a farm into the rotors and homes that the rules of flicker.stet work on. Both lists are in
 // the farm's order.
-import ./farm { Farm, House, Turbine }
-import ./flicker { Home, Pass, Rotor }
-import ./proposal
-import ./shadow { light_of }
+import ./curfew { without_unlocked }
+import ./farm { Farm, House, Turbine, only_open_stops_differ }
+import ./flicker { Home, Pass, Rotor, disturbed_minutes, is_disturbed, is_moving, price }
+import ./proposal { keeps_allowances }
+import ./shadow { Light, falls_on, is_in_runs, light_of }
+import ./stops { clips_on, keeps_locks }
 import ./sun { Sun }
+import ./track { minutes_in_day }
+
+part proofs/day
+
+// The brief's rules again, for the farm as it's stored, with no rotors, passes or indexes. A house
+// gets flicker if some turbine shades it, and was switched on at any time during its last run-down.
+pub spec fn gets_flicker(farm: Farm, house: House, minute: Int) -> Bool {
+  any id, turbine in farm.turbines {
+    falls_on(turbine.tower(), house.place, light_of(sun.at(farm.location, farm.date, minute)))
+      and any earlier in minute - turbine.run_down..=minute {
+        every clip in clips_on(farm.stops, farm.date, id) {
+          earlier < clip.start or clip.end <= earlier
+        }
+      }
+  }
+}
+
+pub spec fn flicker_at(farm: Farm, house: House) -> Int {
+  range_list(0, minutes_in_day).count(minute => gets_flicker(farm, house, minute))
+}
+
+pub spec fn is_within_allowances(farm: Farm) -> Bool {
+  every _, house in farm.houses { flicker_at(farm, house) <= house.allowance }
+}
+
+// In kilowatt-minutes, on the date that's open.
+pub spec fn energy_given_up(farm: Farm) -> Int {
+  farm.turbines.entry_list().sum(
+    entry => entry.value.model.power(farm.wind)
+      * clips_on(farm.stops, farm.date, entry.key).sum(clip => clip.end - clip.start)
+  )
+}
+
+pub spec fn are_rotors_of(farm: Farm, rotors: [Rotor]) -> Bool {
+  rotors.size == farm.turbines.size and every i, rotor in rotors {
+    rotor.power == farm.turbines.value_at(i).model.power(farm.wind)
+      and rotor.run_down == farm.turbines.value_at(i).run_down
+      and rotor.track.clips == clips_on(farm.stops, farm.date, farm.turbines.key_at(i))
+  }
+}
+
+spec fn has_pass(passes: [Pass], rotor: Int, minute: Int) -> Bool {
+  any pass in passes { pass.rotor == rotor and pass.start <= minute < pass.end }
+}
+
+// Whether a home has this house's allowance, and just the shadows that these turbines cast on it.
+pub spec fn is_home_of(home: Home, house: House, turbines: [Turbine], lights: [Light?]) -> Bool {
+  home.allowance == house.allowance
+    and (every pass in home.passes { pass.rotor < turbines.size })
+    and every rotor, turbine in turbines {
+      every minute, light in lights {
+        has_pass(home.passes, rotor, minute) == falls_on(turbine.tower(), house.place, light)
+      }
+    }
+}
+
+spec fn lights_of(farm: Farm) -> [Light?] {
+  range_list(0, minutes_in_day).map(minute => light_of(sun.at(farm.location, farm.date, minute)))
+}
+
+pub spec fn are_homes_of(farm: Farm, homes: [Home]) -> Bool {
+  homes.size == farm.houses.size and every i, home in homes {
+    is_home_of(home, farm.houses.value_at(i), farm.turbines.values(), lights_of(farm))
+  }
+}
 
 pub fn rotors_of(farm: Farm) -> List<Rotor> {
+  claim are_rotors_of(farm, result)
+
   farm.turbines.map((id, turbine) => Rotor {
     power: turbine.model.power(farm.wind),
     run_down: turbine.run_down,
@@ -15,25 +84,81 @@ pub fn rotors_of(farm: Farm) -> List<Rotor> {
 }
 
 pub fn homes_of(turbines: [Turbine], houses: [House], suns: [Sun]) -> List<Home> {
+  claim result.size == houses.size
+  claim every i, house in houses { is_home_of(result[i], house, turbines, suns.map(light_of)) }
+
   lights = suns.map(light_of)
-  houses.map(house => {
-    var passes = List<Pass>()
-    for rotor, turbine in turbines {
-      for (start, end) in turbine.tower().crossings(house.place, lights) {
-        passes.push(Pass { rotor, start, end })
+  houses.map(house => home_of(turbines, house, lights))
+}
+
+fn home_of(turbines: [Turbine], house: House, lights: [Light?]) -> Home {
+  claim is_home_of(result, house, turbines, lights)
+
+  var passes = List<Pass>()
+  for rotor, turbine in turbines {
+    invariant every pass in passes { pass.rotor < rotor }
+    invariant every done in 0..rotor {
+      every minute, light in lights {
+        has_pass(passes, done, minute) == falls_on(turbines[done].tower(), house.place, light)
       }
     }
 
-    Home { allowance: house.allowance, passes }
-  })
+    passes += turbine.tower()
+      .crossings(house.place, lights)
+      .map(((start, end)) => Pass { rotor, start, end })
+  }
+
+  Home { allowance: house.allowance, passes }
 }
 
 pub fn homes_on_open_date(farm: Farm) -> List<Home> {
+  claim are_homes_of(farm, result)
+
   homes_of(farm.turbines.values(), farm.houses.values(), sun.path(farm.location, farm.date))
 }
 
 // Replaces the unlocked stops of the date that's open.
 pub fn propose_stops(edit farm: Farm) {
-  proposed = proposal.propose(homes_on_open_date(farm), rotors_of(farm))
-  for index, id in farm.turbines.keys() { farm.set_track(id, proposed[index].track) }
+  claim is_within_allowances(farm)
+  claim keeps_locks(old farm.stops, farm.stops)
+  claim only_open_stops_differ(old farm, farm)
+
+  // If the stops already kept every allowance, the new ones cost no more.
+  claim if is_within_allowances(old farm) { energy_given_up(farm) <= energy_given_up(old farm) }
+
+  // No turbine is stopped for nothing, when the locked stops are enough.
+  claim if keeps_allowances(homes_on_open_date(old farm), without_unlocked(rotors_of(old farm))) {
+    every id, _ in farm.turbines {
+      every clip in clips_on(farm.stops, farm.date, id) { clip.is_locked }
+    }
+  }
+
+  (homes, rotors) = (homes_on_open_date(farm), rotors_of(farm))
+  proof judged_alike(farm, homes, rotors)
+  proposed = proposal.propose(homes, rotors)
+  store_tracks(edit farm, proposed)
+  proof judged_alike(farm, homes, proposed)
+}
+
+fn store_tracks(edit farm: Farm, rotors: [Rotor]) {
+  proved require rotors.size == farm.turbines.size and every i, rotor in rotors {
+    rotor.track.clips.filter(clip => clip.is_locked)
+      == clips_on(farm.stops, farm.date, farm.turbines.key_at(i)).filter(clip => clip.is_locked)
+  }
+
+  claim keeps_locks(old farm.stops, farm.stops)
+  claim only_open_stops_differ(old farm, farm)
+  claim every i, rotor in rotors {
+    clips_on(farm.stops, farm.date, farm.turbines.key_at(i)) == rotor.track.clips
+  }
+
+  for index, id in farm.turbines.keys() {
+    invariant keeps_locks(old farm.stops, farm.stops)
+    invariant only_open_stops_differ(old farm, farm)
+    invariant every i in 0..index {
+      clips_on(farm.stops, farm.date, farm.turbines.key_at(i)) == rotors[i].track.clips
+    }
+
+    farm.set_track(id, rotors[index].track)
+  }
 }

@@ -1,6 +1,6 @@
 import ./example { example_farm }
 import ./sun { date_of }
-import ./track { locked }
+import ./track { clip, locked, track_of }
 
 fn passes_on(date: Str) -> List<List<(Int, Int, Int)>> {
   var moor = example_farm()
@@ -30,4 +30,28 @@ test "a proposal goes to the right turbines after one has been removed" {
   expect flicker.are_all_within(homes_on_open_date(moor), rotors_of(moor))
   expect moor.track(1).clips == [locked(530, 550)]
   expect moor.track(2).clips.is_empty() and not moor.track(4).clips.is_empty()
+}
+
+test "a proposal follows the turbines' ids, in whatever order they were added" {
+  var moor = example_farm()
+  first = copy moor.turbines[1]
+  moor.remove(:turbine(1))
+  expect moor.add_turbine(first.place) == :turbine(1) and moor.turbines.keys() == [2, 3, 4, 1]
+  moor.houses[1].allowance = 0
+  propose_stops(edit moor)
+  expect moor.track(1).clips == [clip(507, 555)]
+}
+
+test "a proposal changes nothing but the unlocked stops of its own date" {
+  var moor = example_farm()
+  moor.set_track(3, track_of([clip(100, 200)]))
+  moor.date = date_of("2027-12-21")
+  moor.set_track(4, track_of([clip(100, 200)]))
+  before = copy moor
+  propose_stops(edit moor)
+  expect not moor.track(4).is_off(150) and not moor.track(4).clips.is_empty()
+
+  moor.clear_unlocked()
+  moor.set_track(4, track_of([clip(100, 200)]))
+  expect moor == before
 }
