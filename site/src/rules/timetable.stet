@@ -2,34 +2,37 @@
 import csv
 import time { Date }
 import ./farm { Farm }
+import ./outages
 import ./track { minutes_in_day }
 import ./wording { clock }
 
 pub fn to_csv(farm: Farm) -> Text {
   var out = csv.Writer.for_people(',')
   out.write_row(["Turbine", "Switch off", "Switch on", "Minutes", "Locked", "kWh given up"])
-  for date in farm.stops.keys().sorted() {
-    stops =
-      farm.turbines.keys().flat_map(id => farm.track_on(date, id).clips.map(clip => (id, clip)))
-    for (id, clip) in stops.sorted_by(stop => stop.1.start) {
-      turbine = farm.turbines[id]
-      energy = F64(turbine.model.power(farm.wind) * clip.minutes()) / 60.0
-      locked = if clip.is_locked { "yes" } else { "no" }
-      out.write_row([
-        turbine.name,
-        moment(date, clip.start),
-        moment(date, clip.end),
-        "{clip.minutes()}",
-        locked,
-        energy.to_fixed(1),
-      ])
-    }
+  rows = farm.turbines.keys().flat_map(id => outages.of_turbine(farm, id).map(it => (id, it)))
+  for (id, outage) in rows.sorted_by(row => row.1.start) {
+    (turbine, minutes) = (farm.turbines[id], outage.end - outage.start)
+    energy = F64(turbine.model.power(farm.wind) * minutes) / 60.0
+    locked = if outage.is_locked { "yes" } else { "no" }
+    out.write_row([
+      turbine.name,
+      moment(outage.start),
+      moment(outage.end),
+      "{minutes}",
+      locked,
+      energy.to_fixed(1),
+    ])
   }
 
   out.take_text()
 }
 
-// A stop that begins or ends past midnight is written with the date that it's really on.
-fn moment(date: Date, minute: Int) -> Text {
-  "{date.plus_days(minute.floor_div(minutes_in_day)) else date} {clock(minute.floor_mod(minutes_in_day))}"
+const first_day = Date { year: 0, month: 1, day: 1 }.day_number()
+const last_day = Date { year: 9999, month: 12, day: 31 }.day_number()
+
+// A stop that begins or ends past midnight is written with the date that it's really on, if the
+// calendar has that date.
+fn moment(minute: Int) -> Text {
+  day = minute.floor_div(minutes_in_day).clamp(first_day, last_day)
+  "{Date.from_day_number(day)} {clock(minute - day * minutes_in_day)}"
 }

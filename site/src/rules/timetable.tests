@@ -1,5 +1,8 @@
+import ./day
 import ./example { example_farm }
-import ./sun { date_of }
+import ./farm { House, Turbine }
+import ./shadow { Point }
+import ./sun { Location, date_of }
 import ./track { clip, track_of }
 
 test "the stops are listed in order of time, whichever turbine and date they're on" {
@@ -14,4 +17,46 @@ test "the stops are listed in order of time, whichever turbine and date they're 
     "T1,2027-02-10 08:50,2027-02-10 09:10,20,yes,413.3",
     "T2,2027-02-10 15:00,2027-02-10 15:30,30,no,1302.0",
   ]
+}
+
+test "stops of two dates that overlap are one row, and those that only touch are two" {
+  var moor = example_farm()
+  moor.date = date_of("2027-03-02")
+  for id in [2, 3, 4] { moor.set_track(id, track_of([clip(-6, 4)])) }
+  moor.date = date_of("2027-03-01")
+  moor.set_track(2, track_of([clip(1420, 1436), clip(1437, 1438)]))
+  moor.set_locked(2, 1, true)
+  moor.set_track(3, track_of([clip(1430, 1434)]))
+  expect to_csv(moor).lines()[2..] == [
+    "T2,2027-03-01 23:40,2027-03-02 00:04,24,yes,1041.6",
+    "T3,2027-03-01 23:50,2027-03-01 23:54,4,no,82.7",
+    "T3,2027-03-01 23:54,2027-03-02 00:04,10,no,206.7",
+    "T4,2027-03-01 23:54,2027-03-02 00:04,10,no,206.7",
+  ]
+}
+
+test "under a midnight sun, two dates' proposals make one stop across midnight" {
+  var arctic = Farm(
+    Location { latitude: 78.2, longitude: 15.6, clock_offset: 1.0 },
+    date_of("2027-06-21"),
+    turbines: [Turbine { name: "T1", place: Point { east: 0, north: 0 } }],
+  )
+  arctic.houses[1] = House { name: "Hut", place: Point { east: 0, north: -390 }, allowance: 0 }
+  day.propose_stops(edit arctic)
+  arctic.date = date_of("2027-06-22")
+  day.propose_stops(edit arctic)
+  expect arctic.track_on(date_of("2027-06-21"), 1).clips == [clip(-2, 31), clip(1406, 1440)]
+  expect arctic.track(1).clips == [clip(-2, 31), clip(1406, 1440)]
+  expect to_csv(arctic).lines()[1..] == [
+    "T1,2027-06-20 23:58,2027-06-21 00:31,33,no,682.0",
+    "T1,2027-06-21 23:26,2027-06-22 00:31,65,no,1343.3",
+    "T1,2027-06-22 23:26,2027-06-23 00:00,34,no,702.7",
+  ]
+}
+
+test "a stop may last to the end of the calendar" {
+  var moor = example_farm()
+  moor.date = date_of("9999-12-31")
+  moor.set_track(1, track_of([clip(1430, 1440)]))
+  expect to_csv(moor).lines()[2] == "T1,9999-12-31 23:50,9999-12-31 24:00,10,no,206.7"
 }

@@ -1,0 +1,119 @@
+// One turbine's stops on all dates, as whoever runs it has to carry them out. Each date is planned
+// by itself, so a stop that begins before midnight may overlap one of the date before. Switching
+// the turbine on at the end of one of those would undo the other, so they become one outage.
+import time { Date }
+import ./farm { Farm }
+import ./stops { clips_on }
+import ./track { Clip, minutes_in_day }
+
+// The minutes count from the start of 1970, on the site's clock.
+pub data Outage { start: Int, end: Int, is_locked: Bool } where start < end
+
+pub spec fn midnight(date: Date) -> Int { date.day_number() * minutes_in_day }
+
+pub spec fn are_in_turn(outages: [Outage]) -> Bool {
+  every later in 0..outages.size {
+    every earlier in 0..later { outages[earlier].end <= outages[later].start }
+  }
+}
+
+// Whether one outage lasts right through these minutes, and is locked if they are.
+pub spec fn is_carried_out(outages: [Outage], start: Int, end: Int, is_locked: Bool) -> Bool {
+  any outage in outages {
+    outage.start <= start and end <= outage.end and (outage.is_locked or not is_locked)
+  }
+}
+
+pub spec fn is_out(outages: [Outage], minute: Int) -> Bool {
+  any outage in outages { outage.start <= minute < outage.end }
+}
+
+pub spec fn is_planned(farm: Farm, id: Int, minute: Int) -> Bool {
+  any date, _ in farm.stops {
+    any clip in clips_on(farm.stops, date, id) { clip.start <= minute - midnight(date) < clip.end }
+  }
+}
+
+pub fn of_turbine(farm: Farm, id: Int) -> List<Outage> {
+  claim are_in_turn(result)
+
+  // The turbine is never switched on in the middle of a stop.
+  claim every date, _ in farm.stops {
+    every clip in clips_on(farm.stops, date, id) {
+      is_carried_out(result, midnight(date) + clip.start, midnight(date) + clip.end, clip.is_locked)
+    }
+  }
+
+  // Nor is it off in a minute for which no stop was planned.
+  claim every minute: Int {
+    if is_out(result, minute) { is_planned(farm, id, minute) }
+  }
+
+  join_overlaps(planned_for(farm, id).sorted_by(outage => outage.start))
+}
+
+fn planned_for(farm: Farm, id: Int) -> List<Outage> {
+  claim every date, _ in farm.stops {
+    every clip in clips_on(farm.stops, date, id) { result.has(dated(date, clip)) }
+  }
+
+  claim every outage in result {
+    every minute in outage.start..outage.end { is_planned(farm, id, minute) }
+  }
+
+  var planned = List<Outage>()
+  for date, _ in farm.stops {
+    invariant every outage in planned {
+      every minute in outage.start..outage.end { is_planned(farm, id, minute) }
+    }
+
+    planned += farm.track_on(date, id).clips.map(clip => dated(date, clip))
+  }
+
+  planned
+}
+
+fn dated(date: Date, clip: Clip) -> Outage {
+  from = Int(date.day_number()) * minutes_in_day
+  Outage { start: from + clip.start, end: from + clip.end, is_locked: clip.is_locked }
+}
+
+fn join_overlaps(planned: [Outage]) -> List<Outage> {
+  proved require every later in 0..planned.size {
+    every earlier in 0..later { planned[earlier].start <= planned[later].start }
+  }
+
+  claim are_in_turn(result)
+  claim every stop in planned { is_carried_out(result, stop.start, stop.end, stop.is_locked) }
+  claim every minute: Int {
+    if is_out(result, minute) { is_out(planned, minute) }
+  }
+
+  var joined = List<Outage>()
+  for at, next in planned {
+    invariant are_in_turn(joined)
+    invariant every outage in joined {
+      every stop in planned[at..] { outage.start <= stop.start }
+    }
+
+    invariant every stop in planned[..at] {
+      is_carried_out(joined, stop.start, stop.end, stop.is_locked)
+    }
+
+    invariant every minute: Int {
+      if is_out(joined, minute) { is_out(planned, minute) }
+    }
+
+    if joined.last() is some(last) and next.start < last.end {
+      joined[joined.size - 1] = Outage {
+        start: last.start,
+        end: max(last.end, next.end),
+        is_locked: last.is_locked or next.is_locked,
+      }
+    } else {
+      joined.push(next)
+    }
+  }
+
+  joined
+}
