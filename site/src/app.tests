@@ -1,9 +1,6 @@
 import json
-import random
 import test_tabs { css, open_tab }
-import ./rules/example { example_farm }
-import ./rules/farm { Farm }
-import ./rules/shadow { Point }
+import ./rules/example { large_farm }
 import ./views/summary { propose }
 
 test "the plan opens with three homes in flickering shadow" with test_tabs {
@@ -29,19 +26,6 @@ test "the page fits a phone" with test_tabs {
 test "random use doesn't break the page" with test_tabs {
   set_time_limit(120s)
   open_tab("/").run_random_steps(150)
-}
-
-fn large_farm() -> Farm {
-  var large = example_farm(), rng = random.new(1)
-  for i in 0..16 {
-    _ = large.add_turbine(Point { east: i % 4 * 500 - 750, north: -400 - i / 4 * 300 })
-  }
-
-  for _ in 0..35 {
-    _ = large.add_house(Point { east: rng.between(-1500, 1500), north: rng.between(-900, 500) })
-  }
-
-  large
 }
 
 test "a farm of 20 turbines and 40 homes gets its proposal" with test_tabs {
