@@ -93,3 +93,26 @@ test "clearing leaves the locked stops, and the other dates" {
   moor.clear_unlocked()
   expect moor == before
 }
+
+test "any farm reads back as it was saved" (
+  location: Location,
+  wind: Wind,
+  turbines: [Turbine],
+  houses: Map<Int, House>,
+  planned: [(Date, Size, Clip)],
+) {
+  var farm = Farm(location, date_of("2027-02-10"), turbines: turbines)
+  farm.wind = wind
+  farm.houses = houses
+  for (date, which, stop) in planned {
+    id = which % max(turbines.size, 1) + 1
+    farm.date = date
+    farm.change_track(id, (edit track) => _ = track.add(clip(stop.start, stop.end)))
+    if stop.is_locked and farm.track(id).clips.size > 0 { farm.set_locked(id, 0, true) }
+  }
+
+  reopened = json.decode<Farm>(json.encode(farm))
+  expect reopened == farm
+  expect reopened.turbines.keys() == farm.turbines.keys()
+    and reopened.houses.keys() == houses.keys()
+}

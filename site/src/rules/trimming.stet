@@ -35,6 +35,8 @@ fn room_around(track: Track, start: Int, end: Int) -> (Int, Int) {
 
 // Moves a part of a clip by some minutes. The clip stays at least a minute long.
 pub fn drag(edit track: Track, grip: Grip, minutes: Int) {
+  claim track.locked_clips() == old track.locked_clips()
+  claim track.clips.size == old track.clips.size
   claim every i, clip in old track.clips {
     if clip.is_locked or i != grip.index { track.clips[i] == clip }
   }
@@ -54,6 +56,16 @@ pub fn drag(edit track: Track, grip: Grip, minutes: Int) {
 // Adds a clip that reaches from `anchor` toward `to`, which may be earlier. Returns false if
 // there's no room.
 pub fn draw(edit track: Track, anchor: Int, to: Int) -> ignorable Bool {
+  claim if result {
+    track.clips.last() is some(drawn)
+      and track.clips == old track.clips + [drawn]
+      and not drawn.is_locked
+      and min(anchor, to) <= drawn.start
+      and drawn.end <= max(anchor, to)
+  } else {
+    track.clips == old track.clips
+  }
+
   (low, high) = room_around(track, anchor, anchor)
   (start, end) = (max(min(anchor, to), low), min(max(anchor, to), high))
   start < end and track.add(Clip { start, end })

@@ -1,4 +1,10 @@
+import json
 import test_tabs { BrowserTab, css, open_tab, wait }
+import ../rules/day
+import ../rules/example { example_farm }
+import ../rules/farm { Farm }
+import ../rules/sun { date_of }
+import ../rules/track { clip, track_of }
 
 with test_tabs
 
@@ -49,6 +55,41 @@ test "a proposal brings every home within its allowance, and can be undone" {
 
   tab.click("Clear unlocked")
   expect figures(tab)[3] == "1 stop, 1 locked" and tab.is_disabled("Clear unlocked")
+}
+
+fn stored_farm(tab: BrowserTab) -> Farm {
+  json.decode<Farm>(tab.stored(:local, "farm") else panic("nothing is stored"))
+}
+
+// The proofs end at `propose_stops` and `clear_unlocked`, so this goes on from there.
+test "Propose and Clear unlocked store just what the rules give" {
+  var moor = example_farm()
+  for date in ["2027-12-22", "2027-12-21"] {
+    moor.date = date_of(date)
+    moor.set_track(3, track_of([clip(100, 200), clip(750, 760)]))
+    moor.set_locked(3, 1, true)
+  }
+
+  tab = open_tab("/")
+  tab.store(:local, "farm", json.encode(moor))
+  tab.reload()
+  propose(tab)
+  day.propose_stops(edit moor)
+  expect stored_farm(tab) == moor and flicker_minutes(tab) == [0, 20, 30, 15, 0]
+
+  tab.click("Clear unlocked")
+  moor.clear_unlocked()
+  expect stored_farm(tab) == moor and figures(tab)[3] == "1 stop, 1 locked"
+}
+
+test "a proposal takes in what another tab locks while it's on its way" {
+  (first, second) = (open_tab("/"), open_tab("/"))
+  second.click("Add a stop to T3")
+  first.click("Propose stops")
+  second.click("Lock")
+  wait(100ms)
+  expect stored_farm(first).track(3).locked_clips().map(it => (it.start, it.end)) == [(948, 958)]
+  expect flicker_minutes(second) == [28, 20, 30, 15, 20]
 }
 
 test "an allowance that's entered is used, even if Enter wasn't pressed" {
