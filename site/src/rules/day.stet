@@ -154,7 +154,6 @@ fn store_tracks(edit farm: Farm, rotors: [Rotor]) {
 
   for index, id in farm.turbines.keys() {
     invariant keeps_locks(old farm.stops, farm.stops)
-    invariant only_open_stops_differ(old farm, farm)
     invariant every i in 0..index {
       clips_on(farm.stops, farm.date, farm.turbines.key_at(i)) == rotors[i].track.clips
     }

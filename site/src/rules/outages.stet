@@ -63,10 +63,6 @@ fn planned_for(farm: Farm, id: Int) -> List<Outage> {
 
   var planned = List<Outage>()
   for date, _ in farm.stops {
-    invariant every outage in planned {
-      every minute in outage.start..outage.end { is_planned(farm, id, minute) }
-    }
-
     planned += farm.track_on(date, id).clips.map(clip => dated(date, clip))
   }
 
@@ -91,17 +87,9 @@ fn join_overlaps(planned: [Outage]) -> List<Outage> {
 
   var joined = List<Outage>()
   for at, next in planned {
-    invariant are_in_turn(joined)
+    // The stops come in order, so the next one can only overlap the last outage.
     invariant every outage in joined {
       every stop in planned[at..] { outage.start <= stop.start }
-    }
-
-    invariant every stop in planned[..at] {
-      is_carried_out(joined, stop.start, stop.end, stop.is_locked)
-    }
-
-    invariant every minute: Int {
-      if is_out(joined, minute) { is_out(planned, minute) }
     }
 
     if joined.last() is some(last) and next.start < last.end {

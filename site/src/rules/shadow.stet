@@ -86,6 +86,8 @@ pub fn runs(count: Int, passes: pure fn(Int) -> Bool) -> List<(Int, Int)> {
   var found = List<(Int, Int)>()
   for at in 0..count {
     invariant every run in found { 0 <= run.0 < run.1 <= at }
+
+    // The runs so far hold just the numbers that have passed.
     invariant every done in 0..at { is_in_runs(found, done) == passes(done) }
 
     if not passes(at) { continue }

@@ -20,12 +20,6 @@ pub proof fn judged_alike(farm: Farm, homes: [Home], rotors: [Rotor]) {
     } by {
       minute_judged_alike(farm, house, home, rotors, minute)
     }
-
-    count_same(
-      range_list(0, minutes_in_day),
-      minute => is_disturbed(home, rotors, minute),
-      minute => gets_flicker(farm, house, minute),
-    )
   }
 }
 

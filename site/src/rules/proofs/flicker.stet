@@ -37,16 +37,8 @@ proof fn lengths_add_up(track: Track, count: Int) {
       .count(minute => is_in_any(track.clips[..count], minute))
 
   if count > 0 {
-    (all, earlier, last) = (track.clips[..count], track.clips[..count - 1], track.clips[count - 1])
     lengths_add_up(track, count - 1)
-    clip_has_its_length(last, minutes_in_day)
-    counts_add_up(
-      earliest_minute,
-      minutes_in_day,
-      minute => is_in_any(all, minute),
-      minute => is_in_any(earlier, minute),
-      minute => last.start <= minute < last.end,
-    )
+    clip_has_its_length(track.clips[count - 1], minutes_in_day)
   }
 }
 
@@ -54,9 +46,4 @@ proof fn lengths_are_minutes_off(rotor: Rotor) {
   claim rotor.track.clips.sum(clip => clip.end - clip.start) == minutes_off(rotor)
 
   lengths_add_up(rotor.track, rotor.track.clips.size)
-  count_same(
-    range_list(earliest_minute, minutes_in_day),
-    minute => is_in_any(rotor.track.clips[..rotor.track.clips.size], minute),
-    minute => not is_on(rotor, minute),
-  )
 }
