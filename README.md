@@ -28,29 +28,55 @@ saves it to a file, or its stops as CSV. Press `?` for the keys.
 
 ## The rules
 
-These are proved, for any shadows, allowances and stops:
+These are proved, for any farm:
 
-- **Two turbines shading one house in the same minute count as one minute.**
+- **Two turbines shading one house in the same minute count as one minute,** in a home's flicker
+  and in what it would get without stops.
 - **A slowing rotor still flickers.** It's only still once it has been off for its whole run-down,
-  which may take in several stops that touch.
-- **A proposal keeps every home within its allowance.** What the search finds is checked each time.
-  If it fell short, the page would use a stop for every shadow, which is proved to leave no flicker.
-- **A proposal leaves the locked stops alone,** and adds no locked ones. Nor can a drag or a removal
-  change a locked stop on its track.
+  which may take in several stops that touch. Whether a rotor is turning, slowing or stopped, and
+  the minutes in the timeline's bands, follow the same rules.
+- **After Propose stops, every house of the farm is within its allowance** on the open date. What
+  the search finds is checked each time. If it fell short, the page would use a stop for every
+  shadow, which is proved to leave no flicker.
+- **A proposal leaves the locked stops alone,** and adds no locked ones. It changes nothing on
+  another date, and nothing about the site, the turbines or the houses. The same goes for Clear
+  unlocked, which leaves just the locked stops.
 - A proposal never costs more than stops that already kept every allowance, and it has no stops of
   its own if the locked ones are enough.
-- One turbine's stops never overlap, and the energy given up is each turbine's power times the
-  minutes that it's off.
+- No edit of a farm changes its locked stops, except locking or unlocking one, and removing their
+  turbine. Undo, Redo, the Farm menu, a file and another tab replace the whole farm, locks and all.
+- Every stop belongs to one of the farm's turbines, so a new turbine has none on any date.
+- The minutes that a stop is said to spare a home are those that would flicker without it.
+- One turbine's stops for one date never overlap, and that date's energy given up is each turbine's
+  power times the minutes that it's off.
+- Stops of two dates can overlap just before midnight, so they're joined for the CSV. There one
+  turbine's rows never overlap, each stop lies whole within a row, which is locked if the stop is,
+  and no row has a minute that wasn't planned.
 
-The proofs are of the functions in site/src/rules, for calls that return. They start from the
-minutes in which each shadow is on each home, so the rest is only tested:
+The proofs are of the functions in site/src/rules, for calls that return. They take as given whether
+a turbine's shadow is on a house in a minute, and what power it makes. They end at the farm or the
+figures that those functions return.
 
-- Finding those minutes. The sun is compared with NREL's published example, and the example's
-  shadows with a separate calculation from NOAA's equations.
-- That the search ends, and that its stops are cheap. They match the best possible on 150 tiny
-  farms, but on a real one a cheaper plan may exist.
-- Passing the farm's turbines, wind and stops to those functions, and storing what they return.
-- All that the page shows and does: its figures, bands and shadows, dragging, Undo, files and two
+These are checked as the page runs:
+
+- A farm that's read from a file or from the browser is refused if a number is out of range, a
+  date's stops overlap, or it has stops for a turbine that it lacks. The first version of the page
+  let such stops in, so a farm in its format opens without them.
+- A farm turns down a new track that would change its locked stops. A proposal and Clear unlocked
+  are proved never to be turned down.
+
+The rest is only tested:
+
+- The sun, the shadows' geometry and the power curve. The sun is compared with NREL's published
+  example, and the example's shadows with a separate calculation from NOAA's equations.
+- That the search ends, and that its stops are cheap. They're the cheapest possible for the example,
+  for 150 tiny farms, and for 998 of 1,000 farms of three turbines and three homes, most with locked
+  stops. The other two are within 2%. With 20 turbines and 40 homes, no stop can be trimmed by a
+  minute, but a cheaper plan may exist.
+- That the buttons call those functions and store what they return, and that a saved farm reads
+  back the same.
+- Writing the CSV's rows as text, with their dates and energy, and adding up the year's chart.
+- All that the page draws and does: its figures, bands and shadows, dragging, Undo, files and two
   tabs at once.
 
 ## What it assumes
@@ -64,11 +90,13 @@ It's a sketch, and no substitute for a survey.
   turbine makes nothing while it slows, and is back at full power as soon as its stop ends.
 - Times are on the site's clock, whose offset from UTC you enter. It doesn't change for summer time.
 - Each date is judged by itself. Under a midnight sun, a stop may begin up to ten minutes before
-  its date does.
+  its date does. If that overlaps a stop of the date before, the page counts the shared minutes in
+  each date's energy, and the CSV counts them once.
 
 ## The code
 
-- site/src/rules has no vars or views. Start with flicker.stet, and then proposal.stet.
+- site/src/rules has no vars or views. Start with flicker.stet, and then proposal.stet and day.stet.
+  The longer lemmas are in its proofs folder.
 - site/src/state has the open farm, its history, the playhead and the view of the plan.
 - site/src/views has the parts of the page, each with its styles and its tests beside it.
 
