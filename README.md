@@ -69,10 +69,10 @@ The rest is only tested:
 
 - The sun, the shadows' geometry and the power curve. The sun is compared with NREL's published
   example, and the example's shadows with a separate calculation from NOAA's equations.
-- That the search ends, and that its stops are cheap. They're the cheapest possible for the example,
-  for 150 tiny farms, and for 998 of 1,000 farms of three turbines and three homes, most with locked
-  stops. The other two are within 2%. With 20 turbines and 40 homes, no stop can be trimmed by a
-  minute, but a cheaper plan may exist.
+- That the search ends, and that its stops are cheap. They're the cheapest possible for the example's
+  own date, for 150 tiny farms, and for 998 of 1,000 farms of three turbines and three homes, most
+  with locked stops. The other two are within 2%. On four dates of a farm of 20 turbines and 40
+  homes, no stop can be trimmed by a minute, but a cheaper plan may exist.
 - That the buttons call those functions and store what they return, and that a saved farm reads
   back the same.
 - Writing the CSV's rows as text, with their dates and energy, and adding up the year's chart.
