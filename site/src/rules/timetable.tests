@@ -35,6 +35,16 @@ test "stops of two dates that overlap are one row, and those that only touch are
   ]
 }
 
+// Heather Lea is only within its allowance if T1 stays still as the locked stop begins at 08:50.
+test "a proposed stop that leads into a locked one is one row with it" {
+  var moor = example_farm()
+  moor.houses[1].allowance = 23
+  day.propose_stops(edit moor)
+  expect moor.track(1).clips.map(stop => (stop.start, stop.end)) == [(530, 550), (525, 530)]
+  rows = to_csv(moor).lines().filter(row => row.starts_with("T1,"))
+  expect rows.size == 1 and rows[0].starts_with("T1,2027-02-10 08:45,2027-02-10 09:10,25,")
+}
+
 test "under a midnight sun, two dates' proposals make one stop across midnight" {
   var arctic = Farm(
     Location { latitude: 78.2, longitude: 15.6, clock_offset: 1.0 },
