@@ -11,9 +11,10 @@ pub data Outage { start: Int, end: Int, is_locked: Bool } where start < end
 
 pub spec fn midnight(date: Date) -> Int { date.day_number() * minutes_in_day }
 
+// The turbine runs for at least a minute between one outage and the next.
 pub spec fn are_in_turn(outages: [Outage]) -> Bool {
   every later in 0..outages.size {
-    every earlier in 0..later { outages[earlier].end <= outages[later].start }
+    every earlier in 0..later { outages[earlier].end < outages[later].start }
   }
 }
 
@@ -22,6 +23,10 @@ pub spec fn is_carried_out(outages: [Outage], start: Int, end: Int, is_locked: B
   any outage in outages {
     outage.start <= start and end <= outage.end and (outage.is_locked or not is_locked)
   }
+}
+
+pub spec fn is_unbroken(outages: [Outage], start: Int, end: Int) -> Bool {
+  any outage in outages { outage.start <= start and end <= outage.end }
 }
 
 pub spec fn is_out(outages: [Outage], minute: Int) -> Bool {
@@ -41,6 +46,15 @@ pub fn of_turbine(farm: Farm, id: Int) -> List<Outage> {
   claim every date, _ in farm.stops {
     every clip in clips_on(farm.stops, date, id) {
       is_carried_out(result, midnight(date) + clip.start, midnight(date) + clip.end, clip.is_locked)
+    }
+  }
+
+  // Nor between stops that follow on, since the homes were promised that its rotor stays still.
+  claim every start: Int {
+    every end: Int {
+      if start < end and every minute in start..end { is_planned(farm, id, minute) } {
+        is_unbroken(result, start, end)
+      }
     }
   }
 
