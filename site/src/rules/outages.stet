@@ -1,6 +1,6 @@
-// One turbine's stops on all dates, as whoever runs it has to carry them out. Each date is planned
-// by itself, so a stop that begins before midnight may overlap one of the date before. Switching
-// the turbine on at the end of one of those would undo the other, so they become one outage.
+// One turbine's stops on all dates, as whoever runs it has to carry them out. Stops may touch, and
+// one that begins before midnight may overlap one of the date before. Switching the turbine on at
+// the end of one of those would undo the other, so they become one outage.
 import time { Date }
 import ./farm { Farm }
 import ./stops { clips_on }
@@ -63,7 +63,31 @@ pub fn of_turbine(farm: Farm, id: Int) -> List<Outage> {
     if is_out(result, minute) { is_planned(farm, id, minute) }
   }
 
-  join_overlaps(planned_for(farm, id).sorted_by(outage => outage.start))
+  joined = join(planned_for(farm, id).sorted_by(outage => outage.start))
+  prove every minute: Int { if is_planned(farm, id, minute) { is_out(joined, minute) } }
+  prove every start: Int {
+    every end: Int {
+      if start < end and every minute in start..end { is_out(joined, minute) } {
+        is_unbroken(joined, start, end)
+      }
+    }
+  } by {
+    gaps_would_show(joined, start, end)
+  }
+
+  joined
+}
+
+// Outages have gaps between them, so minutes that follow on and are all out are in the same one.
+proof fn gaps_would_show(outages: [Outage], start: Int, end: Int) {
+  require are_in_turn(outages)
+  claim if start < end and every minute in start..end { is_out(outages, minute) } {
+    is_unbroken(outages, start, end)
+  }
+
+  decreases max(end - start, 0)
+
+  if start + 1 < end { gaps_would_show(outages, start, end - 1) }
 }
 
 fn planned_for(farm: Farm, id: Int) -> List<Outage> {
@@ -88,7 +112,7 @@ fn dated(date: Date, clip: Clip) -> Outage {
   Outage { start: from + clip.start, end: from + clip.end, is_locked: clip.is_locked }
 }
 
-fn join_overlaps(planned: [Outage]) -> List<Outage> {
+fn join(planned: [Outage]) -> List<Outage> {
   proved require every later in 0..planned.size {
     every earlier in 0..later { planned[earlier].start <= planned[later].start }
   }
@@ -101,12 +125,12 @@ fn join_overlaps(planned: [Outage]) -> List<Outage> {
 
   var joined = List<Outage>()
   for at, next in planned {
-    // The stops come in order, so the next one can only overlap the last outage.
+    // The stops come in order, so the next one can only meet the last outage.
     invariant every outage in joined {
       every stop in planned[at..] { outage.start <= stop.start }
     }
 
-    if joined.last() is some(last) and next.start < last.end {
+    if joined.last() is some(last) and next.start <= last.end {
       joined[joined.size - 1] = Outage {
         start: last.start,
         end: max(last.end, next.end),

@@ -19,7 +19,7 @@ test "the stops are listed in order of time, whichever turbine and date they're 
   ]
 }
 
-test "stops of two dates that overlap are one row, and those that only touch are two" {
+test "stops of two dates that overlap or touch are one row, and those a minute apart are two" {
   var moor = example_farm()
   moor.date = date_of("2027-03-02")
   for id in [2, 3, 4] { moor.set_track(id, track_of([clip(-6, 4)])) }
@@ -27,10 +27,11 @@ test "stops of two dates that overlap are one row, and those that only touch are
   moor.set_track(2, track_of([clip(1420, 1436), clip(1437, 1438)]))
   moor.set_locked(2, 1, true)
   moor.set_track(3, track_of([clip(1430, 1434)]))
+  moor.set_track(4, track_of([clip(1431, 1433)]))
   expect to_csv(moor).lines()[2..] == [
     "T2,2027-03-01 23:40,2027-03-02 00:04,24,yes,1041.6",
-    "T3,2027-03-01 23:50,2027-03-01 23:54,4,no,82.7",
-    "T3,2027-03-01 23:54,2027-03-02 00:04,10,no,206.7",
+    "T3,2027-03-01 23:50,2027-03-02 00:04,14,no,289.3",
+    "T4,2027-03-01 23:51,2027-03-01 23:53,2,no,41.3",
     "T4,2027-03-01 23:54,2027-03-02 00:04,10,no,206.7",
   ]
 }
