@@ -6,8 +6,11 @@ import ./farm { Farm }
 import ./stops { clips_on }
 import ./track { Clip, minutes_in_day }
 
+// Whether none, some or all of an outage's stops are locked.
+pub type Locked = no | partly | yes
+
 // The minutes count from the start of 1970, on the site's clock.
-pub data Outage { start: Int, end: Int, is_locked: Bool } where start < end
+pub data Outage { start: Int, end: Int, locked: Locked } where start < end
 
 pub spec fn midnight(date: Date) -> Int { date.day_number() * minutes_in_day }
 
@@ -18,10 +21,10 @@ pub spec fn are_in_turn(outages: [Outage]) -> Bool {
   }
 }
 
-// Whether one outage lasts right through these minutes, and is locked if they are.
-pub spec fn is_carried_out(outages: [Outage], start: Int, end: Int, is_locked: Bool) -> Bool {
+// Whether one outage lasts right through these minutes, and doesn't misstate their lock.
+pub spec fn is_carried_out(outages: [Outage], start: Int, end: Int, locked: Locked) -> Bool {
   any outage in outages {
-    outage.start <= start and end <= outage.end and (outage.is_locked or not is_locked)
+    outage.start <= start and end <= outage.end and (outage.locked == locked or outage.locked == :partly)
   }
 }
 
@@ -45,7 +48,7 @@ pub fn of_turbine(farm: Farm, id: Int) -> List<Outage> {
   // The turbine is never switched on in the middle of a stop.
   claim every date, _ in farm.stops {
     every clip in clips_on(farm.stops, date, id) {
-      is_carried_out(result, midnight(date) + clip.start, midnight(date) + clip.end, clip.is_locked)
+      is_carried_out(result, midnight(date) + clip.start, midnight(date) + clip.end, if clip.is_locked { :yes } else { :no })
     }
   }
 
@@ -109,7 +112,8 @@ fn planned_for(farm: Farm, id: Int) -> List<Outage> {
 
 fn dated(date: Date, clip: Clip) -> Outage {
   from = Int(date.day_number()) * minutes_in_day
-  Outage { start: from + clip.start, end: from + clip.end, is_locked: clip.is_locked }
+  locked: Locked = if clip.is_locked { :yes } else { :no }
+  Outage { start: from + clip.start, end: from + clip.end, locked }
 }
 
 fn join(planned: [Outage]) -> List<Outage> {
@@ -118,7 +122,7 @@ fn join(planned: [Outage]) -> List<Outage> {
   }
 
   claim are_in_turn(result)
-  claim every stop in planned { is_carried_out(result, stop.start, stop.end, stop.is_locked) }
+  claim every stop in planned { is_carried_out(result, stop.start, stop.end, stop.locked) }
   claim every minute: Int {
     if is_out(result, minute) { is_out(planned, minute) }
   }
@@ -134,7 +138,7 @@ fn join(planned: [Outage]) -> List<Outage> {
       joined[joined.size - 1] = Outage {
         start: last.start,
         end: max(last.end, next.end),
-        is_locked: last.is_locked or next.is_locked,
+        locked: if last.locked == next.locked { last.locked } else { :partly },
       }
     } else {
       joined.push(next)

@@ -13,13 +13,12 @@ pub fn to_csv(farm: Farm) -> Text {
   for (id, outage) in rows.sorted_by(row => row.1.start) {
     (turbine, minutes) = (farm.turbines[id], outage.end - outage.start)
     energy = F64(turbine.model.power(farm.wind) * minutes) / 60.0
-    locked = if outage.is_locked { "yes" } else { "no" }
     out.write_row([
       turbine.name,
       moment(outage.start),
       moment(outage.end),
       "{minutes}",
-      locked,
+      outage.locked.name,
       energy.to_fixed(1),
     ])
   }

@@ -29,11 +29,15 @@ test "stops of two dates that overlap or touch are one row, and those a minute a
   moor.set_track(3, track_of([clip(1430, 1434)]))
   moor.set_track(4, track_of([clip(1431, 1433)]))
   expect to_csv(moor).lines()[2..] == [
-    "T2,2027-03-01 23:40,2027-03-02 00:04,24,yes,1041.6",
+    "T2,2027-03-01 23:40,2027-03-02 00:04,24,partly,1041.6",
     "T3,2027-03-01 23:50,2027-03-02 00:04,14,no,289.3",
     "T4,2027-03-01 23:51,2027-03-01 23:53,2,no,41.3",
     "T4,2027-03-01 23:54,2027-03-02 00:04,10,no,206.7",
   ]
+}
+
+fn t1_rows(farm: Farm) -> List<Text> {
+  to_csv(farm).lines().filter(row => row.starts_with("T1,")).map(row => "{row}")
 }
 
 // Heather Lea is only within its allowance if T1 stays still as the locked stop begins at 08:50.
@@ -42,8 +46,9 @@ test "a proposed stop that leads into a locked one is one row with it" {
   moor.houses[1].allowance = 23
   day.propose_stops(edit moor)
   expect moor.track(1).clips.map(stop => (stop.start, stop.end)) == [(530, 550), (525, 530)]
-  rows = to_csv(moor).lines().filter(row => row.starts_with("T1,"))
-  expect rows.size == 1 and rows[0].starts_with("T1,2027-02-10 08:45,2027-02-10 09:10,25,")
+  expect t1_rows(moor) == ["T1,2027-02-10 08:45,2027-02-10 09:10,25,partly,516.7"]
+  moor.set_locked(1, 1, true)
+  expect t1_rows(moor) == ["T1,2027-02-10 08:45,2027-02-10 09:10,25,yes,516.7"]
 }
 
 test "under a midnight sun, two dates' proposals make one stop across midnight" {
