@@ -1,6 +1,7 @@
 import test_tabs { BrowserTab, css, open_tab, wait }
 import ../rules/farm { with_stray_stops }
-import ./summary { figures, flicker_minutes, propose }
+import ./plan { piece }
+import ./summary { enter, figures, flicker_minutes, propose }
 import ./turbine_lane { clips }
 
 with test_tabs
@@ -52,6 +53,19 @@ test "the stops download as a spreadsheet" {
   choose(tab, "Download the stops as CSV")
   expect tab.downloads()[0].text().lines()[1..]
     == ["T1,2027-02-10 08:50,2027-02-10 09:10,20,yes,413.3"]
+}
+
+test "a turbine's name is written so that a spreadsheet shows it as it is" {
+  tab = open_tab("/")
+  tab.focus(piece("T1"))
+  for name in ["Sørfjell", "3-4"] {
+    enter(tab, "Name", name)
+    choose(tab, "Download the stops as CSV")
+  }
+
+  expect tab.downloads()[0].text().lines()[1].starts_with("Sørfjell,")
+  expect tab.downloads()[0].body.starts_with("\u{feff}Turbine,")
+  expect tab.downloads()[1].text().lines()[1].starts_with("'3-4,")
 }
 
 test "an empty plan says what to do, and can be undone" {
