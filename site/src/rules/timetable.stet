@@ -7,7 +7,7 @@ import ./track { minutes_in_day }
 import ./wording { clock }
 
 pub fn to_csv(farm: Farm) -> Text {
-  var out = csv.Writer.for_people(',')
+  var out = csv.Writer.for_people(',', columns: [:words])
   out.write_row(["Turbine", "Switch off", "Switch on", "Minutes", "Locked", "kWh given up"])
   rows = farm.turbines.keys().flat_map(id => outages.of_turbine(farm, id).map(it => (id, it)))
   for (id, outage) in rows.sorted_by(row => row.1.start) {
@@ -23,7 +23,8 @@ pub fn to_csv(farm: Farm) -> Text {
     ])
   }
 
-  out.take_text()
+  // Without a byte-order mark, Excel misreads any letter that isn't ASCII.
+  "\u{feff}{out.take_text()}"
 }
 
 const first_day = Date { year: 0, month: 1, day: 1 }.day_number()

@@ -65,7 +65,7 @@ test "a turbine's name is written so that a spreadsheet shows it as it is" {
 
   expect tab.downloads()[0].text().lines()[1].starts_with("Sørfjell,")
   expect tab.downloads()[0].body.starts_with("\u{feff}Turbine,")
-  expect tab.downloads()[1].text().lines()[1].starts_with("'3-4,")
+  expect tab.downloads()[1].text().lines()[1].starts_with(`"'3-4",`)
 }
 
 test "an empty plan says what to do, and can be undone" {
