@@ -24,7 +24,9 @@ pub spec fn are_in_turn(outages: [Outage]) -> Bool {
 // Whether one outage lasts right through these minutes, and doesn't misstate their lock.
 pub spec fn is_carried_out(outages: [Outage], start: Int, end: Int, locked: Locked) -> Bool {
   any outage in outages {
-    outage.start <= start and end <= outage.end and (outage.locked == locked or outage.locked == :partly)
+    outage.start <= start
+      and end <= outage.end
+      and (outage.locked == locked or outage.locked == :partly)
   }
 }
 
@@ -48,7 +50,12 @@ pub fn of_turbine(farm: Farm, id: Int) -> List<Outage> {
   // The turbine is never switched on in the middle of a stop.
   claim every date, _ in farm.stops {
     every clip in clips_on(farm.stops, date, id) {
-      is_carried_out(result, midnight(date) + clip.start, midnight(date) + clip.end, if clip.is_locked { :yes } else { :no })
+      is_carried_out(
+        result,
+        midnight(date) + clip.start,
+        midnight(date) + clip.end,
+        if clip.is_locked { :yes } else { :no },
+      )
     }
   }
 
@@ -67,7 +74,10 @@ pub fn of_turbine(farm: Farm, id: Int) -> List<Outage> {
   }
 
   joined = join(planned_for(farm, id).sorted_by(outage => outage.start))
-  prove every minute: Int { if is_planned(farm, id, minute) { is_out(joined, minute) } }
+  prove every minute: Int {
+    if is_planned(farm, id, minute) { is_out(joined, minute) }
+  }
+
   prove every start: Int {
     every end: Int {
       if start < end and every minute in start..end { is_out(joined, minute) } {

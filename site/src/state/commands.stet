@@ -12,7 +12,7 @@ pub action propose() {
 
   // A large farm takes a moment, so let the button show that it's working first.
   await sleep(30ms)
-  if not editor.change((edit farm) => day.propose_stops(edit farm)) {
+  if editor.change((edit farm) => day.propose_stops(edit farm)) == :unchanged {
     toasts.show("Every home is already within its allowance, and nothing cheaper was found.")
   }
 }
@@ -41,8 +41,12 @@ pub fn add_stop(turbine: Int) {
 // Moves a part of a clip, and takes the playhead along to show what that does.
 pub fn nudge(turbine: Int, grip: Grip, minutes: Int) {
   if refuses(turbine, grip.index) { return }
-  editor.change_clip(turbine, grip.index, (edit track) => trimming.drag(edit track, grip, minutes))
-  playhead.jump(edge_of(turbine, grip))
+  outcome = editor.change_clip(
+    turbine,
+    grip.index,
+    (edit track) => trimming.drag(edit track, grip, minutes),
+  )
+  if outcome != :overtaken { playhead.jump(edge_of(turbine, grip)) }
 }
 
 pub fn edge_of(turbine: Int, grip: Grip) -> Int {
@@ -51,11 +55,11 @@ pub fn edge_of(turbine: Int, grip: Grip) -> Int {
 }
 
 pub fn toggle_lock(turbine: Int, index: Size) {
-  editor.change((edit farm) => {
+  outcome = editor.change((edit farm) => {
     farm.set_locked(turbine, index, not farm.track(turbine).clips[index].is_locked)
   })
 
-  editor.select(:clip(turbine, index))
+  if outcome == :saved { editor.select(:clip(turbine, index)) }
 }
 
 pub fn remove_stop(turbine: Int, index: Size) {

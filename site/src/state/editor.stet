@@ -2,6 +2,7 @@
 import storage
 import time { Date }
 import extra/undo
+import widgets/toasts
 import ../rules/day
 import ../rules/example { example_farm }
 import ../rules/farm { Farm, Piece, Turbine }
@@ -13,6 +14,10 @@ pub const click_slack = 3.0
 
 // A clip is known by its turbine's id, and its index in that turbine's track.
 pub type Selection = nothing | piece(Piece) | clip(Int, Size)
+
+// A change is overtaken if another tab has saved since the farm was drawn. It's then dropped, since
+// its ids and indexes may mean something else by now.
+pub type Outcome = saved | unchanged | overtaken
 
 // A drag shows a draft of the farm, which is only saved when that pointer is lifted.
 data Drag { pointer: Int, draft: Farm }
@@ -41,15 +46,14 @@ pub live saved_clips = day.rotors_of(@store.value).flat_map(rotor => rotor.track
 
 pub fn select(chosen: Selection) { @selection = chosen }
 
-// Makes one step that Undo can take back. Returns false if that left the farm as it was.
-pub fn change(make_change: fn(edit Farm)) -> ignorable Bool {
+// Makes one step that Undo can take back.
+pub fn change(make_change: fn(edit Farm)) -> ignorable Outcome {
   cancel_drag()
   var changed = copy @store.value
   make_change(edit changed)
-  if changed == @store.value { return false }
+  if changed == @store.value { return :unchanged }
   @history.record(@store.value)
   save(changed)
-  true
 }
 
 pub fn change_turbine(id: Int, make_change: fn(edit Turbine)) {
@@ -57,9 +61,10 @@ pub fn change_turbine(id: Int, make_change: fn(edit Turbine)) {
 }
 
 // Changes a turbine's track, and leaves the clip at this index selected.
-pub fn change_clip(turbine: Int, index: Size, make_change: fn(edit Track)) {
-  change((edit farm) => farm.change_track(turbine, make_change))
-  select(:clip(turbine, index))
+pub fn change_clip(turbine: Int, index: Size, make_change: fn(edit Track)) -> ignorable Outcome {
+  outcome = change((edit farm) => farm.change_track(turbine, make_change))
+  if outcome != :overtaken { select(:clip(turbine, index)) }
+  outcome
 }
 
 // This isn't a step for Undo, which goes back to the date on which a change was made.
@@ -82,9 +87,22 @@ pub fn redo_step() {
   if @history.redo(edit restored) { save(restored) }
 }
 
-fn save(changed: Farm) {
+// Nothing else writes the farm. A tab that's frozen or busy misses other tabs' saves, so it looks
+// first.
+fn save(changed: Farm) -> ignorable Outcome {
+  seen = copy @store.value
+  @store.read_again()
+  if @store.value != seen {
+    toasts.show(
+      "Another tab had changed the farm, so that wasn’t done. Here it is as it stands now.",
+      kind: :warning,
+    )
+    return :overtaken
+  }
+
   if not stays_selected(changed) { @selection = :nothing }
   @store.set(changed)
+  :saved
 }
 
 // An index could come to mean another clip, so a clip only stays selected while it's unchanged.
@@ -124,7 +142,7 @@ pub fn finish_drag(pointer: Int) {
   if not is_dragged_by(pointer) { return }
   if @farm != @store.value {
     @history.record(@store.value)
-    @store.set(@farm)
+    save(@farm)
   }
 
   @drag = none

@@ -81,7 +81,7 @@ test "no kind of edit is saved over a farm that the planner hasn't seen" {
   make(tab, Edit.all[each(0..Edit.all.size)])
   expect tab.stored(:local, "farm") == saved
   expect tab.texts(css(".toast"))
-    == ["Another tab had changed the farm, so that wasn’t done. Here it is as it stands now."]
+    == ["Another tab had changed the farm, so that wasn’t done. Here it is as it stands now. ×"]
   expect figures(tab)[3] == "2 stops, 2 locked" and tab.is_visible("Site")
   expect tab.is_disabled("Undo") and tab.is_disabled("Redo")
 }

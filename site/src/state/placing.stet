@@ -18,10 +18,10 @@ pub fn place(chosen: Kind, at: Point) {
   // The timeline gains a row, which would otherwise shift the plan under the new piece.
   viewport.hold_still()
   var added = editor.Selection.nothing
-  editor.change((edit farm) => {
+  outcome = editor.change((edit farm) => {
     added = :piece(if chosen == :turbine { farm.add_turbine(at) } else { farm.add_house(at) })
   })
 
-  editor.select(added)
+  if outcome == :saved { editor.select(added) }
   stop()
 }

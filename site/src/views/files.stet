@@ -52,7 +52,7 @@ action open(file: File) {
 
 fn switch_to(other: Farm) {
   editor.select(:nothing)
-  if editor.change((edit farm) => farm = other) {
+  if editor.change((edit farm) => farm = other) == :saved {
     toasts.show("Undo brings back the farm that you had.")
   }
 
