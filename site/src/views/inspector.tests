@@ -86,3 +86,11 @@ test "the site's wind sets the cost, its clock the times, and its latitude the s
   enter(tab, "Latitude, °N", "89")
   expect tab.is_visible("No shadow reaches a home on this date")
 }
+
+test "a name that's typed is kept when a finger taps another house" {
+  tab = open_tab("/")
+  tab.focus(piece("Old Forge"))
+  tab.type("Name", "New Forge")
+  tab.tap(css("[aria-label='The Manse'] .roof"))
+  expect tab.texts(css(".homes .name"))[1] == "New Forge" and tab.value("Name") == "The Manse"
+}
