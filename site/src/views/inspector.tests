@@ -94,3 +94,29 @@ test "a name that's typed is kept when a finger taps another house" {
   tab.tap(css("[aria-label='The Manse'] .roof"))
   expect tab.texts(css(".homes .name"))[1] == "New Forge" and tab.value("Name") == "The Manse"
 }
+
+test "whatever is typed is kept, wherever a finger goes next, and a drag there still works" {
+  set_time_limit(120s)
+  tab = open_tab("/")
+  (field, stored) = each(
+    ("Wind, m/s", `"wind":7`),
+    ("Minutes to stop", `"run_down":7`),
+    ("Minutes allowed at Old Forge", `"allowance":7`),
+  )
+  if field == "Minutes to stop" { tab.focus(piece("T1")) }
+  tab.type(field, "7")
+  match each("house", "ground", "stop", "drag") {
+    "house" => tab.tap(css("[aria-label='The Manse'] .roof"))
+    "ground" => tab.tap(css(".layer.top"))
+    "stop" => tab.tap("T1 locked stop 08:50–09:10")
+    else => {
+      lane = css("[aria-label='Track of T2']")
+      tab.finger_down(lane, 20.0, 10.0)
+      tab.finger_move(lane, 200.0, 10.0)
+      tab.finger_up()
+      expect clips(tab, "T2").size == 1
+    }
+  }
+
+  expect (tab.stored(:local, "farm") else "").contains(stored)
+}
