@@ -1,4 +1,5 @@
 // A planner for stopping wind turbines, so that no home gets more shadow flicker than it agreed to.
+import browser
 import extra/panes/divider { Divider }
 import widgets/toasts
 import widgets/tooltips
@@ -47,6 +48,17 @@ view Page() {
   </div>
 }
 
+// A press on the stage can replace the field that's being typed in. A mouse takes the focus from it
+// first, which stores the entry, but a finger doesn't.
+fn end_typing_at_touch(stage: HTMLElement) {
+  stage.on_pointerdown(event => {
+    if event.pointer_type == "mouse" { return }
+    if document.active_element is some(focused) and focused.matches(".panel input") {
+      focused.blur()
+    }
+  }, capture: true)
+}
+
 // The timeline is as tall as its rows need, until someone moves the divider above it.
 view Stage() {
   var plan_height: Int? = none
@@ -62,6 +74,7 @@ view Stage() {
     class="stage"
     class.divided={@plan_height is not none}
     style.--plan-height="{@plan_height else 0}px"
+    on.mount={end_typing_at_touch(element)}
   >
     <Plan/>
     <Divider
