@@ -1,4 +1,4 @@
-import test_tabs { css, open_tab, wait }
+import test_tabs { BrowserTab, css, open_tab, role, wait }
 import ./plan { drag_piece, piece }
 import ./summary { figures, flicker_minutes }
 import ./timeline { point_at_time }
@@ -77,4 +77,41 @@ test "the space bar plays, unless a button has the focus" {
   tab.press_in("Time of day", "space")
   tab.press_in("Next day", "space")
   expect tab.is_visible("Play the day") and tab.value("Date") == "2027-02-11"
+}
+
+fn tab_to(tab: BrowserTab, selector: Str) {
+  for _ in 0..60 {
+    if tab.count(css("{selector}:focus")) == 1 { return }
+    tab.press("tab")
+  }
+
+  panic("Tab never gets to {selector}")
+}
+
+test "a turbine's settings can be reached with only the keyboard" {
+  tab = open_tab("/")
+  tab_to(tab, "[aria-label='T2']")
+  tab.press("enter")
+  tab_to(tab, ".inspector button[aria-label^='Back']")
+  expect tab.texts(css(".inspector h2")) == ["Turbine"] and tab.value("Name") == "T2"
+}
+
+test "a house that's out of sight comes into it when it gets the focus" {
+  tab = open_tab("/")
+  for _ in 0..4 { tab.click("Zoom in") }
+  tab.focus(piece("Beck Cottage"))
+  expect tab.bounding_box(piece("Beck Cottage")).overlaps(tab.bounding_box(css("#plan")))
+}
+
+test "the year's chart explains itself to the keyboard too" {
+  tab = open_tab("/")
+  tab.press_in("Next day", "tab")
+  wait(1s)
+  expect tab.texts(role(:tooltip)).any(tip => tip.starts_with("The year’s flicker"))
+}
+
+test "a house's details give the minutes that its bar shows to a mouse" {
+  tab = open_tab("/")
+  tab.focus(piece("Beck Cottage"))
+  expect tab.has_text(css(".inspector"), "45 min without any stops")
 }
