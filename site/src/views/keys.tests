@@ -115,3 +115,37 @@ test "a house's details give the minutes that its bar shows to a mouse" {
   tab.focus(piece("Beck Cottage"))
   expect tab.has_text(css(".inspector"), "45 min without any stops")
 }
+
+test "Tab shows each piece and stop, and Enter leads from it to its own details" {
+  set_time_limit(120s)
+  tab = open_tab("/")
+  tab.click("Add a stop to T2")
+  for _ in 0..4 { tab.click("Zoom in") }
+  for _ in 0..3 { tab.click("Zoom in on the timeline") }
+  tab.focus(piece("T1"))
+  var visited = 0
+  while tab.count(css(".panel :focus")) == 0 {
+    if tab.count(css(":is(.movable, .clip):focus")) == 1 {
+      (name, details) = (tab.name_of(css(":focus")), tab.texts(css(".inspector")))
+      expect tab.bounding_box(css(":focus"))
+        .overlaps(tab.bounding_box(css(":is(#plan, .lane):has(:focus)")))
+      tab.press("enter")
+      tab.press("tab")
+      expect tab.is_focused("Back to the site’s settings")
+      expect tab.texts(css(".inspector")) == details
+      tab.focus(css(":is(.movable, .clip)[aria-label='{name}']"))
+      visited += 1
+    }
+
+    tab.press("tab")
+  }
+
+  expect visited == 4 + 5 + 2
+}
+
+// A home's bar is left out, since the house's details say the same.
+test "every tooltip is on something that takes the focus" {
+  tab = open_tab("/")
+  expect tab.count(css("[data-tip]")) > 0
+  expect tab.count(css("[data-tip]:not(button, input, .meter)")) == 0
+}
