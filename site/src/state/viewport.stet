@@ -1,6 +1,7 @@
 // The part of the plan that's in sight.
 import extra/gestures { Motion, Placement }
 import ../rules/camera
+import ../rules/shadow { Point }
 import ./editor
 
 // In pixels to the meter.
@@ -26,6 +27,14 @@ pub fn follow(motion: Motion) {
 }
 
 pub fn zoom(scale: F64) { follow(Motion { x: @size.0 / 2.0, y: @size.1 / 2.0, scale }) }
+
+// Puts a place in the middle, if it's out of sight.
+pub fn bring_into_sight(place: Point) {
+  (x, y) = camera.to_screen(@placement, place)
+  if 0.0 <= x <= @size.0 and 0.0 <= y <= @size.1 { return }
+  (middle_x, middle_y) = (@size.0 / 2.0, @size.1 / 2.0)
+  follow(Motion { x: middle_x, y: middle_y, dx: middle_x - x, dy: middle_y - y })
+}
 
 // Stops the plan from fitting itself to its frame.
 pub fn hold_still() { @moved = @placement }

@@ -56,10 +56,7 @@ view YearChart() {
 
   days = year.length(@open_year)
 
-  <div
-    class="year"
-    data-tip="The year’s flicker if no turbine stops. Red is over the allowances, and a blue mark is a date that has stops."
-  >
+  <div class="year">
     <svg viewBox="0 0 {days} 28" preserveAspectRatio="none" aria-hidden="true">
       for index, sample in @samples key index {
         <Bar class="shaded" index={index} part={F64(sample.shaded) / @tallest}/>
@@ -78,6 +75,7 @@ view YearChart() {
       type="range"
       class="unseen-slider"
       aria-label="Day of the year"
+      data-tip="The year’s flicker if no turbine stops. Red is over the allowances, and a blue mark is a date that has stops."
       aria-valuetext={locale.date(editor.date)}
       min="1"
       max={days}

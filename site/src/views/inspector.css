@@ -1,4 +1,5 @@
 .inspector { display: grid; gap: 8px; background: var(--panel); outline: none }
+.inspector:focus-visible { border-radius: 3px; outline: 2px solid var(--sun); outline-offset: 4px }
 
 /* What's selected stays in sight, however long the table above it is. */
 .has-selection { position: sticky; bottom: -14px; z-index: 3; padding-bottom: 14px }

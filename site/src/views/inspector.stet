@@ -8,8 +8,12 @@ import ../state/editor
 import ../state/playhead
 import ./stop_inspector { StopInspector }
 
+// Tab can't bring a selection here, since it selects each piece and stop on the way.
+pub fn take_focus() { Window.focus("details") }
+
 pub view Inspector() {
   <section
+    id="details"
     class="inspector"
     class.has-selection={editor.selection != :nothing}
     aria-label="Details"
@@ -135,7 +139,7 @@ view HouseSettings(id: Int, house: House) {
     if home.passes.is_empty() {
       "No shadow reaches it on this date."
     } else {
-      "Shadows cross it at these times:"
+      "Shadows cross it at these times, for {home.shaded_minutes()} min without any stops:"
     }
   </p>
   <div class="passes">

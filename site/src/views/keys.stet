@@ -107,7 +107,7 @@ pub view Help() {
           </li>
           <li>"A proposal replaces the unlocked stops, and leaves the locked ones alone."</li>
           <li>
-            "The arrow keys move a stop, a turbine or a house that has the focus. With Shift they move a stop’s end, and with Alt its start."
+            "The arrow keys move a stop, a turbine or a house that has the focus. With Shift they move a stop’s end, and with Alt its start. Enter goes to its details."
           </li>
         </ul>
         <p class="muted">

@@ -96,10 +96,12 @@ test "a turbine's settings can be reached with only the keyboard" {
   expect tab.texts(css(".inspector h2")) == ["Turbine"] and tab.value("Name") == "T2"
 }
 
-test "a house that's out of sight comes into it when it gets the focus" {
+test "a house that's out of sight comes into it when it gets the focus, and stays there as it's moved" {
   tab = open_tab("/")
   for _ in 0..4 { tab.click("Zoom in") }
   tab.focus(piece("Beck Cottage"))
+  expect tab.bounding_box(piece("Beck Cottage")).overlaps(tab.bounding_box(css("#plan")))
+  for _ in 0..4 { tab.press("shift+up") }
   expect tab.bounding_box(piece("Beck Cottage")).overlaps(tab.bounding_box(css("#plan")))
 }
 

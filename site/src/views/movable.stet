@@ -5,6 +5,7 @@ import ../rules/shadow { Point }
 import ../state/editor
 import ../state/placing
 import ../state/viewport
+import ./inspector
 
 // Pieces shrink a little as the plan zooms out, and a crowd of them keep their labels until asked.
 live piece_scale = (viewport.placement.scale * 3.5).clamp(0.72, 1.0)
@@ -42,6 +43,13 @@ pub view Movable(piece: Piece, name: Str, place: Point, children: view()) {
     editor.finish_drag(event.id)
   }
 
+  fn choose() {
+    editor.select(:piece(piece))
+    if not editor.is_dragging {
+      viewport.bring_into_sight(editor.farm.place_of(piece) else return)
+    }
+  }
+
   fn nudge(event: KeyEvent) {
     (east, north) = match event.key {
       "ArrowLeft" => (-1.0, 0.0)
@@ -55,12 +63,13 @@ pub view Movable(piece: Piece, name: Str, place: Point, children: view()) {
     event.stop_propagation()
     if editor.is_dragging { return }
     meters = if event.shift { 50.0 } else { 10.0 }
-    editor.change(
+    outcome = editor.change(
       (edit farm) => farm.move(
         piece,
         (farm.place_of(piece) else place).moved(east * meters, north * meters),
       )
     )
+    if outcome == :saved { choose() }
   }
 
   (x, y) = camera.to_screen(viewport.placement, place)
@@ -73,8 +82,15 @@ pub view Movable(piece: Piece, name: Str, place: Point, children: view()) {
     tabindex="0"
     aria-label={name}
     aria-pressed={editor.selection == :piece(piece)}
-    on.focus={editor.select(:piece(piece))}
-    on.keydown={nudge(event)}
+    on.focus={choose()}
+    on.keydown={
+      if event.key == "Enter" {
+        choose()
+        inspector.take_focus()
+      } else {
+        nudge(event)
+      }
+    }
     on.pointerdown={begin(event)}
     on.pointermove={follow(event)}
     on.pointerup={finish(event)}

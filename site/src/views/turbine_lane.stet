@@ -8,6 +8,7 @@ import ../rules/wording { times }
 import ../state/commands
 import ../state/editor
 import ../state/playhead
+import ./inspector
 import ./lane { Row, Stretch, left_of, scrub_to, time_under }
 
 // Where a drag began. It has no grip if that was on the empty lane, where it draws a new clip.
@@ -157,7 +158,12 @@ view ClipButton(turbine: Int, name: Str, index: Size, clip: Clip) {
     style.left="{left_of(clip.start)}%"
     style.width="{left_of(clip.end) - left_of(clip.start)}%"
     on.focus={if not editor.is_dragging { choose() }}
-    on.click={if event.click_count == 0 { choose() }}
+    on.click={
+      if event.click_count == 0 {
+        choose()
+        inspector.take_focus()
+      }
+    }
     on.keydown={nudge(event)}
   >
     if clip.is_locked { <Icon name={icons.lock}/> }
