@@ -63,3 +63,20 @@ test "a date can be typed a digit at a time" {
   for digit in "01042028".chars { tab.press("{digit}") }
   expect tab.value("Date") == "2028-01-04" and tab.attribute("Day of the year", "max") == "366"
 }
+
+test "Redo goes back to the date that it changes" {
+  tab = open_tab("/")
+  propose(tab)
+  for step in ["Previous day", "Undo", "Redo"] { tab.click(step) }
+  expect tab.value("Date") == "2027-02-10" and figures(tab)[0] == "5,022 kWh"
+}
+
+test "a proposal is for the date on which it was asked for" {
+  tab = open_tab("/")
+  for step in ["Next day", "Add a stop to T3", "Previous day"] { tab.click(step) }
+  for key in ["p", "]"] { tab.press(key) }
+  wait(100ms)
+  expect tab.value("Date") == "2027-02-11" and figures(tab)[3] == "1 stop, 0 locked"
+  tab.press("[")
+  expect figures(tab)[0] == "5,022 kWh"
+}
