@@ -80,3 +80,19 @@ test "a proposal is for the date on which it was asked for" {
   tab.press("[")
   expect figures(tab)[0] == "5,022 kWh"
 }
+
+test "whenever the date moves, a proposal, its Undo and its Redo are each on their own date" {
+  set_time_limit(120s)
+  tab = open_tab("/")
+  moves_after = each(0..3)
+  for step, key in ["p", "ctrl+z", "ctrl+shift+z", "ctrl+z"] {
+    tab.press(key)
+    if step > 0 {
+      expect tab.value("Date") == "2027-02-10"
+      expect figures(tab)[0] == if key == "ctrl+z" { "413 kWh" } else { "5,022 kWh" }
+    }
+
+    if step == moves_after { tab.press("]") }
+    wait(100ms)
+  }
+}
