@@ -181,6 +181,14 @@ pub fn Farm.clear_unlocked(edit self) {
   for id in @turbines.keys() { @set_track(id, @track(id).without_unlocked()) }
 }
 
+// The date on which to see how this farm differs from another. That's the open one, unless they
+// have the same turbines, and only other dates' stops differ.
+pub fn Farm.date_that_differs(self, other: Farm) -> Date {
+  if @turbines != other.turbines { return @date }
+  dates = [@date] + @stops.keys() + other.stops.keys()
+  dates.first_where(date => @stops.get(date) != other.stops.get(date)) else @date
+}
+
 pub fn Farm.add_turbine(edit self, place: Point) -> Piece {
   // It takes no other turbine's place, and has no stops on any date.
   claim result is :turbine(added)

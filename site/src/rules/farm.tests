@@ -22,6 +22,19 @@ test "a new turbine doesn't get the stops or the name of another" {
   expect moor.turbines.values().map(it => it.name) == ["T2", "T3", "T4", "T5"]
 }
 
+test "a difference in the stops is shown on its own date, and any other on the open one" {
+  before = example_farm()
+  var after = example_farm()
+  after.date = date_of("2027-03-01")
+  after.set_track(2, track_of([clip(1, 2)]))
+  after.date = date_of("2027-04-01")
+  expect after.date_that_differs(before) == date_of("2027-03-01")
+  expect before.date_that_differs(after) == date_of("2027-03-01")
+  expect after.date_that_differs(after) == date_of("2027-04-01")
+  after.remove(:turbine(1))
+  expect after.date_that_differs(before) == date_of("2027-04-01")
+}
+
 test "power follows the wind, up to the turbine's rating" {
   expect [4, 9, 12, 25].map(wind => Model.medium.power(wind)) == [80, 1240, 2000, 2000]
 }

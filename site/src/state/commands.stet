@@ -10,9 +10,17 @@ import ./playhead
 pub action propose() {
   skip if running
 
-  // A large farm takes a moment, so let the button show that it's working first.
+  // A large farm takes a moment, so let the button show that it's working first. Another date may
+  // have been opened by then.
+  asked_for = editor.date
   await sleep(30ms)
-  if editor.change((edit farm) => day.propose_stops(edit farm)) == :unchanged {
+  outcome = editor.change((edit farm) => {
+    open_date = replace(edit farm.date, asked_for)
+    day.propose_stops(edit farm)
+    farm.date = open_date
+  })
+
+  if outcome == :unchanged {
     toasts.show("Every home is already within its allowance, and nothing cheaper was found.")
   }
 }

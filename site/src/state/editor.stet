@@ -78,13 +78,20 @@ pub fn open_date(chosen: Date) {
 pub fn undo_step() {
   cancel_drag()
   var restored = copy @store.value
-  if @history.undo(edit restored) { save(restored) }
+  if @history.undo(edit restored) { restore(restored) }
 }
 
 pub fn redo_step() {
   cancel_drag()
   var restored = copy @store.value
-  if @history.redo(edit restored) { save(restored) }
+  if @history.redo(edit restored) { restore(restored) }
+}
+
+// A step has the date that was open when it was last taken, which needn't be the one that it
+// changes.
+fn restore(take restored: Farm) {
+  restored.date = restored.date_that_differs(@store.value)
+  save(restored)
 }
 
 // Nothing else writes the farm. A tab that's frozen or busy misses other tabs' saves, so it looks
