@@ -78,3 +78,11 @@ test "an empty plan says what to do, and can be undone" {
   tab.click("Undo")
   expect flicker_minutes(tab) == [28, 50, 76, 43, 45]
 }
+
+test "a look at the example doesn't cost the planner her farm" {
+  tab = open_tab("/")
+  propose(tab)
+  choose(tab, "Open the example")
+  tab.reload()
+  expect figures(tab)[0] == "5,022 kWh"
+}
