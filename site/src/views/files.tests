@@ -86,3 +86,33 @@ test "a look at the example doesn't cost the planner her farm" {
   tab.reload()
   expect figures(tab)[0] == "5,022 kWh"
 }
+
+test "nothing replaces a farm with work in it until the planner agrees" {
+  set_time_limit(120s)
+  tab = open_tab("/")
+  match each("stop", "allowance") {
+    "stop" => tab.click("Add a stop to T3")
+    else => enter(tab, "Minutes allowed at Old Forge", "5")
+  }
+
+  (way, hers) =
+    (each("Open the example", "Start an empty plan", "Open"), tab.stored(:local, "farm"))
+  for answer in ["Cancel", "Replace it"] {
+    if way == "Open" { open_file(tab, with_stray_stops) } else { choose(tab, way) }
+    expect tab.stored(:local, "farm") == hers
+    tab.click(answer)
+    expect (tab.stored(:local, "farm") == hers) == (answer == "Cancel")
+  }
+
+  tab.click("Undo")
+  expect tab.stored(:local, "farm") == hers
+}
+
+test "the example on any date, and an empty plan, are replaced with no question" {
+  tab = open_tab("/")
+  tab.click("Next day")
+  choose(tab, "Start an empty plan")
+  expect tab.count(css(".house")) == 0
+  choose(tab, "Open the example")
+  expect tab.count(css(".house")) == 5
+}
