@@ -1,6 +1,7 @@
 // A planner for stopping wind turbines, so that no home gets more shadow flicker than it agreed to.
 import browser
 import extra/panes/divider { Divider }
+import widgets/dialog
 import widgets/toasts
 import widgets/tooltips
 import ./state/editor
@@ -43,6 +44,7 @@ view Page() {
       </aside>
     </main>
     <keys.Help/>
+    <dialog.ConfirmDialog/>
     <toasts.ToastList/>
     <tooltips.Tooltips/>
   </div>

@@ -3,6 +3,7 @@ import browser
 import icons { Icon }
 import json
 import uploads
+import widgets/dialog
 import widgets/menus
 import widgets/toasts
 import ../rules/example { example_farm }
@@ -50,11 +51,30 @@ action open(file: File) {
   }
 }
 
-fn switch_to(other: Farm) {
+// The browser keeps one farm, and Undo doesn't outlast a reload, so this asks first.
+action switch_to(other: Farm) {
+  queue if running
+
+  if has_own_work() and other != editor.farm {
+    agrees = await dialog.confirm(
+      "Replace this farm?",
+      detail: "Undo only brings it back for a while. To keep it, cancel and save it to a file.",
+      accept: "Replace it",
+      is_destructive: true,
+    )
+    if not agrees { return }
+  }
+
   editor.select(:nothing)
   if editor.change((edit farm) => farm = other) == :saved {
     toasts.show("Undo brings back the farm that you had.")
   }
 
   viewport.show_all()
+}
+
+fn has_own_work() -> Bool {
+  var example = example_farm()
+  example.date = editor.date
+  editor.farm != example and not editor.farm.places().is_empty()
 }
