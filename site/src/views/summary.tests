@@ -145,3 +145,11 @@ test "a home's bar shows its flicker, what it would be without stops, and its al
   propose(tab)
   expect tab.count(css(".meter.over, .house.over")) == 0
 }
+
+test "a click lands, even if the entry that it ends leaves no shadow on any home" {
+  tab = open_tab("/")
+  propose(tab)
+  tab.type("Latitude, °N", "89")
+  tab.click("Clear unlocked")
+  expect figures(tab)[3] == "1 stop, 1 locked"
+}
