@@ -1,7 +1,7 @@
 import json
 import test_tabs { BrowserTab, css, open_tab, wait }
 import ../rules/day
-import ../rules/example { example_farm }
+import ../rules/example { example_farm, large_farm }
 import ../rules/farm { Farm }
 import ../rules/sun { date_of }
 import ../rules/track { clip, track_of }
@@ -152,4 +152,21 @@ test "a click lands, even if the entry that it ends leaves no shadow on any home
   tab.type("Latitude, °N", "89")
   tab.click("Clear unlocked")
   expect figures(tab)[3] == "1 stop, 1 locked"
+}
+
+test "the buttons and the table stay where they are, whatever the summary has to say" {
+  tab = open_tab("/")
+  (width, height) = each((1280, 800), (360, 740))
+  tab.resize(width, height)
+  gap = tab.bounding_box(css(".homes")).y - tab.bounding_box(css(".summary")).y
+  var within = example_farm(), unshaded = example_farm()
+  day.propose_stops(edit within)
+  unshaded.date = date_of("2027-06-21")
+  for farm in [within, unshaded, Farm(within.location, within.date), large_farm()] {
+    tab.store(:local, "farm", json.encode(farm))
+    expect (tab.bounding_box(css(".homes")).y - tab.bounding_box(css(".summary")).y).is_near(
+      gap,
+      0.5,
+    )
+  }
 }
