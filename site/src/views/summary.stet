@@ -34,9 +34,14 @@ pub view Summary() {
         </dd>
       </div>
     </dl>
-    if editor.homes.any(home => not home.passes.is_empty()) {
-      <p class="blanket">"Stopping for every shadow would cost {energy(@blanket)}."</p>
-    }
+    // There's always a line here, or the buttons could move in the middle of a click.
+    <p class="blanket">
+      if editor.homes.any(home => not home.passes.is_empty()) {
+        "Stopping for every shadow would cost {energy(@blanket)}."
+      } else {
+        "There’s no shadow to stop for."
+      }
+    </p>
     <div class="buttons">
       <button
         class="primary"

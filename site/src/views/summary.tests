@@ -154,19 +154,20 @@ test "a click lands, even if the entry that it ends leaves no shadow on any home
   expect figures(tab)[3] == "1 stop, 1 locked"
 }
 
+fn table_offset(tab: BrowserTab) -> F64 {
+  tab.bounding_box(css(".homes")).y - tab.bounding_box(css(".summary")).y
+}
+
 test "the buttons and the table stay where they are, whatever the summary has to say" {
   tab = open_tab("/")
   (width, height) = each((1280, 800), (360, 740))
   tab.resize(width, height)
-  gap = tab.bounding_box(css(".homes")).y - tab.bounding_box(css(".summary")).y
+  before = table_offset(tab)
   var within = example_farm(), unshaded = example_farm()
   day.propose_stops(edit within)
   unshaded.date = date_of("2027-06-21")
   for farm in [within, unshaded, Farm(within.location, within.date), large_farm()] {
     tab.store(:local, "farm", json.encode(farm))
-    expect (tab.bounding_box(css(".homes")).y - tab.bounding_box(css(".summary")).y).is_near(
-      gap,
-      0.5,
-    )
+    expect table_offset(tab).is_near(before, 0.5)
   }
 }
