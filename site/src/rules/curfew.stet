@@ -15,6 +15,10 @@ pub spec fn only_unlocked_differ(before: [Rotor], after: [Rotor]) -> Bool {
 
 pub fn without_unlocked(rotors: [Rotor]) -> List<Rotor> {
   claim only_unlocked_differ(rotors, result)
+  claim every rotor in result {
+    every clip in rotor.track.clips { clip.is_locked }
+  }
+
   claim result.sum(price) <= rotors.sum(price)
 
   rotors.map(with_locked_only)

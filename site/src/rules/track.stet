@@ -49,6 +49,9 @@ pub fn Track.add(edit self, clip: Clip) -> ignorable Bool {
 // Gives a clip new times. Returns false if it's locked, or if another clip is in the way.
 pub fn Track.reshape(edit self, index: Size, start: Minute, end: Minute) -> ignorable Bool {
   require index < @clips.size and start < end
+  claim result
+    == (not (old @clips)[index].is_locked
+      and every i, other in old @clips { i == index or other.end <= start or end <= other.start })
   claim @clips.size == old @clips.size
   claim if result { @clips[index] == Clip { start, end } } else { @clips == old @clips }
   claim every i, clip in old @clips {

@@ -41,6 +41,20 @@ pub fn drag(edit track: Track, grip: Grip, minutes: Int) {
     if clip.is_locked or i != grip.index { track.clips[i] == clip }
   }
 
+  // An unlocked clip goes just where it's dragged, if nothing is in the way.
+  spec held = (old track.clips)[grip.index]
+  spec new_start = if grip.part == :end { held.start } else { held.start + minutes }
+  spec new_end = if grip.part == :start { held.end } else { held.end + minutes }
+  claim if not held.is_locked
+      and earliest_minute <= new_start < new_end <= minutes_in_day
+      and every i, other in old track.clips {
+        i == grip.index
+          or other.end <= min(held.start, new_start)
+          or max(held.end, new_end) <= other.start
+      } {
+    track.clips[grip.index].start == new_start and track.clips[grip.index].end == new_end
+  }
+
   Clip { start, end, .. } = track.clips[grip.index]
   (low, high) = room_around(track, start, end)
   match grip.part {
@@ -64,6 +78,17 @@ pub fn draw(edit track: Track, anchor: Int, to: Int) -> ignorable Bool {
       and drawn.end <= max(anchor, to)
   } else {
     track.clips == old track.clips
+  }
+
+  // All of it is drawn, if nothing is in the way.
+  claim if earliest_minute <= min(anchor, to) < max(anchor, to) <= minutes_in_day
+      and every other in old track.clips {
+        other.end <= min(anchor, to) or max(anchor, to) <= other.start
+      } {
+    result
+      and track.clips.last() is some(drawn)
+      and drawn.start == min(anchor, to)
+      and drawn.end == max(anchor, to)
   }
 
   (low, high) = room_around(track, anchor, anchor)
