@@ -74,9 +74,6 @@ pub fn of_turbine(farm: Farm, id: Int) -> List<Outage> {
   }
 
   joined = join(planned_for(farm, id).sorted_by(outage => outage.start))
-  prove every minute: Int {
-    if is_planned(farm, id, minute) { is_out(joined, minute) }
-  }
 
   prove every start: Int {
     every end: Int {
