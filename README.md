@@ -11,6 +11,29 @@ home within the minutes it has agreed to, for little lost energy.
 
 It's written in Stet, whose pages are experimental, and it has only been tried in Chromium.
 
+## Open questions
+
+The spec doesn't settle these. Each says what the page does today, and then the alternative.
+
+1. **Should the CSV warn of dates that are over an allowance?** Only the open date is judged. Moving
+   a piece, lowering an allowance or changing the clock leaves other dates' stops as they were, and
+   they're exported with no warning. The page could judge each date that has stops.
+2. **Should the clock follow summer time?** It has one offset, which the CSV doesn't name. Stops
+   that are carried out an hour off spare almost nobody. The site could have a time zone.
+3. **Should a proposal leave a margin?** It fills each allowance to the minute, and a minute is
+   judged by its middle. So up to half a minute at each end of a shadow isn't counted, which comes to
+   85 seconds for one of the example's homes. It could count any minute that a shadow touches.
+4. **Is a house as deep as it's wide?** It's an upright disc. A ball would catch up to 2 minutes more
+   in the example, and up to 14 for a house 250 m north of a turbine.
+5. **Which date pays for a stop before midnight?** Under a midnight sun, two dates can both count up
+   to ten minutes of one turbine's energy. The earlier date alone could count them.
+6. **Should two turbines be allowed one name?** They are, and the CSV then can't tell them apart.
+7. **How large a farm has to work?** A proposal holds up the page: for about a second with 20
+   turbines and 40 homes, and about 25 with 50 and 150 close together. It could run in a worker.
+8. **Is the browser's storage safe enough?** A browser that's killed can lose a minute of work. A
+   saved farm that can't be read is kept under the key `farm.unread` after the next save, but the
+   page doesn't offer it. It could use storage that outlasts a crash, and offer that text as a file.
+
 ## Using it
 
 It opens on an example farm, with four homes over their allowance.
@@ -23,8 +46,13 @@ It opens on an example farm, with four homes over their allowance.
 
 Each date has its own stops. A proposal replaces all of that date's unlocked stops, even those drawn
 by hand, and a locked stop can't be moved or removed until it's unlocked. Removing a turbine removes
-all of its stops. Undo takes back any of this. The farm is kept in the browser, and the Farm menu
-saves it to a file, or its stops as CSV. Press `?` for the keys.
+all of its stops. Undo takes back the last 200 steps, and opens the date that it changes. It forgets
+them at a reload, or when another tab saves. Press `?` for the keys, and Enter on a piece or a stop
+to go to its details.
+
+The browser keeps one farm, whose date all tabs share. The page asks before it replaces a farm that
+has work in it. If a tab has missed another's save, its next edit is dropped, and it shows the newer
+farm and says so. The Farm menu saves the farm to a file, or its stops as CSV.
 
 ## The rules
 
@@ -49,9 +77,11 @@ These are proved, for any farm:
 - The minutes that a stop is said to spare a home are those that would flicker without it.
 - One turbine's stops for one date never overlap, and that date's energy given up is each turbine's
   power times the minutes that it's off.
-- Stops of two dates can overlap just before midnight, so they're joined for the CSV. There one
-  turbine's rows never overlap, each stop lies whole within a row, which is locked if the stop is,
-  and no row has a minute that wasn't planned.
+- A stop that's drawn or dragged goes just where it's asked to, if it's unlocked, stays within the
+  day and at least a minute long, and nothing is in its way.
+- **The CSV never switches a turbine on between stops that touch or overlap,** even across midnight.
+  They're one row, and no row has a minute that wasn't planned. A row says that it's locked only if
+  all of its stops are, and that it isn't only if none is. Otherwise it says "partly".
 
 The proofs are of the functions in site/src/rules, for calls that return. They take as given whether
 a turbine's shadow is on a house in a minute, and what power it makes. They end at the farm or the
@@ -72,10 +102,13 @@ The rest is only tested:
 - That the search ends, and that its stops are cheap. They're the cheapest possible for the example's
   own date, for 150 tiny farms, and for 998 of 1,000 farms of three turbines and three homes, most
   with locked stops. The other two are within 2%. On four dates of a farm of 20 turbines and 40
-  homes, no stop can be trimmed by a minute, but a cheaper plan may exist.
+  homes, no stop can be trimmed by a minute, but a cheaper plan may exist. No claim limits the cost
+  while a home is over its allowance.
 - That the buttons call those functions and store what they return, and that a saved farm reads
   back the same.
-- Writing the CSV's rows as text, with their dates and energy, and adding up the year's chart.
+- Writing the CSV's rows as text, with their dates and energy, and that "partly" is kept for rows
+  that have both kinds of stop.
+- The cost of stopping for every shadow, and adding up the year's chart.
 - All that the page draws and does: its figures, bands and shadows, dragging, Undo, files and two
   tabs at once.
 
@@ -85,7 +118,7 @@ It's a sketch, and no substitute for a survey.
 
 - The shadows are the usual worst case: a clear sky, flat ground, no trees, and rotors that face
   the sun. They count while the sun is at least 3° high, out to ten rotor diameters.
-- A house is a ball of radius 5 m, and a minute is judged by its middle.
+- A house is an upright disc of radius 5 m that faces the sun, and a minute is judged by its middle.
 - One wind speed holds all day and on every date, and a typical power curve turns it into power. A
   turbine makes nothing while it slows, and is back at full power as soon as its stop ends.
 - Times are on the site's clock, whose offset from UTC you enter. It doesn't change for summer time.

@@ -15,7 +15,7 @@ pub Point is Json
 // A lower sun is too dim to flicker, by the common planning guidelines.
 pub const lowest_sun = 3.0
 
-// A house is taken to be a ball of this radius, in meters.
+// A house is taken to be an upright disc that faces the sun, with this radius in meters.
 const house_radius = 5.0
 
 pub data Tower { place: Point, hub_height: F64, blade_length: F64 }
