@@ -11,29 +11,6 @@ home within the minutes it has agreed to, for little lost energy.
 
 It's written in Stet, whose pages are experimental, and it has only been tried in Chromium.
 
-## Open questions
-
-The spec doesn't settle these. Each says what the page does today, and then the alternative.
-
-1. **Should the CSV warn of dates that are over an allowance?** Only the open date is judged. Moving
-   a piece, lowering an allowance or changing the clock leaves other dates' stops as they were, and
-   they're exported with no warning. The page could judge each date that has stops.
-2. **Should the clock follow summer time?** It has one offset, which the CSV doesn't name. Stops
-   that are carried out an hour off spare almost nobody. The site could have a time zone.
-3. **Should a proposal leave a margin?** It fills each allowance to the minute, and a minute is
-   judged by its middle. So up to half a minute at each end of a shadow isn't counted, which comes to
-   85 seconds for one of the example's homes. It could count any minute that a shadow touches.
-4. **Is a house as deep as it's wide?** It's an upright disc. A ball would catch up to 2 minutes more
-   in the example, and up to 14 for a house 250 m north of a turbine.
-5. **Which date pays for a stop before midnight?** Under a midnight sun, two dates can both count up
-   to ten minutes of one turbine's energy. The earlier date alone could count them.
-6. **Should two turbines be allowed one name?** They are, and the CSV then can't tell them apart.
-7. **How large a farm has to work?** A proposal holds up the page: for about a second with 20
-   turbines and 40 homes, and about 25 with 50 and 150 close together. It could run in a worker.
-8. **Is the browser's storage safe enough?** A browser that's killed can lose a minute of work. A
-   saved farm that can't be read is kept under the key `farm.unread` after the next save, but the
-   page doesn't offer it. It could use storage that outlasts a crash, and offer that text as a file.
-
 ## Using it
 
 It opens on an example farm, with four homes over their allowance.
@@ -52,7 +29,24 @@ to go to its details.
 
 The browser keeps one farm, whose date all tabs share. The page asks before it replaces a farm that
 has work in it. If a tab has missed another's save, its next edit is dropped, and it shows the newer
-farm and says so. The Farm menu saves the farm to a file, or its stops as CSV.
+farm and says so. The Farm menu saves the farm to a file, or its stops as CSV. The CSV's last column,
+Clock, gives the site's offset to the nearest minute, as in `UTC+05:45`.
+
+**Planned dates.** A planned date is one with at least one stop, locked or not, in any year. It's over
+if opening it would show a home above its allowance. **Dates with no stops aren't judged,** so the CSV
+says nothing for them, however much flicker they have. The summary says how many planned dates are
+over, whichever date is open, and lists them, earliest first. Choosing one opens it. After a change
+it says that it's checking, until it has caught up. While any is over, downloading the CSV asks
+first. Saving the farm to a file doesn't.
+
+**Turbines' names.** No two turbines have the same name, and names are the same if they differ only
+in capitals or in spaces at either end. Entering another turbine's name is refused. Houses may share
+names. In a farm that an earlier version saved with such names, the first in the timeline keeps its
+name. Each later one, in turn, gains " (2)", " (3)" and so on: the lowest that gives a name no other
+turbine has.
+
+**A saved farm that can't be read** is kept. While the browser holds its text, the Farm menu offers
+it as a file, unchanged.
 
 ## The rules
 
@@ -112,19 +106,25 @@ The rest is only tested:
 - All that the page draws and does: its figures, bands and shadows, dragging, Undo, files and two
   tabs at once.
 
-## What it assumes
+## Assumptions and limits
 
 It's a sketch, and no substitute for a survey.
 
 - The shadows are the usual worst case: a clear sky, flat ground, no trees, and rotors that face
   the sun. They count while the sun is at least 3° high, out to ten rotor diameters.
-- A house is an upright disc of radius 5 m that faces the sun, and a minute is judged by its middle.
+- A house is an upright disc of radius 5 m that faces the sun.
+- A minute is judged by its middle, and proposals leave no margin. So up to half a minute at each end
+  of a shadow isn't counted, which comes to 85 seconds for one of the example's homes.
 - One wind speed holds all day and on every date, and a typical power curve turns it into power. A
   turbine makes nothing while it slows, and is back at full power as soon as its stop ends.
-- Times are on the site's clock, whose offset from UTC you enter. It doesn't change for summer time.
-- Each date is judged by itself. Under a midnight sun, a stop may begin up to ten minutes before
-  its date does. If that overlaps a stop of the date before, the page counts the shared minutes in
-  each date's energy, and the CSV counts them once.
+- Times are on the site's clock, whose offset from UTC you enter. It doesn't change for summer time,
+  so whoever runs the turbines has to go by the CSV's Clock column.
+- Each date is judged by itself, and its energy is that of its own stops. Under a midnight sun, a
+  stop may begin up to ten minutes before its date does. If that overlaps a stop of the date before,
+  the page counts the shared minutes in each date's energy, and the CSV counts them once.
+- 20 turbines and 40 homes work well. Larger farms are allowed, and may be slow. A proposal holds up
+  the page for about a second at that size, and for about 25 with 50 and 150 close together.
+- A browser that's killed may lose the last minute's work.
 
 ## The code
 
