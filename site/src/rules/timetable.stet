@@ -4,11 +4,13 @@ import time { Date }
 import ./farm { Farm }
 import ./outages
 import ./track { minutes_in_day }
-import ./wording { clock }
+import ./wording { clock, utc_offset }
 
 pub fn to_csv(farm: Farm) -> Text {
   var out = csv.Writer.for_people(',', columns: [:words])
-  out.write_row(["Turbine", "Switch off", "Switch on", "Minutes", "Locked", "kWh given up"])
+  out.write_row([
+    "Turbine", "Switch off", "Switch on", "Minutes", "Locked", "kWh given up", "Clock",
+  ])
   rows = farm.turbines.keys().flat_map(id => outages.of_turbine(farm, id).map(it => (id, it)))
   for (id, outage) in rows.sorted_by(row => row.1.start) {
     (turbine, minutes) = (farm.turbines[id], outage.end - outage.start)
@@ -20,6 +22,7 @@ pub fn to_csv(farm: Farm) -> Text {
       "{minutes}",
       outage.locked.name,
       energy.to_fixed(1),
+      utc_offset(farm.location.clock_offset),
     ])
   }
 

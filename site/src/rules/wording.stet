@@ -1,4 +1,5 @@
 // How times and amounts are written.
+import ./sun { ClockOffset }
 import ./track { minutes_in_day }
 
 // The day's end is 24:00, and a time before its start is the evening before's.
@@ -10,6 +11,19 @@ pub fn clock(minute: Int) -> Text {
 pub fn times(start: Int, end: Int) -> Text { "{clock(start)}–{clock(end)}" }
 
 expect [0, 548, 1440, -3].map(clock) == ["00:00", "09:08", "24:00", "23:57"]
+
+// Names a clock by its offset, to the nearest minute.
+pub fn utc_offset(hours: ClockOffset) -> Text {
+  minutes = (hours * 60.0).round().to_int() else panic("an offset is a few hours")
+  sign = if minutes < 0 { "-" } else { "+" }
+  "UTC{sign}{clock(minutes.abs())}"
+}
+
+expect [0.0, 5.75, -3.5, 14.0].map(hours => utc_offset(hours))
+  == ["UTC+00:00", "UTC+05:45", "UTC-03:30", "UTC+14:00"]
+
+expect [-0.5, -0.001, 5.33, -1.999].map(hours => utc_offset(hours))
+  == ["UTC-00:30", "UTC+00:00", "UTC+05:20", "UTC-02:00"]
 
 // Writes kilowatt-minutes as kilowatt-hours, to the nearest one.
 pub fn energy(kilowatt_minutes: Int) -> Text {

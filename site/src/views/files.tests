@@ -52,7 +52,7 @@ test "the stops download as a spreadsheet" {
   tab = open_tab("/")
   choose(tab, "Download the stops as CSV")
   expect tab.downloads()[0].text().lines()[1..]
-    == ["T1,2027-02-10 08:50,2027-02-10 09:10,20,yes,413.3"]
+    == ["T1,2027-02-10 08:50,2027-02-10 09:10,20,yes,413.3,UTC+00:00"]
 }
 
 test "a turbine's name is written so that a spreadsheet shows it as it is" {
