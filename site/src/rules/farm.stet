@@ -2,6 +2,7 @@
 import json { Json }
 import time { Date }
 import ./flicker { Allowance, Kilowatts, RunDown }
+import ./names
 import ./shadow { Point, Tower }
 import ./stops { Stops, clips_on, keeps_locks, put_track, tidy }
 import ./sun { Location }
@@ -62,19 +63,60 @@ pub type Farm {
   claim every _, tracks in @stops {
     every id, _ in tracks { @turbines.has(id) }
   }
+  // No two turbines have the same name.
+  claim every id, turbine in @turbines {
+    every other_id, other in @turbines {
+      id == other_id or not names.are_same(turbine.name, other.name)
+    }
+  }
   // A locked stop stays as it is until it's unlocked, or its turbine is removed.
   claim every method except [set_locked, remove] { keeps_locks(old @stops, @stops) }
 
-pub Farm is Json {
-  is_saved = true
+// Earlier pages let turbines share a name. Those are told apart as a farm is read, so the format
+// stays one that such a page can open.
+pub Farm is StandIn {
+  fn stand_in(self) -> SavedFarm {
+    SavedFarm {
+      location: @location,
+      date: @date,
+      wind: @wind,
+      turbines: @turbines,
+      houses: @houses,
+      stops: @stops,
+    }
+  }
+
+  fn from_stand_in(take saved: SavedFarm) -> Farm? {
+    SavedFarm { location, date, wind, turbines: alike, houses, stops } = take saved
+    var turbines = alike
+    names.tell_apart(edit turbines)
+    Farm { location, date, wind, turbines, houses, stops }
+  }
+}
+
+pub Farm is Json { is_saved = true }
+
+pub type SavedFarm {
+  location: Location,
+  date: Date,
+  wind: Wind = 9,
+  turbines: Map<Int, Turbine> = Map(),
+  houses: Map<Int, House> = Map(),
+  stops: Stops = Map(),
+}
+  claim every _, tracks in @stops {
+    every id, _ in tracks { @turbines.has(id) }
+  }
+
+pub SavedFarm is Json {
   version = 2
 
   // Version 1 could hold stops for a turbine that it lacked. They were never shown or exported.
-  fn upgrade(take old: FarmV1) -> Farm {
+  fn upgrade(take old: FarmV1) -> SavedFarm {
     FarmV1 { location, date, wind, turbines, houses, stops: all } = take old
     var kept = all
     tidy(edit kept, turbines.keys())
-    Farm { location, date, wind, turbines, houses, stops: kept }
+    SavedFarm { location, date, wind, turbines, houses, stops: kept }
   }
 }
 
@@ -91,9 +133,10 @@ pub FarmV1 is Json
 
 // The turbines get ids from 1 up.
 pub fn Farm.new(location: Location, date: Date, turbines: [Turbine] = []) -> Farm {
-  var farm = Farm { location, date }
-  for index, turbine in turbines { farm.turbines[index + 1] = turbine }
-  farm
+  var by_id = Map<Int, Turbine>()
+  for index, turbine in turbines { by_id[index + 1] = turbine }
+  names.tell_apart(edit by_id)
+  Farm { location, date, turbines: by_id }
 }
 
 // The site, the turbines and the houses are the same, and so are the stops of the other dates.
@@ -196,17 +239,35 @@ pub fn Farm.add_turbine(edit self, place: Point) -> Piece {
     and every date: Date { @track_on(date, added).clips.is_empty() }
 
   id = free_id(@turbines.keys())
-  @turbines[id] = Turbine { name: free_name("T", @turbines.values().map(it => "{it.name}")), place }
+  name = free_name("T", @turbines.size, it => names.is_taken(@turbines, it))
+  @turbines[id] = Turbine { name, place }
   :turbine(id)
 }
 
-pub fn Farm.change_turbine(edit self, id: Int, make_change: fn(edit Turbine)) {
-  make_change(edit @turbines[id])
+// Returns false, and changes nothing, if that would give it another turbine's name.
+pub fn Farm.change_turbine(edit self, id: Int, make_change: fn(edit Turbine)) -> Bool {
+  var changed = copy @turbines[id]
+  make_change(edit changed)
+  @set_turbine(id, changed)
+}
+
+fn Farm.set_turbine(edit self, id: Int, turbine: Turbine) -> Bool {
+  require @turbines.has(id)
+  claim result == every other_id, other in old @turbines {
+    other_id == id or not names.are_same(other.name, turbine.name)
+  }
+
+  claim if result { @turbines[id] == turbine } else { identical(self, old self) }
+
+  if names.is_taken(@turbines, turbine.name, apart_from: id) { return false }
+  @turbines[id] = turbine
+  true
 }
 
 pub fn Farm.add_house(edit self, place: Point) -> Piece {
   id = free_id(@houses.keys())
-  @houses[id] = House { name: free_name("House ", @houses.values().map(it => "{it.name}")), place }
+  name = free_name("House ", @houses.size, it => @houses.any((_, house) => house.name == it))
+  @houses[id] = House { name, place }
   :house(id)
 }
 
@@ -216,9 +277,9 @@ fn free_id(taken: [Int]) -> Int {
   id
 }
 
-fn free_name(stem: Str, taken: [Text]) -> Name {
-  var number = taken.size + 1
-  while taken.has("{stem}{number}") { number += 1 }
+fn free_name(stem: Str, count: Size, is_taken: pure fn(Str) -> Bool) -> Name {
+  var number = count + 1
+  while is_taken("{stem}{number}") { number += 1 }
   "{stem}{number}"
 }
 

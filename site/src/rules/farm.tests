@@ -129,3 +129,56 @@ test "any farm reads back as it was saved" (
   expect reopened.turbines.keys() == farm.turbines.keys()
     and reopened.houses.keys() == houses.keys()
 }
+
+fn turbine_names(farm: Farm) -> List<Text> { farm.turbines.values().map(it => "{it.name}") }
+
+test "a turbine can't take another's name, in any capitals or with spaces round it" {
+  var moor = example_farm()
+  expect moor.change_turbine(1, (edit it) => it.name = "Sørfjell")
+  before = copy moor
+  for name in ["T3", " t3 ", "T3\u{a0}", "SØRFJELL"] {
+    expect not moor.change_turbine(4, (edit it) => it.name = "{name}") and moor == before
+  }
+
+  for name in ["t4", "T 3", "Sorfjell", "Old Forge"] {
+    expect moor.change_turbine(4, (edit it) => it.name = "{name}") and moor.turbines[4].name == name
+  }
+}
+
+test "a new turbine passes over names that are taken in other capitals" {
+  var moor = example_farm()
+  expect moor.change_turbine(1, (edit it) => it.name = "t5")
+  expect moor.change_turbine(2, (edit it) => it.name = " T6 ")
+  _ = moor.add_turbine(middle)
+  expect turbine_names(moor) == ["t5", " T6 ", "T3", "T4", "T7"]
+}
+
+// As an earlier page wrote it. The ids aren't in the timeline's order, and each turbine has a stop.
+pub const with_shared_names = """
+  \{"stet_version":2,"location":\{"latitude":54.6,"longitude":-2.1,"clock_offset":0},
+  "date":"2027-02-10","wind":12,"turbines":[
+  [4,\{"name":"T3","place":\{"east":-420,"north":-170},"model":"medium","run_down":2}],
+  [2,\{"name":"T3","place":\{"east":-60,"north":-60},"model":"large","run_down":3}],
+  [3,\{"name":"T3 (2)","place":\{"east":250,"north":-230},"model":"medium","run_down":2}],
+  [1,\{"name":"t3","place":\{"east":520,"north":-40},"model":"medium","run_down":2}]],
+  "houses":[[1,\{"name":"Lea","place":\{"east":-800,"north":130},"allowance":25}],
+  [2,\{"name":"Lea","place":\{"east":-560,"north":330},"allowance":20}]],
+  "stops":\{"2027-02-10":[[4,\{"clips":[\{"start":530,"end":550,"is_locked":true}]}],
+  [2,\{"clips":[\{"start":600,"end":610,"is_locked":false}]}],
+  [3,\{"clips":[\{"start":660,"end":670,"is_locked":false}]}],
+  [1,\{"clips":[\{"start":720,"end":730,"is_locked":false}]}]]}}
+  """
+
+test "an older farm's turbines are told apart, and nothing else changes" {
+  opened = json.decode<Farm>(with_shared_names)
+  expect turbine_names(opened) == ["T3", "T3 (3)", "T3 (2)", "t3 (4)"]
+
+  // It's saved just as that page would save it.
+  renamed = json.encode(opened).replace("T3 (3)", "T3").replace("t3 (4)", "t3")
+  expect renamed == with_shared_names.replace("\n", "")
+}
+
+test "so are those of the first version" {
+  first_version = with_shared_names.replace(`"stet_version":2,`, "")
+  expect json.decode<Farm>(first_version) == json.decode<Farm>(with_shared_names)
+}

@@ -57,7 +57,14 @@ pub fn change(make_change: fn(edit Farm)) -> ignorable Outcome {
 }
 
 pub fn change_turbine(id: Int, make_change: fn(edit Turbine)) {
-  change((edit farm) => farm.change_turbine(id, make_change))
+  var is_allowed = true
+  change((edit farm) => is_allowed = farm.change_turbine(id, make_change))
+  if not is_allowed {
+    toasts.show(
+      "Another turbine already has that name, and the CSV couldn’t tell the two apart.",
+      kind: :error,
+    )
+  }
 }
 
 // Changes a turbine's track, and leaves the clip at this index selected.

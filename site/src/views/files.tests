@@ -1,5 +1,5 @@
 import test_tabs { BrowserTab, css, open_tab, wait }
-import ../rules/farm { with_stray_stops }
+import ../rules/farm { with_shared_names, with_stray_stops }
 import ./plan { piece }
 import ./summary { enter, figures, flicker_minutes, propose }
 import ./turbine_lane { clips }
@@ -46,6 +46,23 @@ test "a new turbine doesn't get stray stops, from a file or from the browser's s
   tab.press_in("Add turbine", "enter")
   expect tab.texts(css(".turbine .name")) == ["T1", "T2"]
   expect clips(tab, "T1") == ["T1 locked stop 08:50–09:10"] and clips(tab, "T2").is_empty()
+}
+
+test "turbines that shared a name keep their own stops, from a file or from the browser's storage" {
+  tab = open_tab("/")
+  if each(true, false) {
+    open_file(tab, with_shared_names)
+  } else {
+    tab.store(:local, "farm", with_shared_names)
+    tab.reload()
+  }
+
+  expect tab.texts(css(".track .name")).flat_map(name => clips(tab, name)) == [
+    "T3 locked stop 08:50–09:10",
+    "T3 (3) stop 10:00–10:10",
+    "T3 (2) stop 11:00–11:10",
+    "t3 (4) stop 12:00–12:10",
+  ]
 }
 
 test "the stops download as a spreadsheet" {

@@ -120,3 +120,29 @@ test "whatever is typed is kept, wherever a finger goes next, and a drag there s
 
   expect (tab.stored(:local, "farm") else "").contains(stored)
 }
+
+test "another turbine's name is refused, with the reason, and a new turbine doesn't get one" {
+  tab = open_tab("/")
+  tab.focus(piece("T4"))
+  for name in ["T3", " t3 "] {
+    enter(tab, "Name", name)
+    expect tab.value("Name") == "T4" and tab.is_disabled("Undo")
+    expect tab.has_text(
+      css(".toast"),
+      "Another turbine already has that name, and the CSV couldn’t tell the two apart.",
+    )
+  }
+
+  enter(tab, "Name", "t4")
+  tab.focus(piece("T1"))
+  enter(tab, "Name", "t5")
+  tab.press_in("Add turbine", "enter")
+  expect tab.texts(css(".track .name")) == ["t5", "T2", "T3", "t4", "T6"]
+}
+
+test "houses may share a name" {
+  tab = open_tab("/")
+  tab.focus(piece("Old Forge"))
+  enter(tab, "Name", "Heather Lea")
+  expect tab.texts(css(".homes .name"))[..2] == ["Heather Lea", "Heather Lea"]
+}
