@@ -35,7 +35,7 @@ view Page() {
       <aside class="panel">
         if editor.is_unreadable {
           <p class="alert warning" role="alert">
-            "Your saved farm couldn’t be read, so this is the example."
+            "Your saved farm couldn’t be read, so this is the example. You can download it from the Farm menu."
           </p>
         }
         <Summary/>

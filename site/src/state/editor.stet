@@ -44,6 +44,15 @@ pub live homes = day.homes_of(@turbines.values(), @houses.values(), @suns)
 pub live rotors = day.rotors_of(@farm)
 pub live saved_clips = day.rotors_of(@store.value).flat_map(rotor => rotor.track.clips)
 
+// The saved farms that couldn't be read, oldest first. Before the slot saves over such a text, it
+// copies it to "farm.unread", or if that's in use to "farm.unread.2", and so on.
+pub fn unread_texts() -> List<Text> {
+  var keys = Storage.keys(:local).filter(key => key.starts_with("farm.unread"))
+  keys.sort_by(key => (key.size, key[..]))
+  if @is_unreadable { keys.push("farm") }
+  keys.filter_map(key => Storage.get(:local, key))
+}
+
 pub fn select(chosen: Selection) { @selection = chosen }
 
 // Makes one step that Undo can take back.

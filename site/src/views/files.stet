@@ -36,7 +36,20 @@ pub view FileTools() {
       "Start an empty plan"
     </menus.MenuItem>
     <menus.MenuItem on.click={switch_to(example_farm())}>"Open the example"</menus.MenuItem>
+    <UnreadFarms/>
   </menus.Menu>
+}
+
+// This is drawn afresh each time that the menu opens.
+view UnreadFarms() {
+  var texts = editor.unread_texts()
+
+  for index, text in @texts key index {
+    <menus.MenuItem on.click={download(text, "unread-farm.json")}>
+      "Download the farm that couldn’t be read"
+      if @texts.size > 1 { " ({index + 1} of {@texts.size})" }
+    </menus.MenuItem>
+  }
 }
 
 fn download(text: Str, name: Str) { Files.download(File([text], name)) }

@@ -1,4 +1,4 @@
-import test_tabs { BrowserTab, css, open_tab, wait }
+import test_tabs { BrowserTab, css, open_tab, role, wait }
 import ../rules/farm { with_shared_names, with_stray_stops }
 import ./plan { piece }
 import ./summary { enter, figures, flicker_minutes, propose }
@@ -132,4 +132,42 @@ test "the example on any date, and an empty plan, are replaced with no question"
   expect tab.count(css(".house")) == 0
   choose(tab, "Open the example")
   expect tab.count(css(".house")) == 5
+}
+
+// Takes each of the Farm menu's offers of a farm that couldn't be read.
+fn unread_farms(tab: BrowserTab) -> List<Text> {
+  tab.click("Farm")
+  offers = tab.texts(role(:menuitem)).filter(item => item.contains("couldn’t be read"))
+  tab.press("escape")
+  before = tab.downloads().size
+  for offer in offers { choose(tab, offer) }
+  tab.downloads()[before..].map(file => file.body.utf8_lossy())
+}
+
+test "a farm that can't be read is offered as a file, even after an edit and a reload" {
+  tab = open_tab("/")
+  tab.click("Next day")
+  expect unread_farms(tab).is_empty()
+  text = each("not a farm", "\u{feff} \{\"name\": \"Sørfjell\r\n")
+  tab.store(:local, "farm", text)
+  tab.reload()
+  expect unread_farms(tab) == [text]
+  tab.press_in(piece("Old Forge"), "left")
+  expect tab.stored(:local, "farm") != text and unread_farms(tab) == [text]
+  tab.reload()
+  expect unread_farms(tab) == [text]
+}
+
+test "so is each of several, whichever tab saved over it, and while the storage is full" {
+  (tab, other) = (open_tab("/"), open_tab("/"))
+  for text in ["first", "second"] {
+    other.store(:local, "farm", text)
+    other.click("Next day")
+  }
+
+  expect unread_farms(tab) == ["first", "second"]
+  tab.store(:local, "farm", "third")
+  tab.set_storage_full(true)
+  tab.click("Next day")
+  expect unread_farms(tab) == ["first", "second", "third"]
 }
