@@ -1,4 +1,6 @@
 import random
+import ./day
+import ./sun { date_of }
 
 // The example, grown to 20 turbines and 40 homes.
 pub fn large_farm() -> Farm {
@@ -12,4 +14,15 @@ pub fn large_farm() -> Farm {
   }
 
   large
+}
+
+// The example with proposals for two dates in February, and a date in June open.
+pub fn two_date_farm() -> Farm {
+  var moor = example_farm()
+  for date in ["2027-02-10", "2027-02-11"] {
+    moor.date = date_of(date)
+    day.propose_stops(edit moor)
+  }
+
+  moor.on(date_of("2027-06-21"))
 }

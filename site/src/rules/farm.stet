@@ -160,6 +160,9 @@ pub spec fn only_track_differs(before: Farm, after: Farm, turbine: Int) -> Bool 
   }
 }
 
+// The same farm, with this date open.
+pub fn Farm.on(self, date: Date) -> Farm { Farm { ..self, date } }
+
 // A turbine's track on the date that's open.
 pub fn Farm.track(self, turbine: Int) -> Track { @track_on(@date, turbine) }
 

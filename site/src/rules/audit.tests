@@ -1,0 +1,60 @@
+import json
+import ./example { example_farm, two_date_farm }
+import ./sun { date_of }
+import ./track { clip, track_of }
+
+fn listed(farm: Farm) -> List<Text> {
+  Audit(farm).over.map(entry => {
+    homes = entry.excess.map((id, minutes) => "{farm.houses[id].name} {minutes}")
+    "{entry.date}: {homes.join(", ")}"
+  })
+}
+
+test "a home that has exactly its allowance isn't over, and a date with no stops isn't judged" {
+  var moor = two_date_farm()
+  expect listed(moor).is_empty()
+  moor.wind = 12
+  moor.date = date_of("2027-02-12")
+  expect listed(moor).is_empty() and excess_on_open_date(moor).size == 5
+}
+
+test "another clock puts every home over on both dates" {
+  var moor = two_date_farm()
+  moor.location.clock_offset = 1.0
+  expect listed(moor)[0]
+    == "2027-02-10: Heather Lea 16, Old Forge 30, Curlew Farm 32, The Manse 28, Beck Cottage 25"
+  expect Audit(moor).over.map(entry => entry.excess.size) == [5, 5]
+}
+
+test "a slower rotor, or a lower allowance, puts a home a minute over" {
+  var slower = two_date_farm(), stricter = two_date_farm()
+  expect slower.change_turbine(2, (edit it) => it.run_down = 4)
+  expect listed(slower)
+    == ["2027-02-10: Old Forge 1, Curlew Farm 1", "2027-02-11: Old Forge 1, Curlew Farm 1"]
+  stricter.houses[1].allowance = 29
+  expect listed(stricter) == ["2027-02-11: Heather Lea 1"]
+}
+
+test "a locked stop makes a date planned, and dates of any year come earliest first" {
+  var moor = example_farm()
+  expect listed(moor) == ["2027-02-10: Old Forge 30, Curlew Farm 46, The Manse 28, Beck Cottage 25"]
+  for date in ["9999-02-10", "2027-06-21", "2026-12-21", "0000-02-10"] {
+    moor.date = date_of(date)
+    moor.set_track(3, track_of([clip(1, 2)]))
+  }
+
+  expect Audit(moor).over.map(entry => "{entry.date}")
+    == ["0000-02-10", "2026-12-21", "2027-02-10", "9999-02-10"]
+}
+
+test "a date isn't planned if a file gives it only an empty track" {
+  saved = json.encode(example_farm()).replace(`{"start":530,"end":550,"is_locked":true}`, "")
+  opened = json.decode<Farm>(saved)
+  expect opened.stops.size == 1 and listed(opened).is_empty()
+}
+
+test "no date is over if there are no homes" {
+  var moor = example_farm()
+  moor.houses = Map()
+  expect listed(moor).is_empty() and listed(Farm(moor.location, moor.date)).is_empty()
+}
