@@ -42,6 +42,8 @@ test "saved text that can't be read gives the example, and says so" with test_ta
   tab = open_tab("/")
   tab.store(:local, "farm", "not a farm")
   tab.reload()
-  expect tab.is_visible("Your saved farm couldn’t be read, so this is the example. You can download it from the Farm menu.")
+  expect tab.is_visible(
+    "Your saved farm couldn’t be read, so this is the example. You can download it from the Farm menu."
+  )
   expect tab.count(css(".house")) == 5
 }

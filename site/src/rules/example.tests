@@ -1,4 +1,6 @@
+import json
 import random
+import ./year
 import ./day
 import ./sun { date_of }
 
@@ -25,4 +27,13 @@ pub fn two_date_farm() -> Farm {
   }
 
   moor.on(date_of("2027-06-21"))
+}
+
+// The large farm, with two stops for each turbine on every date of 2027. They go in as JSON, which
+// is far quicker than making each edit.
+pub fn year_farm() -> Text {
+  track = `{"clips":[{"start":500,"end":540},{"start":940,"end":980}]}`
+  tracks = List.filled_by(20, index => "[{index + 1},{track}]").join(",")
+  dates = List.filled_by(365, index => "\"{year.date_of_day(2027, index + 1)}\":[{tracks}]")
+  "{json.encode(large_farm()).cut_text(`"stops":`).0}\"stops\":\{{dates.join(",")}}}"
 }

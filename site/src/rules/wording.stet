@@ -31,3 +31,11 @@ pub fn energy(kilowatt_minutes: Int) -> Text {
 }
 
 expect [0, 29, 30, 301_320].map(energy) == ["0 kWh", "0 kWh", "1 kWh", "5,022 kWh"]
+
+pub fn dates_over(count: Int) -> Text {
+  match count {
+    0 => "No planned date is over an allowance"
+    1 => "1 planned date is over an allowance"
+    else => "{count.with_commas()} planned dates are over an allowance"
+  }
+}

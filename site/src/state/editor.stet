@@ -28,6 +28,7 @@ var drag: Drag? = none
 pub var selection = Selection.nothing
 
 pub live farm = @drag?.draft else @store.value
+pub live saved_farm = @store.value
 pub live is_dragging = @drag is not none
 pub live is_unreadable = @store.is_unreadable
 pub live can_undo = @history.can_undo()

@@ -11,7 +11,7 @@ fn choose(tab: BrowserTab, item: Str) {
   tab.click(item)
 }
 
-fn open_file(tab: BrowserTab, contents: [u8]) {
+pub fn open_file(tab: BrowserTab, contents: [u8]) {
   tab.add_file("farm.json", "application/json", contents)
   tab.type(css("input[type=file]"), "farm.json")
   wait(100ms)

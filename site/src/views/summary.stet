@@ -6,6 +6,7 @@ import ../rules/track { minutes_in_day }
 import ../rules/wording { energy }
 import ../state/commands
 import ../state/editor
+import ./over_dates { OverDates }
 
 pub view Summary() {
   live over = editor.homes.count(home => home.flicker_minutes(editor.rotors) > home.allowance)
@@ -20,6 +21,7 @@ pub view Summary() {
       <Icon name={if @over > 0 { icons.triangle_alert } else { icons.circle_check }}/>
       {verdict(@over)}
     </p>
+    <OverDates/>
     <dl>
       <div>
         <dt>"Energy given up"</dt>

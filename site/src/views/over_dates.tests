@@ -1,0 +1,170 @@
+import json
+import test_tabs { BrowserTab, css, open_blank_tab, open_tab, wait }
+import ../rules/example { two_date_farm, year_farm }
+import ./files { open_file }
+import ./plan { drag_piece, piece }
+import ./summary { enter, propose }
+
+with test_tabs
+
+const checking = "Checking the planned dates…"
+const none_over = "No planned date is over an allowance"
+const one_over = "1 planned date is over an allowance"
+const two_over = "2 planned dates are over an allowance"
+
+pub fn open_two_date_farm() -> BrowserTab {
+  tab = open_blank_tab()
+  tab.store(:local, "farm", json.encode(two_date_farm()))
+  tab.visit("/")
+  tab
+}
+
+fn says(tab: BrowserTab) -> Text { copy tab.texts(css(".over-dates"))[0] }
+
+// What the warning says once it has caught up.
+fn warning(tab: BrowserTab) -> Text {
+  wait(300ms)
+  says(tab)
+}
+
+fn listed(tab: BrowserTab) -> List<Text> {
+  tab.click(warning(tab))
+  rows = tab.texts(css(".date-list li"))
+  tab.click("Close")
+  rows
+}
+
+test "two dates' proposals bring no warning, in any wind" {
+  tab = open_tab("/")
+  propose(tab)
+  tab.click("Next day")
+  propose(tab)
+  enter(tab, "Date", "2027-06-21")
+  expect tab.stored(:local, "farm") == json.encode(two_date_farm())
+  expect warning(tab) == none_over and tab.count(css(".over-dates.over")) == 0
+  enter(tab, "Wind, m/s", "12")
+  expect warning(tab) == none_over and listed(tab).is_empty()
+}
+
+test "another clock brings a warning, which Undo takes away and Redo brings back" {
+  tab = open_two_date_farm()
+  expect warning(tab) == none_over
+  enter(tab, "Clock, UTC+", "1")
+  expect says(tab) == checking
+  stored = tab.stored(:local, "farm")
+  expect warning(tab) == two_over and tab.count(css(".over-dates.over")) == 1
+  expect listed(tab)[0]
+    == "2027-02-10 Heather Lea 16 min over, Old Forge 30 min over, Curlew Farm 32 min over, The Manse 28 min over, Beck Cottage 25 min over"
+  expect tab.stored(:local, "farm") == stored
+
+  tab.click("Undo")
+  expect warning(tab) == none_over and tab.is_disabled("Undo")
+  tab.click("Redo")
+  expect warning(tab) == two_over
+}
+
+test "a date that's chosen opens, and leaves the list for good once it has a new proposal" {
+  tab = open_two_date_farm()
+  tab.focus(piece("T2"))
+  enter(tab, "Minutes to stop", "4")
+  homes = "Old Forge 1 min over, Curlew Farm 1 min over"
+  expect listed(tab) == ["2027-02-10 {homes}", "2027-02-11 {homes}"]
+  tab.click(two_over)
+  tab.click("2027-02-10")
+  expect tab.value("Date") == "2027-02-10" and says(tab) == two_over
+  expect tab.texts(css(".house.over .tally")) == ["21 / 20", "31 / 30"]
+
+  propose(tab)
+  expect listed(tab) == ["2027-02-11 {homes}"]
+  tab.reload()
+  expect listed(tab) == ["2027-02-11 {homes}"]
+}
+
+test "a lower allowance lists only the date that's over it, in another tab's open list too" {
+  (tab, other) = (open_two_date_farm(), open_tab("/"))
+  other.click(warning(other))
+  enter(tab, "Minutes allowed at Heather Lea", "29")
+  expect other.texts(css(".date-list h2")) == [checking]
+  expect listed(tab) == ["2027-02-11 Heather Lea 1 min over"]
+  expect other.texts(css(".date-list li")) == ["2027-02-11 Heather Lea 1 min over"]
+}
+
+test "a date with only a locked stop is listed from another year, until the stop is removed" {
+  tab = open_tab("/")
+  expect warning(tab) == one_over
+  enter(tab, "Date", "2028-06-21")
+  expect listed(tab) == [
+    "2027-02-10 Old Forge 30 min over, Curlew Farm 46 min over, The Manse 28 min over, Beck Cottage 25 min over",
+  ]
+  tab.click(one_over)
+  tab.click("2027-02-10")
+  expect tab.is_disabled("Undo")
+  tab.click("T1 locked stop 08:50–09:10")
+  for step in ["Unlock", "Remove"] { tab.click(step) }
+  expect warning(tab) == none_over and tab.is_visible("5 homes are over their allowance")
+}
+
+test "the warning follows a file, and a drag once it's let go" {
+  tab = open_tab("/")
+  open_file(tab, json.encode(two_date_farm()))
+  expect warning(tab) == none_over
+  drag_piece(tab, "Old Forge", "Curlew Farm")
+  expect warning(tab) == none_over
+  tab.pointer_up()
+  expect warning(tab) == two_over
+}
+
+test "a check that's overtaken by a change is never shown" {
+  tab = open_two_date_farm()
+  enter(tab, "Clock, UTC+", "1")
+  wait(each(100ms, 205ms))
+  enter(tab, "Clock, UTC+", "0")
+  always(() => says(tab) != two_over, () => wait(500ms))
+  expect says(tab) == none_over
+}
+
+test "a date can be opened from the list with only the keyboard" {
+  tab = open_two_date_farm()
+  enter(tab, "Clock, UTC+", "1")
+  tab.focus("Propose stops")
+  tab.press("shift+tab")
+  expect tab.is_focused(warning(tab))
+  for key in ["space", "tab", "enter"] { tab.press(key) }
+  expect tab.value("Date") == "2027-02-11" and tab.is_focused(two_over)
+}
+
+test "the warning and its list fit a phone, and nothing moves as it catches up" {
+  tab = open_two_date_farm()
+  tab.resize(360, 740)
+  enter(tab, "Clock, UTC+", "1")
+  before = tab.bounding_box("Propose stops")
+  expect warning(tab) == two_over and tab.bounding_box("Propose stops") == before
+  expect not tab.overflows_horizontally(css("html, .over-dates span"))
+  tab.tap(two_over)
+  list = tab.bounding_box(css(".date-list"))
+  expect list.x >= 0.0 and list.x + list.width <= 360.0 and list.y + list.height <= 740.0
+  expect not tab.overflows_horizontally(css(".date-list, .date-list ul"))
+  tab.tap("2027-02-11")
+  expect tab.value("Date") == "2027-02-11"
+}
+
+test "with a year of dates on a large farm, the list agrees with what opening a date shows" {
+  set_time_limit(120s)
+  tab = open_blank_tab()
+  tab.store(:local, "farm", year_farm())
+  tab.visit("/")
+  rows = listed(tab)
+  expect says(tab) == "365 planned dates are over an allowance" and rows.size == 365
+  for row in [rows[0], rows[171], rows[364]] {
+    enter(tab, "Date", row.first_bytes(10))
+    names = tab.texts(css(".homes tr:has(.over) .name"))
+    tallies = tab.texts(css(".homes .over .minutes"))
+    shown = List.filled_by(names.size, i => {
+      flicker = tallies[i].cut(' ').0.to_int() else panic("not minutes")
+      allowed = tab.value("Minutes allowed at {names[i]}").to_int() else panic("not minutes")
+      "{names[i]} {flicker - allowed} min over"
+    })
+
+    expect row == "{tab.value("Date")} {shown.join(", ")}"
+  }
+}
