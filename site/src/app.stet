@@ -4,8 +4,10 @@ import extra/panes/divider { Divider }
 import widgets/dialog
 import widgets/toasts
 import widgets/tooltips
+import ./rules/timetable
 import ./state/editor
 import ./state/viewport
+import ./views/files
 import ./views/homes { Homes }
 import ./views/inspector { Inspector }
 import ./views/keys
@@ -13,6 +15,14 @@ import ./views/plan { Plan }
 import ./views/summary { Summary }
 import ./views/timeline { Timeline }
 import ./views/toolbar { Toolbar }
+
+// The CSV is only made from a farm that has been audited, and if any of its planned dates is over
+// an allowance, only once the planner has agreed.
+claim never uses timetable.to_csv except [files.download_csv]
+
+claim before files.download_csv(audit) {
+  audit.over.is_empty() or last dialog.confirm returned true
+}
 
 const least_plan_height = 160
 

@@ -11,18 +11,28 @@ live undated = editor.saved_farm.on(Date { year: 2000, month: 1, day: 1 })
 var latest: Audit? = none
 
 // It's none from the moment that the farm changes until the check has caught up.
-pub live current: Audit? = if @latest is some(last) and last.farm == @undated { last } else { none }
+pub live current: Audit? = if @latest is some(last) and is_current(last) { last } else { none }
+
+pub fn is_current(audit: Audit) -> Bool { audit.farm == @undated }
 
 task keep_up {
   restart on @undated
 
   await sleep(200ms)
-  @latest = await audit_farm()
+  if @current is none { await check() }
 }
 
-// A year of dates takes seconds, so the page's own thread only does it if there's no worker.
-pub fn audit_farm() -> Audit {
-  if @current is some(known) { return known }
+// A year of dates takes a while, so the page's own thread only does it if there's no worker.
+fn check() {
   farm = copy @undated
-  await worker.run(() => Audit(farm)) else Audit(farm)
+  @latest = await worker.run(() => Audit(farm)) else Audit(farm)
+}
+
+// Waits for an audit of the farm as it stands, which may change meanwhile, here or in another tab.
+pub fn up_to_date() -> Audit {
+  loop {
+    editor.read_again()
+    if @current is some(audit) { return audit }
+    await check()
+  }
 }

@@ -129,6 +129,9 @@ fn save(changed: Farm) -> ignorable Outcome {
   :saved
 }
 
+// Takes in any save of another tab's that this one has missed.
+pub fn read_again() { @store.read_again() }
+
 // An index could come to mean another clip, so a clip only stays selected while it's unchanged.
 fn stays_selected(next: Farm) -> Bool {
   match @selection {

@@ -6,9 +6,12 @@ import uploads
 import widgets/dialog
 import widgets/menus
 import widgets/toasts
+import ../rules/audit { Audit }
 import ../rules/example { example_farm }
 import ../rules/farm { Farm }
 import ../rules/timetable
+import ../rules/wording { dates_over }
+import ../state/auditor
 import ../state/editor
 import ../state/viewport
 
@@ -26,10 +29,7 @@ pub view FileTools() {
     <menus.MenuItem on.click={download(json.encode(editor.farm), "wind-farm.json")}>
       "Save to a file"
     </menus.MenuItem>
-    <menus.MenuItem
-      disabled={editor.farm.stops.is_empty()}
-      on.click={download(timetable.to_csv(editor.farm), "stops.csv")}
-    >
+    <menus.MenuItem disabled={editor.farm.stops.is_empty()} on.click={ask_for_csv()}>
       "Download the stops as CSV"
     </menus.MenuItem>
     <menus.MenuItem on.click={switch_to(Farm(editor.location, editor.date))}>
@@ -53,6 +53,35 @@ view UnreadFarms() {
 }
 
 fn download(text: Str, name: Str) { Files.download(File([text], name)) }
+
+action ask_for_csv() {
+  skip if running
+
+  if auditor.current is none {
+    toasts.show("Checking the planned dates before the download…")
+  }
+
+  loop {
+    audit = await auditor.up_to_date()
+    if audit.over.first() is some(earliest) {
+      agrees = await dialog.confirm(
+        dates_over(audit.over.size),
+        detail: "The earliest is {earliest.date}. Turbines that are run from this CSV would give a home more flicker than it agreed to.",
+        accept: "Download anyway",
+        is_destructive: true,
+      )
+      if not agrees { return }
+    }
+
+    // If another tab has saved since, the answer was about a farm that's gone, so this starts
+    // again.
+    editor.read_again()
+    if auditor.is_current(audit) { return download_csv(audit) }
+  }
+}
+
+// The claims in app.stet say when this may be called.
+pub fn download_csv(audit: Audit) { download(timetable.to_csv(audit.farm), "stops.csv") }
 
 action open(file: File) {
   queue if running

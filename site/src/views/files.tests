@@ -1,5 +1,8 @@
+import json
 import test_tabs { BrowserTab, css, open_tab, role, wait }
+import ../rules/example { two_date_farm }
 import ../rules/farm { with_shared_names, with_stray_stops }
+import ./over_dates { open_two_date_farm }
 import ./plan { piece }
 import ./summary { enter, figures, flicker_minutes, propose }
 import ./turbine_lane { clips }
@@ -9,6 +12,23 @@ with test_tabs
 fn choose(tab: BrowserTab, item: Str) {
   tab.click("Farm")
   tab.click(item)
+}
+
+// Returns the question that the page asks, if any.
+fn ask_for_stops(tab: BrowserTab) -> List<Text> {
+  choose(tab, "Download the stops as CSV")
+  question(tab)
+}
+
+fn question(tab: BrowserTab) -> List<Text> {
+  wait(50ms)
+  tab.texts(css("dialog.confirm :is(h2, p)")).map(text => "{text.cut('.').0}")
+}
+
+// The example's own date is over, so the page asks first.
+fn download_anyway(tab: BrowserTab) {
+  expect ask_for_stops(tab) == ["1 planned date is over an allowance", "The earliest is 2027-02-10"]
+  tab.click("Download anyway")
 }
 
 pub fn open_file(tab: BrowserTab, contents: [u8]) {
@@ -67,9 +87,91 @@ test "turbines that shared a name keep their own stops, from a file or from the 
 
 test "the stops download as a spreadsheet" {
   tab = open_tab("/")
-  choose(tab, "Download the stops as CSV")
+  download_anyway(tab)
   expect tab.downloads()[0].text().lines()[1..]
     == ["T1,2027-02-10 08:50,2027-02-10 09:10,20,yes,413.3,UTC+00:00"]
+}
+
+test "the CSV names the clock that was entered" {
+  tab = open_tab("/")
+  for hours in ["5.75", "-3.5"] {
+    enter(tab, "Clock, UTC+", hours)
+    download_anyway(tab)
+  }
+
+  expect tab.downloads().map(file => "{file.text().lines()[1].cut_last(',').1 else ""}")
+    == ["UTC+05:45", "UTC-03:30"]
+}
+
+test "the CSV comes with no question while no planned date is over, even if the open date is" {
+  tab = open_two_date_farm()
+  enter(tab, "Date", each("2027-06-21", "2027-02-12"))
+  expect ask_for_stops(tab).is_empty() and tab.downloads().size == 1
+  rows = tab.downloads()[0].text().lines().map(row => "{row}")
+  expect rows[0].ends_with("kWh given up,Clock")
+  expect rows.has("T1,2027-02-10 08:50,2027-02-10 09:10,20,yes,413.3,UTC+00:00")
+}
+
+const two_dates_over: List<Text> = [
+  "2 planned dates are over an allowance",
+  "The earliest is 2027-02-10",
+]
+
+fn an_hour_ahead() -> Farm {
+  var moor = two_date_farm()
+  moor.location.clock_offset = 1.0
+  moor
+}
+
+test "the CSV asks first, even at once after a change, and saving the farm doesn't" {
+  tab = open_two_date_farm()
+  wait(1s)
+  tab.type("Clock, UTC+", "1")
+  expect ask_for_stops(tab) == two_dates_over
+
+  // The question can come while she's typing, so Enter mustn't agree to it.
+  expect tab.is_focused("Cancel")
+  tab.click("Cancel")
+  wait(1s)
+  expect tab.downloads().is_empty()
+
+  expect ask_for_stops(tab) == two_dates_over
+  tab.click("Download anyway")
+  rows = tab.downloads()[0].text().lines().map(row => "{row}")
+  expect rows[1..].all(row => row.ends_with(",UTC+01:00"))
+  expect rows.any(row => row.contains(",2027-02-10 "))
+    and rows.last()?.contains(",2027-02-11 ") == true
+  expect rows == timetable.to_csv(an_hour_ahead()).lines().map(row => "{row}")
+
+  choose(tab, "Save to a file")
+  expect tab.downloads().map(file => file.name) == ["stops.csv", "wind-farm.json"]
+}
+
+test "the CSV goes by another tab's save, heard or not, before or during the check" {
+  set_time_limit(120s)
+  tab = open_two_date_farm()
+  is_heard = each(true, false)
+  if each("before", "during") == "before" {
+    wait(1s)
+    tab.store(:local, "farm", json.encode(an_hour_ahead()), is_heard: is_heard)
+    choose(tab, "Download the stops as CSV")
+  } else {
+    enter(tab, "Wind, m/s", "12")
+    choose(tab, "Download the stops as CSV")
+    tab.store(:local, "farm", json.encode(an_hour_ahead()), is_heard: is_heard)
+  }
+
+  expect question(tab) == two_dates_over and tab.downloads().is_empty()
+}
+
+test "a yes isn't carried over to a farm that another tab saves while the page is asking" {
+  tab = open_tab("/")
+  expect ask_for_stops(tab)[0] == "1 planned date is over an allowance"
+  tab.store(:local, "farm", json.encode(an_hour_ahead()), is_heard: each(true, false))
+  tab.click("Download anyway")
+  expect question(tab) == two_dates_over and tab.downloads().is_empty()
+  tab.click("Download anyway")
+  expect tab.downloads().size == 1 and tab.downloads()[0].text().lines()[1].ends_with("UTC+01:00")
 }
 
 test "a turbine's name is written so that a spreadsheet shows it as it is" {
@@ -77,7 +179,7 @@ test "a turbine's name is written so that a spreadsheet shows it as it is" {
   tab.focus(piece("T1"))
   for name in ["Sørfjell", "3-4"] {
     enter(tab, "Name", name)
-    choose(tab, "Download the stops as CSV")
+    download_anyway(tab)
   }
 
   expect tab.downloads()[0].text().lines()[1].starts_with("Sørfjell,")
