@@ -16,12 +16,11 @@ import ./views/summary { Summary }
 import ./views/timeline { Timeline }
 import ./views/toolbar { Toolbar }
 
-// The CSV is only made from a farm that has been audited, and if any of its planned dates is over
-// an allowance, only once the planner has agreed.
+// The CSV is only made from an audited farm. If that has a date over, the planner has agreed to it.
 claim never uses timetable.to_csv except [files.download_csv]
 
 claim before files.download_csv(audit) {
-  audit.over.is_empty() or last dialog.confirm returned true
+  audit.over.is_empty() or files.is_wanted_anyway(audit) returned true
 }
 
 const least_plan_height = 160

@@ -2,6 +2,7 @@
 import time { Date }
 import ./day { flicker_at, is_within_allowances, judged_alike }
 import ./farm { Farm }
+import ./flicker { disturbed_minutes }
 import ./stops { clips_on }
 
 // `excess` has the minutes by which each home is over, by its house's id.
@@ -36,7 +37,23 @@ pub fn Audit.new(farm: Farm) -> Audit {
   claim identical(result.farm, farm)
 
   var over = List<OverDate>(), opened = copy farm
-  for date in planned_dates(farm) {
+  dates = planned_dates(farm)
+  for done, date in dates {
+    invariant identical(opened, farm.on(opened.date))
+    invariant every entry in over {
+      dates[..done].has(entry.date)
+        and not is_within_allowances(farm.on(entry.date))
+        and is_excess_of(farm.on(entry.date), entry.excess)
+    }
+
+    invariant every judged in dates[..done] {
+      is_within_allowances(farm.on(judged)) or any entry in over { entry.date == judged }
+    }
+
+    invariant every later in 0..over.size {
+      every earlier in 0..later { over[earlier].date < over[later].date }
+    }
+
     opened.date = date
     excess = excess_on_open_date(opened)
     if not excess.is_empty() { over.push(OverDate { date, excess }) }
@@ -65,6 +82,16 @@ fn excess_on_open_date(farm: Farm) -> Map<Int, Int> {
   proof judged_alike(farm, homes, rotors)
   var excess = Map<Int, Int>()
   for index, home in homes {
+    invariant every id, minutes in excess { farm.houses.has(id) and minutes > 0 }
+    invariant every i in 0..homes.size {
+      (excess.get(farm.houses.key_at(i)) else 0)
+        == if i < index {
+          max(disturbed_minutes(homes[i], rotors) - homes[i].allowance, 0)
+        } else {
+          0
+        }
+    }
+
     minutes = home.flicker_minutes(rotors) - home.allowance
     if minutes > 0 { excess[farm.houses.key_at(index)] = minutes }
   }

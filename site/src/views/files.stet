@@ -63,21 +63,22 @@ action ask_for_csv() {
 
   loop {
     audit = await auditor.up_to_date()
-    if audit.over.first() is some(earliest) {
-      agrees = await dialog.confirm(
-        dates_over(audit.over.size),
-        detail: "The earliest is {earliest.date}. Turbines that are run from this CSV would give a home more flicker than it agreed to.",
-        accept: "Download anyway",
-        is_destructive: true,
-      )
-      if not agrees { return }
-    }
+    if not audit.over.is_empty() and not await is_wanted_anyway(audit) { return }
 
     // If another tab has saved since, the answer was about a farm that's gone, so this starts
     // again.
     editor.read_again()
     if auditor.is_current(audit) { return download_csv(audit) }
   }
+}
+
+pub fn is_wanted_anyway(audit: Audit) -> Bool {
+  await dialog.confirm(
+    dates_over(audit.over.size),
+    detail: "The earliest is {audit.over[0].date}. Turbines that are run from this CSV would give a home more flicker than it agreed to.",
+    accept: "Download anyway",
+    is_destructive: true,
+  )
 }
 
 // The claims in app.stet say when this may be called.

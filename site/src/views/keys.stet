@@ -23,7 +23,8 @@ type Action =
   | redo
   | help
 
-const actions: List<Command<Action>> = [
+// These two aren't constants, since the prover can't follow those into the claims in app.stet.
+live actions: List<Command<Action>> = [
   Command { id: :play, label: "Play or pause", keys: "space" },
   Command { id: :earlier, label: "A minute earlier", keys: "left" },
   Command { id: :later, label: "A minute later", keys: "right" },
@@ -39,7 +40,7 @@ const actions: List<Command<Action>> = [
 ]
 
 // A Mac's delete key is Backspace.
-const synonyms: List<Command<Action>> = [Command { id: :remove, label: "", keys: "backspace" }]
+live synonyms: List<Command<Action>> = [Command { id: :remove, label: "", keys: "backspace" }]
 
 var listener = shortcuts.Listener()
 var shows_help = false
@@ -48,7 +49,7 @@ pub fn show_help() { @shows_help = true }
 
 pub fn press(event: KeyEvent) {
   if is_for_focused_control(event) { return }
-  if @listener.press(event, actions + synonyms) is some(action) { run(action) }
+  if @listener.press(event, @actions + @synonyms) is some(action) { run(action) }
 }
 
 // A slider keeps its arrows, and a button its space bar.
@@ -114,7 +115,7 @@ pub view Help() {
           "The shadows are the worst case: a clear sky, flat ground, and rotors that face the sun. They count while the sun is at least {lowest_sun.to_fixed(0)}° high, out to ten rotor diameters. It’s a sketch, and no substitute for a survey."
         </p>
       </div>
-      <shortcuts.Sheet commands={actions}/>
+      <shortcuts.Sheet commands={@actions}/>
     </div>
     <footer><button class="primary" on.click={@shows_help = false}>"Close"</button></footer>
   </dialog.Dialog>
