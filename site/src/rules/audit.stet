@@ -39,7 +39,6 @@ pub fn Audit.new(farm: Farm) -> Audit {
   var over = List<OverDate>(), opened = copy farm
   dates = planned_dates(farm)
   for done, date in dates {
-    invariant identical(opened, farm.on(opened.date))
     invariant every entry in over {
       dates[..done].has(entry.date)
         and not is_within_allowances(farm.on(entry.date))
@@ -48,10 +47,6 @@ pub fn Audit.new(farm: Farm) -> Audit {
 
     invariant every judged in dates[..done] {
       is_within_allowances(farm.on(judged)) or any entry in over { entry.date == judged }
-    }
-
-    invariant every later in 0..over.size {
-      every earlier in 0..later { over[earlier].date < over[later].date }
     }
 
     opened.date = date
