@@ -36,17 +36,19 @@ Clock, gives the site's offset to the nearest minute, as in `UTC+05:45`.
 if opening it would show a home above its allowance. **Dates with no stops aren't judged,** so the CSV
 says nothing for them, however much flicker they have. The summary says how many planned dates are
 over, whichever date is open, and lists them, earliest first. Choosing one opens it. After a change
-it says that it's checking, until it has caught up. While any is over, downloading the CSV asks
-first. Saving the farm to a file doesn't.
+it says that it's checking, until it has caught up, and a drag counts once it's let go. That takes
+about a second for 365 dates, 20 turbines and 40 homes, in a worker. While any is over, downloading
+the CSV asks first. The download waits for the check, and starts it again if the farm changes
+meanwhile, so it may ask twice. Saving the farm to a file doesn't ask.
 
 **Turbines' names.** No two turbines have the same name, and names are the same if they differ only
-in capitals or in spaces at either end. Entering another turbine's name is refused. Houses may share
-names. In a farm that an earlier version saved with such names, the first in the timeline keeps its
-name. Each later one, in turn, gains " (2)", " (3)" and so on: the lowest that gives a name no other
-turbine has.
+in capitals, in spaces at either end, or in whether an accented letter is one character or two.
+Entering another turbine's name is refused. Houses may share names. In a farm that was saved with
+such names, the first in the timeline keeps its name. Each later one, in turn, gains " (2)", " (3)"
+and so on: the lowest that gives a name no other turbine has.
 
 **A saved farm that can't be read** is kept. While the browser holds its text, the Farm menu offers
-it as a file, unchanged.
+it as a file, unchanged. If there are several, it offers each, oldest first.
 
 ## The rules
 
@@ -76,16 +78,25 @@ These are proved, for any farm:
 - **The CSV never switches a turbine on between stops that touch or overlap,** even across midnight.
   They're one row, and no row has a minute that wasn't planned. A row says that it's locked only if
   all of its stops are, and that it isn't only if none is. Otherwise it says "partly".
+- **A farm's audit lists just the planned dates on which a home is over its allowance,** earliest
+  first, each with just the homes that are over, and by how many minutes. The warning shows that list.
+- **The CSV is only made from a farm that has been audited,** and if that has a date over, only once
+  the page's question about it has come back as a yes.
+- **No two turbines of a farm have the same name,** however the farm was made, edited or read. A
+  name is refused only if another turbine has it. Telling a saved farm's turbines apart changes
+  nothing about them but names, and the first to have a name keeps it.
 
 The proofs are of the functions in site/src/rules, for calls that return. They take as given whether
-a turbine's shadow is on a house in a minute, and what power it makes. They end at the farm or the
-figures that those functions return.
+a turbine's shadow is on a house in a minute, what power it makes, and which spellings are the same
+name. They end at the farm or the figures that those functions return. The one about the CSV's
+question is of the page itself, and rests on Stet's experimental model of pages.
 
 These are checked as the page runs:
 
 - A farm that's read from a file or from the browser is refused if a number is out of range, a
   date's stops overlap, or it has stops for a turbine that it lacks. The first version of the page
   let such stops in, so a farm in its format opens without them.
+- An audit is only shown, or used for the CSV, if its farm is the one that's saved now.
 - A farm turns down a new track that would change its locked stops. A proposal and Clear unlocked
   are proved never to be turned down.
 
@@ -100,8 +111,12 @@ The rest is only tested:
   while a home is over its allowance.
 - That the buttons call those functions and store what they return, and that a saved farm reads
   back the same.
-- Writing the CSV's rows as text, with their dates and energy, and that "partly" is kept for rows
-  that have both kinds of stop.
+- Writing the CSV's rows as text, with their dates, energy and clock, and that "partly" is kept for
+  rows that have both kinds of stop.
+- That the warning catches up with each kind of change, and what it and the CSV's question say.
+- Which names count as the same, the number that a shared name gains, and that a farm with such
+  names keeps its stops.
+- Giving back a farm that can't be read.
 - The cost of stopping for every shadow, and adding up the year's chart.
 - All that the page draws and does: its figures, bands and shadows, dragging, Undo, files and two
   tabs at once.
@@ -130,14 +145,16 @@ It's a sketch, and no substitute for a survey.
 
 - site/src/rules has no vars or views. Start with flicker.stet, and then proposal.stet and day.stet.
   The longer lemmas are in its proofs folder.
-- site/src/state has the open farm, its history, the playhead and the view of the plan.
+- site/src/state has the open farm, its history, its audit, the playhead and the view of the plan.
 - site/src/views has the parts of the page, each with its styles and its tests beside it.
 
 The page uses Stet's look, icons, data table, undo, gestures, dialog, menus, toasts, tooltips,
-shortcuts and file button. It leaves three parts that might have fitted:
+shortcuts and file button. It leaves these parts that might have fitted:
 
 - extra/zoomable suits a picture with edges, and would scale the labels too. The plan takes only its
   buttons, and pans with extra/gestures.
 - extra/panes fills its parent, but here the timeline is as tall as its rows, and a phone scrolls
   the whole page. Only its divider is used.
 - widgets/range_slider can't slide both thumbs together, which is how a zoomed timeline is scrolled.
+- extra/data_table isn't used for the dates that are over. They're a list to choose from, always
+  earliest first, with a sentence for each and no columns to sort.
