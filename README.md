@@ -79,9 +79,9 @@ These are proved, for any farm:
   They're one row, and no row has a minute that wasn't planned. A row says that it's locked only if
   all of its stops are, and that it isn't only if none is. Otherwise it says "partly".
 - **A farm's audit lists just the planned dates on which a home is over its allowance,** earliest
-  first, each with just the homes that are over, and by how many minutes. The warning shows that list.
+  first, each with just the homes that are over, and by how many minutes.
 - **The CSV is only made from a farm that has been audited,** and if that has a date over, only once
-  the page's question about it has come back as a yes.
+  the function that asks about that audit has returned a yes.
 - **No two turbines of a farm have the same name,** however the farm was made, edited or read. A
   name is refused only if another turbine has it. Telling a saved farm's turbines apart changes
   nothing about them but names, and the first to have a name keeps it.
@@ -113,7 +113,8 @@ The rest is only tested:
   back the same.
 - Writing the CSV's rows as text, with their dates, energy and clock, and that "partly" is kept for
   rows that have both kinds of stop.
-- That the warning catches up with each kind of change, and what it and the CSV's question say.
+- That the warning shows the audit and catches up with each kind of change, and that the CSV's
+  question is put to the planner, with the right number and date.
 - Which names count as the same, the number that a shared name gains, and that a farm with such
   names keeps its stops.
 - Giving back a farm that can't be read.
