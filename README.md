@@ -20,6 +20,7 @@ It opens on an example farm, with four homes over their allowance.
 3. Scrub or play the timeline to watch the shadows cross the homes.
 4. Press **Propose stops**, or drag along a turbine's track to draw a stop. Drag a stop's ends to
    trim it, and click it to lock it or to see whom it spares.
+5. Enter any yearly allowances in the year's tab, and press **Propose the year**.
 
 Each date has its own stops. A proposal replaces all of that date's unlocked stops, even those drawn
 by hand, and a locked stop can't be moved or removed until it's unlocked. Removing a turbine removes
@@ -32,14 +33,32 @@ has work in it. If a tab has missed another's save, its next edit is dropped, an
 farm and says so. The Farm menu saves the farm to a file, or its stops as CSV. The CSV's last column,
 Clock, gives the site's offset to the nearest minute, as in `UTC+05:45`.
 
-**Planned dates.** A planned date is one with at least one stop, locked or not, in any year. It's over
-if opening it would show a home above its allowance. **Dates with no stops aren't judged,** so the CSV
-says nothing for them, however much flicker they have. The summary says how many planned dates are
-over, whichever date is open, and lists them, earliest first. Choosing one opens it. After a change
-it says that it's checking, until it has caught up, and a drag counts once it's let go. That takes
-about a second for 365 dates, 20 turbines and 40 homes, in a worker. While any is over, downloading
-the CSV asks first. The download waits for the check, and starts it again if the farm changes
-meanwhile, so it may ask twice. Saving the farm to a file doesn't ask.
+**The year** is the open date's calendar year. Its tab has each home's yearly allowance, in whole hours
+from 0 to 8784, or blank for none. That holds for each year separately, and exactly that much flicker
+is within it. The tab's figures count every date, planned or not, just as opening it would. A minute
+that two of the year's dates' stops share counts once in the time stopped and the energy.
+
+**Propose the year** replaces the unlocked stops of all the year's dates, as one step for Undo, and
+asks first if there are any. Every home is then within its daily allowance on every date, and within
+its yearly one. Other dates can be opened while it runs. If it's canceled, or the farm changes here or
+in another tab, none of it is kept. If it ends during a drag, it waits to see whether that changes the
+farm.
+
+**Propose stops doesn't spoil the year.** A home with a yearly allowance gets no more on that date
+than the other dates leave of it. If they alone exceed it, the home gets no more than it had.
+
+**The warning** judges every year that has a stop, locked or not, and no other year. Whichever date
+is open, it counts and lists three things apart:
+
+- Planned dates, which have a stop, that are over: opening one would show a home above its allowance.
+- Dates with no stops that are over. Both lists have the earliest first, and choosing a date opens it.
+- Homes that are over a yearly allowance. One that's over in several years counts once, and its row
+  gives each year's excess.
+
+After a change, the warning and the year's figures say that they're checking until they've caught up,
+and a drag counts once it's let go. While anything is over, downloading the CSV asks first. The
+download waits for the check, and starts it again if the farm changes meanwhile, so it may ask twice.
+Saving the farm to a file doesn't ask.
 
 **Turbines' names.** No two turbines have the same name, and names are the same if they differ only
 in capitals, in spaces at either end, or in whether an accented letter is one character or two.
