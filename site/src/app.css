@@ -30,6 +30,9 @@
   background: var(--panel);
 }
 
+.periods, .period { flex: none; margin: 0 }
+.period { padding: 0 }
+
 /* On a narrow screen the parts go one below another, and the page scrolls. */
 @media (max-width: 860px) {
   .app { display: block; height: auto }

@@ -2,6 +2,7 @@
 import browser
 import extra/panes/divider { Divider }
 import widgets/dialog
+import widgets/tabs
 import widgets/toasts
 import widgets/tooltips
 import ./rules/timetable
@@ -15,6 +16,7 @@ import ./views/plan { Plan }
 import ./views/summary { Summary }
 import ./views/timeline { Timeline }
 import ./views/toolbar { Toolbar }
+import ./views/year_figures { YearFigures }
 
 // The CSV is only made from an audited farm. If that has a date over, the planner has agreed to it.
 claim never uses timetable.to_csv except [files.download_csv]
@@ -48,7 +50,7 @@ view Page() {
           </p>
         }
         <Summary/>
-        <Homes/>
+        <Tables/>
         <Inspector/>
       </aside>
     </main>
@@ -57,6 +59,28 @@ view Page() {
     <toasts.ToastList/>
     <tooltips.Tooltips/>
   </div>
+}
+
+type Period = date | year
+
+view Tables() {
+  var period = Period.date
+
+  <tabs.Tabs
+    id="period"
+    class="periods"
+    aria-label="Figures for"
+    items={Period.all}
+    selected={@period}
+    on.select={@period = value}
+  >
+    view label(period) {
+      if period == :date { "This date" } else { "The year {editor.year}" }
+    }
+  </tabs.Tabs>
+  <tabs.Panel id="period" class="period">
+    if @period == :date { <Homes/> } else { <YearFigures/> }
+  </tabs.Panel>
 }
 
 // A press on the stage can replace the field that's being typed in. A mouse takes the focus from it

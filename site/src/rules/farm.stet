@@ -43,8 +43,13 @@ pub fn Model.tower(self) -> Tower {
 
 pub type Name = Text where not it.is_blank(), "Enter a name."
 
+// A leap year has this many hours.
+pub type Hours = Int where 0 <= it <= 8784, "Enter whole hours, from 0 to 8784, or leave it blank."
+
 pub data Turbine { name: Name, place: Point, model: Model = :medium, run_down: RunDown = 2 }
-pub data House { name: Name, place: Point, allowance: Allowance = 30 }
+
+// `allowance` holds for each date, and `yearly_hours` for each calendar year.
+pub data House { name: Name, place: Point, allowance: Allowance = 30, yearly_hours: Hours? = none }
 
 pub fn Turbine.tower(self) -> Tower { Tower { ..@model.tower(), place: @place } }
 

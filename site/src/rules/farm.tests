@@ -182,3 +182,19 @@ test "so are those of the first version" {
   first_version = with_shared_names.replace(`"stet_version":2,`, "")
   expect json.decode<Farm>(first_version) == json.decode<Farm>(with_shared_names)
 }
+
+test "a yearly allowance is saved, and a farm isn't read if one is out of range" {
+  var moor = example_farm()
+  moor.houses[5].yearly_hours = 8784
+  saved = json.encode(moor)
+  expect json.try_decode<Farm>(saved) == moor
+  expect json.try_decode<Farm>(saved.replace("8784", each("8785", "-1", "1.5"))) is none
+}
+
+test "the example, a new house and an older farm have no yearly allowances" {
+  var moor = example_farm()
+  _ = moor.add_house(middle)
+  for farm in [moor, json.decode<Farm>(with_shared_names), json.decode<Farm>(with_stray_stops)] {
+    expect farm.houses.all((_, house) => house.yearly_hours is none)
+  }
+}

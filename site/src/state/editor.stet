@@ -1,6 +1,6 @@
 // The farm that's open, and all that follows from it. It's saved in the browser at each change.
 import storage
-import time { Date }
+import time { Date, Year }
 import extra/undo
 import widgets/toasts
 import ../rules/day
@@ -36,6 +36,7 @@ pub live can_redo = @history.can_redo()
 
 // These are apart so that a change to the stops doesn't work the shadows out again.
 pub live date = @farm.date
+pub live year: Year = @date.year
 pub live location = @farm.location
 pub live turbines = @farm.turbines
 pub live houses = @farm.houses
