@@ -13,11 +13,11 @@ pub spec fn has_stops(farm: Farm, date: Date) -> Bool {
   any id, _ in farm.turbines { clips_on(farm.stops, date, id).size > 0 }
 }
 
-// Whether these are just the homes that are over on the open date, each by just so much.
-pub spec fn is_excess_of(farm: Farm, excess: Map<Int, Int>) -> Bool {
+// Whether these are just the homes that are over on this date, each by just so much.
+pub spec fn is_excess_of(farm: Farm, date: Date, excess: Map<Int, Int>) -> Bool {
   (every id, minutes in excess { farm.houses.has(id) and minutes > 0 })
     and every id, house in farm.houses {
-      (excess.get(id) else 0) == max(flicker_at(farm, house) - house.allowance, 0)
+      (excess.get(id) else 0) == max(flicker_at(farm, date, house) - house.allowance, 0)
     }
 }
 
@@ -25,9 +25,9 @@ pub spec fn is_excess_of(farm: Farm, excess: Map<Int, Int>) -> Bool {
 pub type Audit { pub readonly farm: Farm, pub readonly over: List<OverDate> }
   claim every date: Date {
     (any entry in @over { entry.date == date })
-      == (has_stops(@farm, date) and not is_within_allowances(@farm.on(date)))
+      == (has_stops(@farm, date) and not is_within_allowances(@farm, date))
   }
-  claim every entry in @over { is_excess_of(@farm.on(entry.date), entry.excess) }
+  claim every entry in @over { is_excess_of(@farm, entry.date, entry.excess) }
   // The earliest comes first, and none comes twice.
   claim every later in 0..@over.size {
     every earlier in 0..later { @over[earlier].date < @over[later].date }
@@ -36,21 +36,20 @@ pub type Audit { pub readonly farm: Farm, pub readonly over: List<OverDate> }
 pub fn Audit.new(farm: Farm) -> Audit {
   claim identical(result.farm, farm)
 
-  var over = List<OverDate>(), opened = copy farm
+  var over = List<OverDate>()
   dates = planned_dates(farm)
   for done, date in dates {
     invariant every entry in over {
       dates[..done].has(entry.date)
-        and not is_within_allowances(farm.on(entry.date))
-        and is_excess_of(farm.on(entry.date), entry.excess)
+        and not is_within_allowances(farm, entry.date)
+        and is_excess_of(farm, entry.date, entry.excess)
     }
 
     invariant every judged in dates[..done] {
-      is_within_allowances(farm.on(judged)) or any entry in over { entry.date == judged }
+      is_within_allowances(farm, judged) or any entry in over { entry.date == judged }
     }
 
-    opened.date = date
-    excess = excess_on_open_date(opened)
+    excess = excess_on(farm, date)
     if not excess.is_empty() { over.push(OverDate { date, excess }) }
   }
 
@@ -69,12 +68,12 @@ fn planned_dates(farm: Farm) -> List<Date> {
     .sorted()
 }
 
-fn excess_on_open_date(farm: Farm) -> Map<Int, Int> {
-  claim is_excess_of(farm, result)
-  claim result.is_empty() == is_within_allowances(farm)
+fn excess_on(farm: Farm, date: Date) -> Map<Int, Int> {
+  claim is_excess_of(farm, date, result)
+  claim result.is_empty() == is_within_allowances(farm, date)
 
-  (homes, rotors) = (day.homes_on_open_date(farm), day.rotors_of(farm))
-  proof judged_alike(farm, homes, rotors)
+  (homes, rotors) = (day.homes_on(farm, date), day.rotors_on(farm, date))
+  proof judged_alike(farm, date, homes, rotors)
   var excess = Map<Int, Int>()
   for index, home in homes {
     invariant every id, minutes in excess { farm.houses.has(id) and minutes > 0 }

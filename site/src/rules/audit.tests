@@ -15,7 +15,7 @@ test "a home that has exactly its allowance isn't over, and a date with no stops
   expect listed(moor).is_empty()
   moor.wind = 12
   moor.date = date_of("2027-02-12")
-  expect listed(moor).is_empty() and excess_on_open_date(moor).size == 5
+  expect listed(moor).is_empty() and excess_on(moor, moor.date).size == 5
 }
 
 test "another clock puts every home over on both dates" {

@@ -1,5 +1,6 @@
 // Turns a farm into the rotors and homes that the rules of flicker.stet work on. Both lists are in
 // the farm's order.
+import time { Date }
 import ./curfew { without_unlocked }
 import ./farm { Farm, House, Turbine, only_open_stops_differ }
 import ./flicker { Home, Pass, Rotor, disturbed_minutes, is_disturbed, is_moving, price }
@@ -13,38 +14,36 @@ part proofs/day
 
 // The brief's rules again, for the farm as it's stored, with no rotors, passes or indexes. A house
 // gets flicker if some turbine shades it, and was switched on at any time during its last run-down.
-pub spec fn gets_flicker(farm: Farm, house: House, minute: Int) -> Bool {
+pub spec fn gets_flicker(farm: Farm, date: Date, house: House, minute: Int) -> Bool {
   any id, turbine in farm.turbines {
-    falls_on(turbine.tower(), house.place, light_of(sun.at(farm.location, farm.date, minute)))
+    falls_on(turbine.tower(), house.place, light_of(sun.at(farm.location, date, minute)))
       and any earlier in minute - turbine.run_down..=minute {
-        every clip in clips_on(farm.stops, farm.date, id) {
-          earlier < clip.start or clip.end <= earlier
-        }
+        every clip in clips_on(farm.stops, date, id) { earlier < clip.start or clip.end <= earlier }
       }
   }
 }
 
-pub spec fn flicker_at(farm: Farm, house: House) -> Int {
-  range_list(0, minutes_in_day).count(minute => gets_flicker(farm, house, minute))
+pub spec fn flicker_at(farm: Farm, date: Date, house: House) -> Int {
+  range_list(0, minutes_in_day).count(minute => gets_flicker(farm, date, house, minute))
 }
 
-pub spec fn is_within_allowances(farm: Farm) -> Bool {
-  every _, house in farm.houses { flicker_at(farm, house) <= house.allowance }
+pub spec fn is_within_allowances(farm: Farm, date: Date) -> Bool {
+  every _, house in farm.houses { flicker_at(farm, date, house) <= house.allowance }
 }
 
-// In kilowatt-minutes, on the date that's open.
-pub spec fn energy_given_up(farm: Farm) -> Int {
+// In kilowatt-minutes.
+pub spec fn energy_given_up(farm: Farm, date: Date) -> Int {
   farm.turbines.entry_list().sum(
     entry => entry.value.model.power(farm.wind)
-      * clips_on(farm.stops, farm.date, entry.key).sum(clip => clip.end - clip.start)
+      * clips_on(farm.stops, date, entry.key).sum(clip => clip.end - clip.start)
   )
 }
 
-pub spec fn are_rotors_of(farm: Farm, rotors: [Rotor]) -> Bool {
+pub spec fn are_rotors_of(farm: Farm, date: Date, rotors: [Rotor]) -> Bool {
   rotors.size == farm.turbines.size and every i, rotor in rotors {
     rotor.power == farm.turbines.value_at(i).model.power(farm.wind)
       and rotor.run_down == farm.turbines.value_at(i).run_down
-      and rotor.track.clips == clips_on(farm.stops, farm.date, farm.turbines.key_at(i))
+      and rotor.track.clips == clips_on(farm.stops, date, farm.turbines.key_at(i))
   }
 }
 
@@ -63,23 +62,25 @@ pub spec fn is_home_of(home: Home, house: House, turbines: [Turbine], lights: [L
     }
 }
 
-spec fn lights_of(farm: Farm) -> [Light?] {
-  range_list(0, minutes_in_day).map(minute => light_of(sun.at(farm.location, farm.date, minute)))
+spec fn lights_of(farm: Farm, date: Date) -> [Light?] {
+  range_list(0, minutes_in_day).map(minute => light_of(sun.at(farm.location, date, minute)))
 }
 
-pub spec fn are_homes_of(farm: Farm, homes: [Home]) -> Bool {
+pub spec fn are_homes_of(farm: Farm, date: Date, homes: [Home]) -> Bool {
   homes.size == farm.houses.size and every i, home in homes {
-    is_home_of(home, farm.houses.value_at(i), farm.turbines.values(), lights_of(farm))
+    is_home_of(home, farm.houses.value_at(i), farm.turbines.values(), lights_of(farm, date))
   }
 }
 
-pub fn rotors_of(farm: Farm) -> List<Rotor> {
-  claim are_rotors_of(farm, result)
+pub fn rotors_of(farm: Farm) -> List<Rotor> { rotors_on(farm, farm.date) }
+
+pub fn rotors_on(farm: Farm, date: Date) -> List<Rotor> {
+  claim are_rotors_of(farm, date, result)
 
   farm.turbines.map((id, turbine) => Rotor {
     power: turbine.model.power(farm.wind),
     run_down: turbine.run_down,
-    track: farm.track(id),
+    track: farm.track_on(date, id),
   })
 }
 
@@ -111,20 +112,24 @@ fn home_of(turbines: [Turbine], house: House, lights: [Light?]) -> Home {
   Home { allowance: house.allowance, passes }
 }
 
-pub fn homes_on_open_date(farm: Farm) -> List<Home> {
-  claim are_homes_of(farm, result)
+pub fn homes_on_open_date(farm: Farm) -> List<Home> { homes_on(farm, farm.date) }
 
-  homes_of(farm.turbines.values(), farm.houses.values(), sun.path(farm.location, farm.date))
+pub fn homes_on(farm: Farm, date: Date) -> List<Home> {
+  claim are_homes_of(farm, date, result)
+
+  homes_of(farm.turbines.values(), farm.houses.values(), sun.path(farm.location, date))
 }
 
 // Replaces the unlocked stops of the date that's open.
 pub fn propose_stops(edit farm: Farm) {
-  claim is_within_allowances(farm)
+  claim is_within_allowances(farm, farm.date)
   claim keeps_locks(old farm.stops, farm.stops)
   claim only_open_stops_differ(old farm, farm)
 
   // If the stops already kept every allowance, the new ones cost no more.
-  claim if is_within_allowances(old farm) { energy_given_up(farm) <= energy_given_up(old farm) }
+  claim if is_within_allowances(old farm, farm.date) {
+    energy_given_up(farm, farm.date) <= energy_given_up(old farm, farm.date)
+  }
 
   // No turbine is stopped for nothing, when the locked stops are enough.
   claim if keeps_allowances(homes_on_open_date(old farm), without_unlocked(rotors_of(old farm))) {
@@ -134,10 +139,10 @@ pub fn propose_stops(edit farm: Farm) {
   }
 
   (homes, rotors) = (homes_on_open_date(farm), rotors_of(farm))
-  proof judged_alike(farm, homes, rotors)
+  proof judged_alike(farm, farm.date, homes, rotors)
   proposed = proposal.propose(homes, rotors)
   store_tracks(edit farm, proposed)
-  proof judged_alike(farm, homes, proposed)
+  proof judged_alike(farm, farm.date, homes, proposed)
 }
 
 fn store_tracks(edit farm: Farm, rotors: [Rotor]) {
