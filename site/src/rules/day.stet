@@ -27,6 +27,13 @@ pub spec fn flicker_at(farm: Farm, date: Date, house: House) -> Int {
   range_list(0, minutes_in_day).count(minute => gets_flicker(farm, date, house, minute))
 }
 
+// The flicker that a house would get if no turbine ever stopped.
+pub spec fn shadow_at(farm: Farm, date: Date, house: House) -> Int {
+  range_list(0, minutes_in_day).count(minute => any _, turbine in farm.turbines {
+    falls_on(turbine.tower(), house.place, light_of(sun.at(farm.location, date, minute)))
+  })
+}
+
 pub spec fn is_within_allowances(farm: Farm, date: Date) -> Bool {
   every _, house in farm.houses { flicker_at(farm, date, house) <= house.allowance }
 }
@@ -118,6 +125,21 @@ pub fn homes_on(farm: Farm, date: Date) -> List<Home> {
   claim are_homes_of(farm, date, result)
 
   homes_of(farm.turbines.values(), farm.houses.values(), sun.path(farm.location, date))
+}
+
+// A home's minutes of flicker on one date, with the stops and without.
+pub data Tally { flicker: Int, unstopped: Int }
+
+pub fn tallies_on(farm: Farm, date: Date) -> List<Tally> {
+  claim result.size == farm.houses.size
+  claim every i, tally in result {
+    tally.flicker == flicker_at(farm, date, farm.houses.value_at(i))
+      and tally.unstopped == shadow_at(farm, date, farm.houses.value_at(i))
+  }
+
+  (homes, rotors) = (homes_on(farm, date), rotors_on(farm, date))
+  proof judged_alike(farm, date, homes, rotors)
+  homes.map(home => Tally { flicker: home.flicker_minutes(rotors), unstopped: home.shaded_minutes() })
 }
 
 // Replaces the unlocked stops of the date that's open.

@@ -37,3 +37,14 @@ pub fn year_farm() -> Text {
   dates = List.filled_by(365, index => "\"{year.date_of_day(2027, index + 1)}\":[{tracks}]")
   "{json.encode(large_farm()).cut_text(`"stops":`).0}\"stops\":\{{dates.join(",")}}}"
 }
+
+// Under its midnight sun, a stop for the first minutes of a date begins on the date before.
+pub fn arctic_farm() -> Farm {
+  var arctic = Farm(
+    Location { latitude: 71.0, longitude: 15.0, clock_offset: 1.0 },
+    date_of("2027-06-21"),
+    turbines: [Turbine { name: "T1", place: at(0, 0), run_down: 5 }],
+  )
+  arctic.houses[1] = House { name: "Hut", place: at(0, -850), allowance: 0 }
+  arctic
+}

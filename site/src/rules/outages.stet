@@ -1,10 +1,11 @@
 // One turbine's stops on all dates, as whoever runs it has to carry them out. Stops may touch, and
 // one that begins before midnight may overlap one of the date before. Switching the turbine on at
 // the end of one of those would undo the other, so they become one outage.
-import time { Date }
+import time { Date, Year }
 import ./farm { Farm }
 import ./stops { clips_on }
 import ./track { Clip, minutes_in_day }
+import ./year { dates_in }
 
 // Whether none, some or all of an outage's stops are locked.
 pub type Locked = no | partly | yes
@@ -86,6 +87,31 @@ pub fn of_turbine(farm: Farm, id: Int) -> List<Outage> {
   }
 
   joined
+}
+
+// Whether a stop of one of this year's dates has the turbine off in this minute.
+pub spec fn is_planned_in(farm: Farm, id: Int, year: Year, minute: Int) -> Bool {
+  any date: Date {
+    date.year == year and any clip in clips_on(farm.stops, date, id) {
+      clip.start <= minute - midnight(date) < clip.end
+    }
+  }
+}
+
+// Every date is within this many minutes of 1970.
+const all_time = 5_000_000_000
+
+pub spec fn minutes_planned_in(farm: Farm, id: Int, year: Year) -> Int {
+  range_list(-all_time, all_time).count(minute => is_planned_in(farm, id, year, minute))
+}
+
+// How long the stops of a year's dates have a turbine off. A minute that two share counts once.
+pub fn minutes_in_year(farm: Farm, id: Int, year: Year) -> Int {
+  claim result == minutes_planned_in(farm, id, year)
+
+  planned =
+    dates_in(year).flat_map(date => farm.track_on(date, id).clips.map(clip => dated(date, clip)))
+  join(planned.sorted_by(outage => outage.start)).sum(outage => outage.end - outage.start)
 }
 
 // Outages have gaps between them, so minutes that follow on and are all out are in the same one.

@@ -1,5 +1,5 @@
 // How much flicker a layout gives through the year, if no turbine ever stops.
-import time { Date }
+import time { Date, Year }
 import ./day
 import ./farm { House, Turbine }
 import ./sun { Location }
@@ -13,6 +13,15 @@ pub data Sample { shaded: Int, over: Int }
 
 pub fn length(year: Int) -> Int {
   if Date.of(year, 2, 29) is none { 365 } else { 366 }
+}
+
+pub fn dates_in(year: Year) -> List<Date> {
+  claim every date: Date { result.has(date) == (date.year == year) }
+  claim every later in 0..result.size {
+    every earlier in 0..later { result[earlier] < result[later] }
+  }
+
+  Date { year, month: 1, day: 1 }.through(Date { year, month: 12, day: 31 })
 }
 
 // January 1 is day 1.
