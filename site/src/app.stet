@@ -18,11 +18,11 @@ import ./views/timeline { Timeline }
 import ./views/toolbar { Toolbar }
 import ./views/year_figures { YearFigures }
 
-// The CSV is only made from an audited farm. If that has a date over, the planner has agreed to it.
+// The CSV is only made from an audited farm. If anything in it is over, the planner has agreed.
 claim never uses timetable.to_csv except [files.download_csv]
 
 claim before files.download_csv(audit) {
-  audit.over.is_empty() or files.is_wanted_anyway(audit) returned true
+  audit.is_clear() or files.is_wanted_anyway(audit) returned true
 }
 
 const least_plan_height = 160

@@ -1,94 +1,135 @@
-// Which of a farm's planned dates have a home over its allowance.
-import time { Date }
-import ./day { flicker_at, is_within_allowances, judged_alike }
+// What's over an allowance, in each year that has a stop.
+import time { Date, Year }
+import ./day { is_within_allowances }
 import ./farm { Farm }
-import ./flicker { disturbed_minutes }
+import ./ledger {
+  Ledger, OverDate, are_in_order, is_excess_of, is_ledger_of, keeps_year, yearly_excess,
+}
 import ./stops { clips_on }
 
-// `excess` has the minutes by which each home is over, by its house's id.
-pub data OverDate { date: Date, excess: Map<Int, Int> }
+// A house is over its yearly allowance by this many minutes.
+pub data OverYear { id: Int, year: Year, excess: Int }
 
-// A date with no stops isn't judged.
 pub spec fn has_stops(farm: Farm, date: Date) -> Bool {
   any id, _ in farm.turbines { clips_on(farm.stops, date, id).size > 0 }
 }
 
-// Whether these are just the homes that are over on this date, each by just so much.
-pub spec fn is_excess_of(farm: Farm, date: Date, excess: Map<Int, Int>) -> Bool {
-  (every id, minutes in excess { farm.houses.has(id) and minutes > 0 })
-    and every id, house in farm.houses {
-      (excess.get(id) else 0) == max(flicker_at(farm, date, house) - house.allowance, 0)
+// A year with no stops isn't judged.
+pub spec fn is_judged(farm: Farm, year: Year) -> Bool {
+  any date: Date { date.year == year and has_stops(farm, date) }
+}
+
+// Whether these are the figures of just the years that are judged, earliest first.
+pub spec fn are_ledgers_of(farm: Farm, ledgers: [Ledger]) -> Bool {
+  (every ledger in ledgers { is_ledger_of(farm, ledger) })
+    and (every year: Year {
+      (any ledger in ledgers { ledger.year == year }) == is_judged(farm, year)
+    })
+    and every later in 0..ledgers.size {
+      every earlier in 0..later { ledgers[earlier].year < ledgers[later].year }
+    }
+}
+
+// Whether this lists just the judged years' dates that are over, and that have stops or have none.
+pub spec fn lists_dates_over(farm: Farm, over: [OverDate], with_stops: Bool) -> Bool {
+  are_in_order(over)
+    and (every entry in over { is_excess_of(farm, entry.date, entry.excess) })
+    and every date: Date {
+      (any entry in over { entry.date == date })
+        == (is_judged(farm, date.year)
+          and has_stops(farm, date) == with_stops
+          and not is_within_allowances(farm, date))
+    }
+}
+
+pub spec fn lists_years_over(farm: Farm, over: [OverYear]) -> Bool {
+  (every entry in over {
+    is_judged(farm, entry.year)
+      and farm.houses.get(entry.id) is some(house)
+      and entry.excess == yearly_excess(farm, entry.year, house)
+      and entry.excess > 0
+  })
+    and every year: Year {
+      every id, house in farm.houses {
+        if is_judged(farm, year) and yearly_excess(farm, year, house) > 0 {
+          any entry in over { entry.id == id and entry.year == year }
+        }
+      }
     }
 }
 
 // It keeps the farm that it judged, so that it can't be taken for another's.
-pub type Audit { pub readonly farm: Farm, pub readonly over: List<OverDate> }
-  claim every date: Date {
-    (any entry in @over { entry.date == date })
-      == (has_stops(@farm, date) and not is_within_allowances(@farm, date))
-  }
-  claim every entry in @over { is_excess_of(@farm, entry.date, entry.excess) }
-  // The earliest comes first, and none comes twice.
-  claim every later in 0..@over.size {
-    every earlier in 0..later { @over[earlier].date < @over[later].date }
-  }
+pub type Audit {
+  pub readonly farm: Farm,
+  pub readonly ledgers: List<Ledger>,
+  pub readonly planned: List<OverDate>,
+  pub readonly unplanned: List<OverDate>,
+  pub readonly yearly: List<OverYear>,
+}
+  claim are_ledgers_of(@farm, @ledgers)
+  claim lists_dates_over(@farm, @planned, true)
+  claim lists_dates_over(@farm, @unplanned, false)
+  claim lists_years_over(@farm, @yearly)
 
 pub fn Audit.new(farm: Farm) -> Audit {
   claim identical(result.farm, farm)
 
-  var over = List<OverDate>()
-  dates = planned_dates(farm)
-  for done, date in dates {
-    invariant every entry in over {
-      dates[..done].has(entry.date)
-        and not is_within_allowances(farm, entry.date)
-        and is_excess_of(farm, entry.date, entry.excess)
-    }
-
-    invariant every judged in dates[..done] {
-      is_within_allowances(farm, judged) or any entry in over { entry.date == judged }
-    }
-
-    excess = excess_on(farm, date)
-    if not excess.is_empty() { over.push(OverDate { date, excess }) }
+  ledgers = judged_years(farm).map(year => Ledger(farm, year))
+  Audit {
+    farm,
+    ledgers,
+    planned: dates_over(farm, ledgers, true),
+    unplanned: dates_over(farm, ledgers, false),
+    yearly: years_over(farm, ledgers),
   }
-
-  Audit { farm, over }
 }
 
-fn planned_dates(farm: Farm) -> List<Date> {
-  claim every date: Date { result.has(date) == has_stops(farm, date) }
+pub fn Audit.is_clear(self) -> Bool {
+  claim result == every year: Year { not is_judged(@farm, year) or keeps_year(@farm, year) }
+
+  @planned.is_empty() and @unplanned.is_empty() and @yearly.is_empty()
+}
+
+pub fn Audit.earliest_over(self) -> Date? { (@planned + @unplanned).map(entry => entry.date).min() }
+
+// The ids of the houses that are over a yearly allowance in any year, in the farm's order.
+pub fn Audit.homes_over(self) -> List<Int> {
+  @farm.houses.keys().filter(id => @yearly.any(entry => entry.id == id))
+}
+
+// A file may have a date whose tracks are all empty.
+fn is_planned(farm: Farm, date: Date) -> Bool {
+  claim result == has_stops(farm, date)
+
+  farm.turbines.any((id, _) => not farm.track_on(date, id).clips.is_empty())
+}
+
+fn judged_years(farm: Farm) -> List<Year> {
+  claim every year: Year { result.has(year) == is_judged(farm, year) }
   claim every later in 0..result.size {
     every earlier in 0..later { result[earlier] < result[later] }
   }
 
-  // A file may have a date whose tracks are all empty.
-  farm.stops.keys()
-    .filter(date => farm.turbines.any((id, _) => not farm.track_on(date, id).clips.is_empty()))
-    .sorted()
-}
-
-fn excess_on(farm: Farm, date: Date) -> Map<Int, Int> {
-  claim is_excess_of(farm, date, result)
-  claim result.is_empty() == is_within_allowances(farm, date)
-
-  (homes, rotors) = (day.homes_on(farm, date), day.rotors_on(farm, date))
-  proof judged_alike(farm, date, homes, rotors)
-  var excess = Map<Int, Int>()
-  for index, home in homes {
-    invariant every id, minutes in excess { farm.houses.has(id) and minutes > 0 }
-    invariant every i in 0..homes.size {
-      (excess.get(farm.houses.key_at(i)) else 0)
-        == if i < index {
-          max(disturbed_minutes(homes[i], rotors) - homes[i].allowance, 0)
-        } else {
-          0
-        }
-    }
-
-    minutes = home.flicker_minutes(rotors) - home.allowance
-    if minutes > 0 { excess[farm.houses.key_at(index)] = minutes }
+  var years = List<Year>()
+  for date, _ in farm.stops {
+    if not years.has(date.year) and is_planned(farm, date) { years.push(date.year) }
   }
 
-  excess
+  years.sorted()
+}
+
+fn dates_over(farm: Farm, ledgers: [Ledger], with_stops: Bool) -> List<OverDate> {
+  proved require are_ledgers_of(farm, ledgers)
+  claim lists_dates_over(farm, result, with_stops)
+
+  ledgers.flat_map(it => it.over).filter(entry => is_planned(farm, entry.date) == with_stops)
+}
+
+fn years_over(farm: Farm, ledgers: [Ledger]) -> List<OverYear> {
+  proved require are_ledgers_of(farm, ledgers)
+  claim lists_years_over(farm, result)
+
+  ledgers.flat_map(it => it.homes
+    .filter(home => home.excess > 0)
+    .map(home => OverYear { id: home.id, year: it.year, excess: home.excess }))
 }

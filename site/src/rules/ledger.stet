@@ -31,6 +31,12 @@ pub spec fn yearly_excess(farm: Farm, year: Year, house: House) -> Int {
   max(yearly_flicker(farm, year, house) - hours * 60, 0)
 }
 
+// Every home is within its daily allowance on every date of the year, and within its yearly one.
+pub spec fn keeps_year(farm: Farm, year: Year) -> Bool {
+  (every date: Date { date.year != year or is_within_allowances(farm, date) })
+    and every _, house in farm.houses { yearly_excess(farm, year, house) == 0 }
+}
+
 // In kilowatt-minutes.
 pub spec fn yearly_energy(farm: Farm, year: Year) -> Int {
   farm.turbines.entry_list()

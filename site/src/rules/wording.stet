@@ -32,10 +32,37 @@ pub fn energy(kilowatt_minutes: Int) -> Text {
 
 expect [0, 29, 30, 301_320].map(energy) == ["0 kWh", "0 kWh", "1 kWh", "5,022 kWh"]
 
-pub fn dates_over(count: Int) -> Text {
+pub fn hours_and_minutes(minutes: Int) -> Text {
+  "{(minutes / 60).with_commas()} h {minutes % 60} min"
+}
+
+pub fn over_by(minutes: Int) -> Text {
+  if minutes < 60 { "{minutes} min over" } else { "{hours_and_minutes(minutes)} over" }
+}
+
+expect [0, 1800, 4559].map(hours_and_minutes) == ["0 h 0 min", "30 h 0 min", "75 h 59 min"]
+expect [59, 60].map(over_by) == ["59 min over", "1 h 0 min over"]
+
+pub fn planned_over(count: Int) -> Text {
   match count {
     0 => "No planned date is over an allowance"
     1 => "1 planned date is over an allowance"
     else => "{count.with_commas()} planned dates are over an allowance"
+  }
+}
+
+pub fn unplanned_over(count: Int) -> Text {
+  match count {
+    0 => "No date without stops is over"
+    1 => "1 date with no stops is over"
+    else => "{count.with_commas()} dates with no stops are over"
+  }
+}
+
+pub fn yearly_over(count: Int) -> Text {
+  match count {
+    0 => "No home is over a yearly allowance"
+    1 => "1 home is over a yearly allowance"
+    else => "{count.with_commas()} homes are over a yearly allowance"
   }
 }

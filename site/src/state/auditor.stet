@@ -1,4 +1,4 @@
-// Keeps track of which planned dates are over an allowance.
+// Keeps track of what's over an allowance, in the years that have stops.
 import time { Date }
 import worker
 import ../rules/audit { Audit }

@@ -10,7 +10,7 @@ import ../rules/audit { Audit }
 import ../rules/example { example_farm }
 import ../rules/farm { Farm }
 import ../rules/timetable
-import ../rules/wording { dates_over }
+import ../rules/wording { planned_over, unplanned_over, yearly_over }
 import ../state/auditor
 import ../state/editor
 import ../state/viewport
@@ -58,12 +58,12 @@ action ask_for_csv() {
   skip if running
 
   if auditor.current is none {
-    toasts.show("Checking the planned dates before the download…")
+    toasts.show("Checking the years that have stops before the download…")
   }
 
   loop {
     audit = await auditor.up_to_date()
-    if not audit.over.is_empty() and not await is_wanted_anyway(audit) { return }
+    if not audit.is_clear() and not await is_wanted_anyway(audit) { return }
 
     // If another tab has saved since, the answer was about a farm that's gone, so this starts
     // again.
@@ -73,9 +73,12 @@ action ask_for_csv() {
 }
 
 pub fn is_wanted_anyway(audit: Audit) -> Bool {
+  var found = "{planned_over(audit.planned.size)}. {unplanned_over(audit.unplanned.size)}. "
+  found.add("{yearly_over(audit.homes_over().size)}. ")
+  if audit.earliest_over() is some(date) { found.add("The earliest date is {date}. ") }
   await dialog.confirm(
-    dates_over(audit.over.size),
-    detail: "The earliest is {audit.over[0].date}. Turbines that are run from this CSV would give a home more flicker than it agreed to.",
+    "Download stops that leave a home over an allowance?",
+    detail: "{found}Turbines that are run from this CSV would give a home more flicker than it agreed to.",
     accept: "Download anyway",
     is_destructive: true,
   )

@@ -1,33 +1,37 @@
 import json
-import test_tabs { BrowserTab, css, open_tab, role, wait }
-import ../rules/example { two_date_farm }
+import test_tabs { BrowserTab, css, open_blank_tab, open_tab, role, wait }
+import ../rules/example { example_farm, two_date_farm }
 import ../rules/farm { with_shared_names, with_stray_stops }
 import ./over_dates { open_two_date_farm }
 import ./plan { piece }
 import ./summary { enter, figures, flicker_minutes, propose }
 import ./turbine_lane { clips }
+import ./year_figures { show_year }
 
 with test_tabs
 
-fn choose(tab: BrowserTab, item: Str) {
+pub fn choose(tab: BrowserTab, item: Str) {
   tab.click("Farm")
   tab.click(item)
 }
 
-// Returns the question that the page asks, if any.
-fn ask_for_stops(tab: BrowserTab) -> List<Text> {
+// Returns what the page's question says is over, if it asks.
+pub fn ask_for_stops(tab: BrowserTab) -> List<Text> {
   choose(tab, "Download the stops as CSV")
   question(tab)
 }
 
 fn question(tab: BrowserTab) -> List<Text> {
   wait(50ms)
-  tab.texts(css("dialog.confirm :is(h2, p)")).map(text => "{text.cut('.').0}")
+  tab.texts(css("dialog.confirm p"))
+    .flat_map(text => text.cut_text(". Turbines").0.split_text(". ").map(it => "{it}"))
 }
 
 // The example's own date is over, so the page asks first.
 fn download_anyway(tab: BrowserTab) {
-  expect ask_for_stops(tab) == ["1 planned date is over an allowance", "The earliest is 2027-02-10"]
+  asked = ask_for_stops(tab)
+  expect asked[0] == "1 planned date is over an allowance"
+    and asked[3] == "The earliest date is 2027-01-01"
   tab.click("Download anyway")
 }
 
@@ -103,9 +107,44 @@ test "the CSV names the clock that was entered" {
     == ["UTC+05:45", "UTC-03:30"]
 }
 
-test "the CSV comes with no question while no planned date is over, even if the open date is" {
+test "the CSV asks about dates with no stops, in a year that has some" {
   tab = open_two_date_farm()
-  enter(tab, "Date", each("2027-06-21", "2027-02-12"))
+  expect ask_for_stops(tab) == [
+    "No planned date is over an allowance",
+    "189 dates with no stops are over",
+    "No home is over a yearly allowance",
+    "The earliest date is 2027-01-01",
+  ]
+  expect tab.downloads().is_empty()
+}
+
+// The Manse gets 111 h 9 min in 2027, and 112 h 27 min in 2028.
+fn open_lenient_farm() -> BrowserTab {
+  var moor = example_farm()
+  for _, edit house in moor.houses { house.allowance = 1440 }
+  moor.houses[4].yearly_hours = 112
+  tab = open_blank_tab()
+  tab.store(:local, "farm", json.encode(moor))
+  tab.visit("/")
+  tab
+}
+
+test "the CSV asks about a yearly allowance, even at once after it's entered" {
+  tab = open_lenient_farm()
+  show_year(tab)
+  wait(1s)
+  tab.type("Hours a year allowed at The Manse", "111")
+  expect ask_for_stops(tab) == [
+    "No planned date is over an allowance",
+    "No date without stops is over",
+    "1 home is over a yearly allowance",
+  ]
+  expect tab.downloads().is_empty()
+}
+
+test "the CSV comes with no question while its years are within, even if the open year isn't" {
+  tab = open_lenient_farm()
+  enter(tab, "Date", each("2027-06-21", "2028-02-12"))
   expect ask_for_stops(tab).is_empty() and tab.downloads().size == 1
   rows = tab.downloads()[0].text().lines().map(row => "{row}")
   expect rows[0].ends_with("kWh given up,Clock")
@@ -114,7 +153,9 @@ test "the CSV comes with no question while no planned date is over, even if the 
 
 const two_dates_over: List<Text> = [
   "2 planned dates are over an allowance",
-  "The earliest is 2027-02-10",
+  "189 dates with no stops are over",
+  "No home is over a yearly allowance",
+  "The earliest date is 2027-01-01",
 ]
 
 fn an_hour_ahead() -> Farm {
