@@ -1,7 +1,10 @@
-// Keeps track of what's over an allowance, in the years that have stops.
+// Keeps track of what's over an allowance, in the years that have stops, and of the open year's
+// figures.
 import time { Date }
 import worker
 import ../rules/audit { Audit }
+import ../rules/farm { Farm }
+import ../rules/ledger { Ledger }
 import ./editor
 
 // It makes no difference which date is open, so opening another doesn't start a new check. Nor does
@@ -35,4 +38,25 @@ pub fn up_to_date() -> Audit {
     if @current is some(audit) { return audit }
     await check()
   }
+}
+
+// The figures of a year that the audit leaves out, and the farm that they're for.
+var unjudged: (Farm, Ledger)? = none
+
+// The open year's figures. Like the audit, they're none until they've caught up.
+pub live figures: Ledger? = if @current is some(audit) { figures_beside(audit) } else { none }
+
+fn figures_beside(audit: Audit) -> Ledger? {
+  if audit.ledgers.first_where(it => it.year == editor.year) is some(judged) { return judged }
+  (farm, other) = try @unjudged
+  if other.year == editor.year and farm == audit.farm { other } else { none }
+}
+
+task add_up_unjudged_year {
+  run while @current is not none and @figures is none
+  restart on editor.year
+
+  await sleep(50ms)
+  (farm, year) = (copy @undated, editor.year)
+  @unjudged = (farm, await worker.run(() => Ledger(farm, year)) else Ledger(farm, year))
 }
