@@ -1,9 +1,11 @@
 // Turns a farm into the rotors and homes that the rules of flicker.stet work on. Both lists are in
 // the farm's order.
-import time { Date }
+import time { Date, Year }
 import ./curfew { without_unlocked }
 import ./farm { Farm, House, Turbine, only_open_stops_differ }
 import ./flicker { Home, Pass, Rotor, disturbed_minutes, is_disturbed, is_moving, price }
+import ./ledger { yearly_excess }
+import ./limits { keeps_limits }
 import ./proposal { keeps_allowances }
 import ./shadow { Light, falls_on, is_in_runs, light_of }
 import ./stops { clips_on, keeps_locks }
@@ -139,32 +141,47 @@ pub fn tallies_on(farm: Farm, date: Date) -> List<Tally> {
 
   (homes, rotors) = (homes_on(farm, date), rotors_on(farm, date))
   proof judged_alike(farm, date, homes, rotors)
-  homes.map(home => Tally { flicker: home.flicker_minutes(rotors), unstopped: home.shaded_minutes() })
+  homes.map(home => Tally {
+    flicker: home.flicker_minutes(rotors),
+    unstopped: home.shaded_minutes(),
+  })
 }
 
 // Replaces the unlocked stops of the date that's open.
 pub fn propose_stops(edit farm: Farm) {
   claim is_within_allowances(farm, farm.date)
+  claim keeps_limits(old farm, farm)
   claim keeps_locks(old farm.stops, farm.stops)
   claim only_open_stops_differ(old farm, farm)
 
-  // If the stops already kept every allowance, the new ones cost no more.
-  claim if is_within_allowances(old farm, farm.date) {
+  // No home goes over a yearly allowance that it was within, or further over one, in any year.
+  claim every year: Year {
+    every _, house in farm.houses {
+      yearly_excess(farm, year, house) <= yearly_excess(old farm, year, house)
+    }
+  }
+
+  // If the stops already kept every limit, the new ones cost no more.
+  claim if keeps_limits(old farm, old farm) {
     energy_given_up(farm, farm.date) <= energy_given_up(old farm, farm.date)
   }
 
   // No turbine is stopped for nothing, when the locked stops are enough.
-  claim if keeps_allowances(homes_on_open_date(old farm), without_unlocked(rotors_of(old farm))) {
+  claim if keeps_allowances(limited_homes(old farm), without_unlocked(rotors_of(old farm))) {
     every id, _ in farm.turbines {
       every clip in clips_on(farm.stops, farm.date, id) { clip.is_locked }
     }
   }
 
-  (homes, rotors) = (homes_on_open_date(farm), rotors_of(farm))
-  proof judged_alike(farm, farm.date, homes, rotors)
+  (homes, rotors) = (limited_homes(farm), rotors_of(farm))
   proposed = proposal.propose(homes, rotors)
   store_tracks(edit farm, proposed)
-  proof judged_alike(farm, farm.date, homes, proposed)
+}
+
+// The open date's homes, with their limits for allowances.
+pub fn limited_homes(farm: Farm) -> List<Home> {
+  (homes, allowed) = (homes_on_open_date(farm), limits.on_open_date(farm))
+  List.filled_by(homes.size, i => Home { ..homes[i], allowance: allowed[i] })
 }
 
 fn store_tracks(edit farm: Farm, rotors: [Rotor]) {

@@ -21,7 +21,13 @@ pub action propose() {
   })
 
   if outcome == :unchanged {
-    toasts.show("Every home is already within its allowance, and nothing cheaper was found.")
+    toasts.show(
+      if editor.houses.all((_, house) => house.yearly_hours is none) {
+        "Every home is already within its allowance, and nothing cheaper was found."
+      } else {
+        "Every home is already within its daily allowance, and nothing cheaper was found that doesn’t spoil the year."
+      }
+    )
   }
 }
 
