@@ -16,14 +16,17 @@ type RotorRow {
 type HomeRow {
   rotors: List<List<Size>>,  // For each minute, the rotors that shade it.
   moving: List<Int>,  // For each minute, how many of those aren't held.
-  excess: Int,  // Its flicker less its allowance, which is negative if it has some to spare.
+  shaded: List<Int> = [],  // The minutes that have any such rotor, in order.
+  allowance: Int,
+  flicker: Int = 0,
+  tolls: List<Int> = [],  // For each amount of flicker, what it adds to the cost, if anything.
 }
 
 pub type Board {
   rotors: List<RotorRow>,
   homes: List<HomeRow>,
   pub readonly cells: List<Cell> = [],
-  pub readonly cost: Int = 0,     // The energy given up, beyond what the locked clips already cost.
+  pub readonly cost: Int = 0,     // The energy given up beyond the locked clips', and any tolls.
   pub readonly overrun: Int = 0,  // The minutes over the allowance, added up over the homes.
   journal: List<Cell> = [],
 }
@@ -48,7 +51,7 @@ fn HomeRow.new(home: Home) -> HomeRow {
   HomeRow {
     rotors: for_each_minute(List<Size>()),
     moving: for_each_minute(0),
-    excess: -home.allowance,
+    allowance: home.allowance,
   }
 }
 
@@ -69,6 +72,7 @@ pub fn Board.new(homes: [Home], rotors: [Rotor]) -> Board {
     }
   }
 
+  for edit row in board.homes { row.shaded.sort() }
   board.cells.sort_by(cell => (cell.rotor, cell.minute))
   board
 }
@@ -76,13 +80,32 @@ pub fn Board.new(homes: [Home], rotors: [Rotor]) -> Board {
 fn Board.add_shadow(edit self, cell: Cell, home: Size) {
   if @rotors[cell.rotor].homes[cell.minute].is_empty() { @cells.push(cell) }
   @rotors[cell.rotor].homes[cell.minute].push(home)
+  if @homes[home].rotors[cell.minute].is_empty() { @homes[home].shaded.push(cell.minute) }
   @homes[home].rotors[cell.minute].push(cell.rotor)
   @count_moving(home, cell.minute, 1)
 }
 
 pub fn Board.home_count(self) -> Size { @homes.size }
 
-pub fn Board.is_over(self, home: Size) -> Bool { @homes[home].excess > 0 }
+pub fn Board.flicker(self, home: Size) -> Int { @homes[home].flicker }
+
+pub fn Board.is_over(self, home: Size) -> Bool { @homes[home].flicker > @homes[home].allowance }
+
+pub fn Board.shaded(self, home: Size) -> [Int] { @homes[home].shaded }
+
+// Makes a home's flicker count toward the cost, by what `toll_for` gives for so many minutes.
+pub fn Board.charge(edit self, home: Size, toll_for: fn(Int) -> Int) {
+  require @homes[home].tolls.is_empty()
+
+  edit row = @homes[home]
+  row.tolls = List.filled_by(row.shaded.size + 1, toll_for)
+  @cost += row.tolls[row.flicker]
+}
+
+pub fn Board.pays_toll(self, home: Size) -> Bool {
+  row = @homes[home]
+  not row.tolls.is_empty() and row.tolls[row.flicker] > 0
+}
 
 pub fn Board.flickers(self, home: Size, minute: Int) -> Bool {
   0 <= minute < minutes_in_day and @homes[home].moving[minute] > 0
@@ -90,8 +113,17 @@ pub fn Board.flickers(self, home: Size, minute: Int) -> Bool {
 
 pub fn Board.is_held(self, cell: Cell) -> Bool { @rotors[cell.rotor].is_held[cell.minute] }
 
+pub fn Board.held_cells(self) -> List<Cell> { @cells.filter(cell => @is_held(cell)) }
+
+// A good window nearly always has an edge where something changes, so only those that grow from
+// such a minute are tried. `step` is 1 for one that grows forward, or else -1.
+pub fn Board.is_edge(self, home: Size, minute: Int, step: Int) -> Bool {
+  behind = minute - step
+  @flickers(home, minute) and not (@flickers(home, behind) and @is_alike(home, minute, behind))
+}
+
 // Whether the same rotors shade this home in both minutes, and each is doing just the same.
-pub fn Board.is_alike(self, home: Size, minute: Int, other: Int) -> Bool {
+fn Board.is_alike(self, home: Size, minute: Int, other: Int) -> Bool {
   @homes[home].rotors[minute] == @homes[home].rotors[other]
     and @homes[home].rotors[minute].all(rotor => {
       row = @rotors[rotor]
@@ -104,9 +136,12 @@ pub fn Board.is_alike(self, home: Size, minute: Int, other: Int) -> Bool {
 // Holds every rotor that shades the home in this minute, since it's no use to stop only some.
 pub fn Board.spare(edit self, home: Size, minute: Int) {
   for i in 0..@homes[home].rotors[minute].size {
-    cell = Cell { rotor: @homes[home].rotors[minute][i], minute }
-    if not @is_held(cell) { @toggle(cell) }
+    @hold(Cell { rotor: @homes[home].rotors[minute][i], minute })
   }
+}
+
+pub fn Board.hold(edit self, cell: Cell) {
+  if not @is_held(cell) { @toggle(cell) }
 }
 
 pub fn Board.release(edit self, cell: Cell) {
@@ -143,8 +178,10 @@ fn Board.flip(edit self, cell: Cell) {
 fn Board.count_moving(edit self, home: Size, minute: Int, change: Int) {
   edit row = @homes[home]
   if row.moving[minute] == 0 or row.moving[minute] + change == 0 {
-    @overrun += max(row.excess + change, 0) - max(row.excess, 0)
-    row.excess += change
+    (before, after) = (row.flicker, row.flicker + change)
+    @overrun += max(after - row.allowance, 0) - max(before - row.allowance, 0)
+    if not row.tolls.is_empty() { @cost += row.tolls[after] - row.tolls[before] }
+    row.flicker = after
   }
 
   row.moving[minute] += change

@@ -4,13 +4,12 @@
 import random { Rng }
 import ./board { Board, Cell }
 import ./flicker { Home, Rotor }
-import ./track { minutes_in_day }
 
 // The seed is fixed, so the same farm always gets the same proposal.
 const seed = 1
 
 // On farms of up to 10 turbines, a hundred times as many rounds saved under 1% more.
-const rounds = 150
+pub const usual_rounds = 150
 
 // How far a rebuild may overrate a window, which is what makes one round differ from another.
 const whim = 0.6
@@ -21,7 +20,14 @@ data Window { home: Size, start: Int, end: Int, worth: F64 }
 
 // Returns the cells to hold still, in order, beyond what the rotors' clips already do.
 pub fn find_holds(homes: [Home], rotors: [Rotor]) -> List<Cell> {
-  var board = Board(homes, rotors), rng = random.new(seed)
+  var board = Board(homes, rotors)
+  improve(edit board, usual_rounds)
+  board.held_cells()
+}
+
+// Goes on from whatever is held, and leaves every home within its allowance.
+pub fn improve(edit board: Board, rounds: Int) {
+  var rng = random.new(seed)
   build(edit board, edit rng, 0.0)
   for _ in 0..rounds {
     (mark, cost) = (board.mark(), board.cost)
@@ -29,8 +35,6 @@ pub fn find_holds(homes: [Home], rotors: [Rotor]) -> List<Cell> {
     build(edit board, edit rng, whim)
     if board.cost > cost { board.rewind(mark) }
   }
-
-  board.cells.filter(cell => board.is_held(cell))
 }
 
 fn build(edit board: Board, edit rng: Rng, noise: F64) {
@@ -41,17 +45,15 @@ fn build(edit board: Board, edit rng: Rng, noise: F64) {
   trim(edit board, edit rng)
 }
 
-// It's none once every home is within its allowance. A good window nearly always has an edge where
-// something changes, so only those that grow from such a minute are tried.
+// It's none once every home is within its allowance.
 fn best_window(edit board: Board, edit rng: Rng, noise: F64) -> Window? {
   var windows = List<Window>()
   for home in 0..board.home_count() {
     if not board.is_over(home) { continue }
-    for minute in 0..minutes_in_day {
+    for minute in copy board.shaded(home) {
       if not board.flickers(home, minute) { continue }
       for step in [1, -1] {
-        behind = minute - step
-        if board.flickers(home, behind) and board.is_alike(home, minute, behind) { continue }
+        if not board.is_edge(home, minute, step) { continue }
         window = grow(edit board, home, minute, step)
         windows.push(Window { ..window, worth: window.worth * (1.0 + noise * rng.float()) })
       }
@@ -83,18 +85,18 @@ fn grow(edit board: Board, home: Size, from: Int, step: Int) -> Window {
 
 // Shortens the stops from both ends, for as long as that saves energy and leaves nobody over.
 fn trim(edit board: Board, edit rng: Rng) {
-  var held = board.cells.filter(cell => board.is_held(cell))
+  var held = board.held_cells()
   if rng.chance(0.5) { held.reverse() }
   for cell in held + held.reversed() {
     (mark, cost) = (board.mark(), board.cost)
     board.release(cell)
-    if board.overrun > 0 or board.cost == cost { board.rewind(mark) }
+    if board.overrun > 0 or board.cost >= cost { board.rewind(mark) }
   }
 }
 
 // Lets go of the cells round a random one that's held, for its own rotor or for all of them.
 fn tear_out(edit board: Board, edit rng: Rng) {
-  held = board.cells.filter(cell => board.is_held(cell))
+  held = board.held_cells()
   middle = rng.choice(held) else return
   reach = 1 << rng.below(7)
   takes_all = rng.chance(0.5)
