@@ -2,7 +2,9 @@
 // the farm's order.
 import time { Date, Year }
 import ./curfew { without_unlocked }
-import ./farm { Farm, House, Turbine, only_open_stops_differ }
+import ./farm {
+  Farm, House, Turbine, have_same_stops_on, only_open_stops_differ, only_stops_differ,
+}
 import ./flicker { Home, Pass, Rotor, disturbed_minutes, is_disturbed, is_moving, price }
 import ./ledger { yearly_excess }
 import ./limits { keeps_limits }
@@ -175,7 +177,7 @@ pub fn propose_stops(edit farm: Farm) {
 
   (homes, rotors) = (limited_homes(farm), rotors_of(farm))
   proposed = proposal.propose(homes, rotors)
-  store_tracks(edit farm, proposed)
+  store(edit farm, farm.date, proposed)
 }
 
 // The open date's homes, with their limits for allowances.
@@ -184,24 +186,18 @@ pub fn limited_homes(farm: Farm) -> List<Home> {
   List.filled_by(homes.size, i => Home { ..homes[i], allowance: allowed[i] })
 }
 
-fn store_tracks(edit farm: Farm, rotors: [Rotor]) {
+pub fn store(edit farm: Farm, date: Date, rotors: [Rotor]) {
   proved require rotors.size == farm.turbines.size and every i, rotor in rotors {
-    rotor.track.clips.filter(clip => clip.is_locked)
-      == clips_on(farm.stops, farm.date, farm.turbines.key_at(i)).filter(clip => clip.is_locked)
+    rotor.power == farm.turbines.value_at(i).model.power(farm.wind)
+      and rotor.run_down == farm.turbines.value_at(i).run_down
+      and rotor.track.clips.filter(clip => clip.is_locked)
+        == clips_on(farm.stops, date, farm.turbines.key_at(i)).filter(clip => clip.is_locked)
   }
 
   claim keeps_locks(old farm.stops, farm.stops)
-  claim only_open_stops_differ(old farm, farm)
-  claim every i, rotor in rotors {
-    clips_on(farm.stops, farm.date, farm.turbines.key_at(i)) == rotor.track.clips
-  }
+  claim only_stops_differ(old farm, farm)
+  claim every other: Date { other == date or have_same_stops_on(old farm, farm, other) }
+  claim are_rotors_of(farm, date, rotors)
 
-  for index, id in farm.turbines.keys() {
-    invariant keeps_locks(old farm.stops, farm.stops)
-    invariant every i in 0..index {
-      clips_on(farm.stops, farm.date, farm.turbines.key_at(i)) == rotors[i].track.clips
-    }
-
-    farm.set_track(id, rotors[index].track)
-  }
+  farm.set_tracks(date, rotors.map(rotor => rotor.track))
 }

@@ -144,18 +144,22 @@ pub fn Farm.new(location: Location, date: Date, turbines: [Turbine] = []) -> Far
   Farm { location, date, turbines: by_id }
 }
 
-// The site, the turbines and the houses are the same, and so are the stops of the other dates.
-pub spec fn only_open_stops_differ(before: Farm, after: Farm) -> Bool {
+// The site, the open date, the turbines and the houses are the same.
+pub spec fn only_stops_differ(before: Farm, after: Farm) -> Bool {
   identical(after.location, before.location)
     and after.date == before.date
     and after.wind == before.wind
     and identical(after.turbines, before.turbines)
     and identical(after.houses, before.houses)
-    and every date: Date {
-      every id: Int {
-        date == before.date or clips_on(after.stops, date, id) == clips_on(before.stops, date, id)
-      }
-    }
+}
+
+pub spec fn have_same_stops_on(before: Farm, after: Farm, date: Date) -> Bool {
+  every id: Int { clips_on(after.stops, date, id) == clips_on(before.stops, date, id) }
+}
+
+pub spec fn only_open_stops_differ(before: Farm, after: Farm) -> Bool {
+  only_stops_differ(before, after)
+    and every date: Date { date == before.date or have_same_stops_on(before, after, date) }
 }
 
 pub spec fn only_track_differs(before: Farm, after: Farm, turbine: Int) -> Bool {
@@ -197,6 +201,21 @@ pub fn Farm.set_track(edit self, turbine: Int, take track: Track) -> ignorable B
   put_track(edit @stops, @date, turbine, track)
   tidy(edit @stops, @turbines.keys())
   true
+}
+
+// Gives every turbine a new track on one date. They're in the order of the farm's turbines.
+pub fn Farm.set_tracks(edit self, date: Date, tracks: [Track]) {
+  proved require tracks.size == @turbines.size and every i, track in tracks {
+    track.clips.filter(clip => clip.is_locked)
+      == clips_on(@stops, date, @turbines.key_at(i)).filter(clip => clip.is_locked)
+  }
+
+  claim only_stops_differ(old self, self)
+  claim every i, track in tracks { clips_on(@stops, date, @turbines.key_at(i)) == track.clips }
+  claim every other: Date { other == date or have_same_stops_on(old self, self, other) }
+
+  for index, id in @turbines.keys() { put_track(edit @stops, date, id, tracks[index]) }
+  tidy(edit @stops, @turbines.keys())
 }
 
 // This can't lock or unlock a clip, or touch one that's locked.

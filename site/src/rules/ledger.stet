@@ -188,3 +188,5 @@ fn excess_of(farm: Farm, entry: Entry) -> Map<Int, Int> {
 pub fn Ledger.minutes_stopped(self) -> Int { @turbines.sum(turbine => turbine.minutes) }
 
 pub fn Ledger.energy(self) -> Int { @turbines.sum(turbine => turbine.energy) }
+
+pub fn Ledger.is_within(self) -> Bool { @over.is_empty() and @homes.all(home => home.excess == 0) }

@@ -1,4 +1,5 @@
 // Proposes a day's stops. The search only makes a suggestion, and the code here decides.
+import ./board { Cell }
 import ./curfew { only_unlocked_differ }
 import ./flicker { Home, Rotor, are_all_within, disturbed_minutes, lost_energy, price }
 import ./search
@@ -32,10 +33,15 @@ pub fn propose(homes: [Home], rotors: [Rotor]) -> List<Rotor> {
 }
 
 fn suggest(homes: [Home], rotors: [Rotor]) -> List<Rotor> {
+  with_holds(rotors, search.find_holds(homes, rotors))
+}
+
+// Adds the stops that hold these cells still.
+pub fn with_holds(rotors: [Rotor], cells: [Cell]) -> List<Rotor> {
   claim only_unlocked_differ(rotors, result)
 
   var stopped: List<Rotor> = rotors
-  for cell in search.find_holds(homes, rotors) {
+  for cell in cells {
     curfew.hold_still(edit stopped, cell.rotor, cell.minute, cell.minute + 1)
   }
 
