@@ -15,8 +15,8 @@ type RotorRow {
 
 type HomeRow {
   rotors: List<List<Size>>,  // For each minute, the rotors that shade it.
-  moving: List<Int>,  // For each minute, how many of those aren't held.
-  shaded: List<Int> = [],  // The minutes that have any such rotor, in order.
+  moving: List<Int>,         // For each minute, how many of those aren't held.
+  shaded: List<Int> = [],    // The minutes that have any such rotor, in order.
   allowance: Int,
   flicker: Int = 0,
   tolls: List<Int> = [],  // For each amount of flicker, what it adds to the cost, if anything.

@@ -154,12 +154,15 @@ pub spec fn only_stops_differ(before: Farm, after: Farm) -> Bool {
 }
 
 pub spec fn have_same_stops_on(before: Farm, after: Farm, date: Date) -> Bool {
-  every id: Int { clips_on(after.stops, date, id) == clips_on(before.stops, date, id) }
+  every id: Int {
+    clips_on(after.stops, date, id) == clips_on(before.stops, date, id)
+  }
 }
 
 pub spec fn only_open_stops_differ(before: Farm, after: Farm) -> Bool {
-  only_stops_differ(before, after)
-    and every date: Date { date == before.date or have_same_stops_on(before, after, date) }
+  only_stops_differ(before, after) and every date: Date {
+    date == before.date or have_same_stops_on(before, after, date)
+  }
 }
 
 pub spec fn only_track_differs(before: Farm, after: Farm, turbine: Int) -> Bool {

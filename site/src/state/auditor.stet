@@ -1,25 +1,20 @@
 // Keeps track of what's over an allowance, in the years that have stops, and of the open year's
 // figures.
-import time { Date }
 import worker
 import ../rules/audit { Audit }
 import ../rules/farm { Farm }
 import ../rules/ledger { Ledger }
 import ./editor
 
-// It makes no difference which date is open, so opening another doesn't start a new check. Nor does
-// a drag, until it's saved.
-live undated = editor.saved_farm.on(Date { year: 2000, month: 1, day: 1 })
-
 var latest: Audit? = none
 
 // It's none from the moment that the farm changes until the check has caught up.
 pub live current: Audit? = if @latest is some(last) and is_current(last) { last } else { none }
 
-pub fn is_current(audit: Audit) -> Bool { audit.farm == @undated }
+pub fn is_current(audit: Audit) -> Bool { audit.farm == editor.undated }
 
 task keep_up {
-  restart on @undated
+  restart on editor.undated
 
   await sleep(200ms)
   if @current is none { await check() }
@@ -27,7 +22,7 @@ task keep_up {
 
 // A year of dates takes a while, so the page's own thread only does it if there's no worker.
 fn check() {
-  farm = copy @undated
+  farm = copy editor.undated
   @latest = await worker.run(() => Audit(farm)) else Audit(farm)
 }
 
@@ -57,6 +52,6 @@ task add_up_unjudged_year {
   restart on editor.year
 
   await sleep(50ms)
-  (farm, year) = (copy @undated, editor.year)
+  (farm, year) = (copy editor.undated, editor.year)
   @unjudged = (farm, await worker.run(() => Ledger(farm, year)) else Ledger(farm, year))
 }

@@ -28,11 +28,14 @@ var drag: Drag? = none
 pub var selection = Selection.nothing
 
 pub live farm = @drag?.draft else @store.value
-pub live saved_farm = @store.value
 pub live is_dragging = @drag is not none
 pub live is_unreadable = @store.is_unreadable
 pub live can_undo = @history.can_undo()
 pub live can_redo = @history.can_redo()
+
+// Work on whole years goes by this, so that opening another date doesn't start it again. Nor does a
+// drag, until it's saved.
+pub live undated = @store.value.on(Date { year: 2000, month: 1, day: 1 })
 
 // These are apart so that a change to the stops doesn't work the shadows out again.
 pub live date = @farm.date

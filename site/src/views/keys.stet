@@ -108,6 +108,9 @@ pub view Help() {
           </li>
           <li>"A proposal replaces the unlocked stops, and leaves the locked ones alone."</li>
           <li>
+            "A home may have so many hours a year too. Propose the year plans every date at once, and Propose stops keeps to what the other dates leave."
+          </li>
+          <li>
             "The arrow keys move a stop, a turbine or a house that has the focus. With Shift they move a stop’s end, and with Alt its start. Enter goes to its details."
           </li>
         </ul>

@@ -7,6 +7,7 @@ import ../rules/wording { energy }
 import ../state/commands
 import ../state/editor
 import ./over_dates { OverDates }
+import ./year_button { YearButton }
 
 pub view Summary() {
   live over = editor.homes.count(home => home.flicker_minutes(editor.rotors) > home.allowance)
@@ -58,6 +59,7 @@ pub view Summary() {
         "Clear unlocked"
       </button>
     </div>
+    <YearButton/>
   </section>
 }
 

@@ -57,7 +57,7 @@ test "a proposal brings every home within its allowance, and can be undone" {
   expect figures(tab)[3] == "1 stop, 1 locked" and tab.is_disabled("Clear unlocked")
 }
 
-fn stored_farm(tab: BrowserTab) -> Farm {
+pub fn stored_farm(tab: BrowserTab) -> Farm {
   json.decode<Farm>(tab.stored(:local, "farm") else panic("nothing is stored"))
 }
 

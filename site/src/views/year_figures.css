@@ -11,10 +11,10 @@ dd { color: var(--foreground); font-size: 17px; font-weight: 650 }
 .year-figures :global(:is(th, td)) { height: 32px; min-width: 0; padding: 0 2px; background: var(--panel); vertical-align: middle }
 .year-homes :global(td) { height: 50px }
 .year-homes :global(th:nth-child(2)) { width: 126px }
-.year-homes :global(th:nth-child(3)) { width: 102px }
+.year-homes :global(th:nth-child(3)) { width: 96px }
 
 .year-homes span { display: block; overflow: hidden; line-height: 26px; text-overflow: ellipsis; white-space: nowrap }
-small { display: block; height: 16px; color: var(--muted-foreground); font-size: 11px; line-height: 16px; white-space: nowrap }
+small { display: block; min-height: 16px; color: var(--muted-foreground); font-size: 11px; line-height: 16px; white-space: normal }
 small.over { color: var(--flicker) }
 
 input { width: 56px; min-width: 0; height: 26px; min-height: 0; padding: 0 8px; text-align: right }

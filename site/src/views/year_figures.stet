@@ -51,7 +51,7 @@ view HomeTable() {
   live columns = [
     data_table.column("name", "Home"),
     data_table.column("flicker", "Flicker", sortable: false, numeric: true, has_data: false),
-    data_table.column("hours", "Hours allowed"),
+    data_table.column("hours", "Allowed, h"),
   ]
   live table = data_table.table(@rows, row => "{row.id}", @columns, is_paged: false)
 
@@ -73,7 +73,7 @@ view HomeCell(row: HomeRow, field: Str) {
     "name" => {
       <span class="name">{row.name}</span>
       <small class.over={(@found?.dates_over else 0) > 0}>
-        {@found.map(home => "over on {home.dates_over.with_noun("date", "dates")}") else pending}
+        {@found.map(home => "{home.dates_over.with_noun("date", "dates")} over") else pending}
       </small>
     }
     "flicker" => {

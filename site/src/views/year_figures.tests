@@ -49,11 +49,11 @@ test "the example's year has its figures, and so has a leap year with no stops" 
   tab = open_tab("/")
   show_year(tab)
   expect home_rows(tab) == [
-    "Heather Lea over on 94 dates 75 h 59 min 76 h 17 min unstopped",
-    "Old Forge over on 126 dates 90 h 28 min 90 h 28 min unstopped",
-    "Curlew Farm over on 139 dates 179 h 11 min 179 h 11 min unstopped",
-    "The Manse over on 130 dates 111 h 9 min 111 h 9 min unstopped",
-    "Beck Cottage over on 90 dates 65 h 50 min 65 h 50 min unstopped",
+    "Heather Lea 94 dates over 75 h 59 min 76 h 17 min unstopped",
+    "Old Forge 126 dates over 90 h 28 min 90 h 28 min unstopped",
+    "Curlew Farm 139 dates over 179 h 11 min 179 h 11 min unstopped",
+    "The Manse 130 dates over 111 h 9 min 111 h 9 min unstopped",
+    "Beck Cottage 90 dates over 65 h 50 min 65 h 50 min unstopped",
   ]
   expect totals(tab) == ["413 kWh", "20 min"]
   expect turbine_rows(tab)
@@ -70,10 +70,10 @@ test "the figures follow a change, here or in another tab, and show nothing stal
   (tab, other) = (open_tab("/"), open_tab("/"))
   enter(tab, "Date", each("2027-02-10", "2028-02-10"))
   show_year(tab)
-  expect home_rows(tab)[1].starts_with("Old Forge over on 12")
+  expect home_rows(tab)[1].starts_with("Old Forge 12")
   enter(other, "Minutes allowed at Old Forge", "1440")
   expect tab.is_visible(catching_up) and tab.texts(css(".year-figures dd")) == ["…", "…"]
-  expect home_rows(tab)[1].starts_with("Old Forge over on 0 dates")
+  expect home_rows(tab)[1].starts_with("Old Forge 0 dates over")
   tab.click("Add a stop to T2")
   expect turbine_rows(tab)[1] == "T2 10 min 434 kWh"
 }

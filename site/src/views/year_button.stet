@@ -1,0 +1,29 @@
+// Propose the year, and its progress.
+import icons { Icon }
+import ../state/editor
+import ../state/year_planner
+
+// The row is as tall whether or not a proposal is on its way, so that nothing moves under a click.
+pub view YearButton() {
+  <div class="year-button" tabindex="-1">
+    <button
+      data-tip="Replaces the unlocked stops of every date of {editor.year}"
+      aria-busy={year_planner.progress is not none}
+      disabled={editor.turbines.is_empty()}
+      on.click={year_planner.propose()}
+    >
+      <Icon name={icons.calendar_check}/>"Propose the year"
+    </button>
+    if year_planner.progress is some(progress) {
+      <div class="progress">
+        <span>"{progress.year}: {progress.percent}%"</span>
+        <progress
+          aria-label="Proposing {progress.year}"
+          max="100"
+          value={progress.percent}
+        ></progress>
+      </div>
+      <button class="small" on.click={year_planner.cancel()}>"Cancel"</button>
+    }
+  </div>
+}
