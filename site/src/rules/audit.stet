@@ -3,7 +3,8 @@ import time { Date, Year }
 import ./day { is_within_allowances }
 import ./farm { Farm }
 import ./ledger {
-  Ledger, OverDate, are_in_order, is_excess_of, is_ledger_of, keeps_year, yearly_excess,
+  Ledger, OverDate, are_in_order, are_years_of_homes, is_excess_of, is_ledger_of, keeps_year,
+  yearly_excess,
 }
 import ./stops { clips_on }
 
@@ -42,19 +43,24 @@ pub spec fn lists_dates_over(farm: Farm, over: [OverDate], with_stops: Bool) -> 
     }
 }
 
+pub spec fn is_year_over(farm: Farm, entry: OverYear) -> Bool {
+  farm.houses.get(entry.id) is some(house)
+    and entry.excess == yearly_excess(farm, entry.year, house)
+    and entry.excess > 0
+}
+
+pub spec fn has_homes_over(farm: Farm, year: Year, over: [OverYear]) -> Bool {
+  every id, house in farm.houses {
+    yearly_excess(farm, year, house) == 0
+      or any entry in over { entry.id == id and entry.year == year }
+  }
+}
+
+// Whether this lists just the homes that are over in the judged years, each by just so much.
 pub spec fn lists_years_over(farm: Farm, over: [OverYear]) -> Bool {
-  (every entry in over {
-    is_judged(farm, entry.year)
-      and farm.houses.get(entry.id) is some(house)
-      and entry.excess == yearly_excess(farm, entry.year, house)
-      and entry.excess > 0
-  })
+  (every entry in over { is_judged(farm, entry.year) and is_year_over(farm, entry) })
     and every year: Year {
-      every id, house in farm.houses {
-        if is_judged(farm, year) and yearly_excess(farm, year, house) > 0 {
-          any entry in over { entry.id == id and entry.year == year }
-        }
-      }
+      not is_judged(farm, year) or has_homes_over(farm, year, over)
     }
 }
 
@@ -111,7 +117,14 @@ fn judged_years(farm: Farm) -> List<Year> {
   }
 
   var years = List<Year>()
-  for date, _ in farm.stops {
+  dates = farm.stops.keys()
+  for done, date in dates {
+    invariant every year in years { is_judged(farm, year) }
+    invariant every seen in dates[..done] { not has_stops(farm, seen) or years.has(seen.year) }
+    invariant every later in 0..years.size {
+      every earlier in 0..later { years[earlier] != years[later] }
+    }
+
     if not years.has(date.year) and is_planned(farm, date) { years.push(date.year) }
   }
 
@@ -122,14 +135,67 @@ fn dates_over(farm: Farm, ledgers: [Ledger], with_stops: Bool) -> List<OverDate>
   proved require are_ledgers_of(farm, ledgers)
   claim lists_dates_over(farm, result, with_stops)
 
-  ledgers.flat_map(it => it.over).filter(entry => is_planned(farm, entry.date) == with_stops)
+  all_dates_over(farm, ledgers).filter(entry => is_planned(farm, entry.date) == with_stops)
+}
+
+fn all_dates_over(farm: Farm, ledgers: [Ledger]) -> List<OverDate> {
+  proved require are_ledgers_of(farm, ledgers)
+  claim are_in_order(result)
+  claim every entry in result { is_over(farm, entry) }
+  claim every date: Date {
+    if is_judged(farm, date.year) and not is_within_allowances(farm, date) {
+      any entry in result { entry.date == date }
+    }
+  }
+
+  var over = List<OverDate>()
+  for done, judged in ledgers {
+    invariant are_in_order(over)
+    invariant every entry in over { is_over(farm, entry) }
+    invariant every entry in over {
+      every later in done..ledgers.size { entry.date.year < ledgers[later].year }
+    }
+
+    invariant every earlier in ledgers[..done] {
+      every entry in earlier.over {
+        any listed in over { listed.date == entry.date }
+      }
+    }
+
+    prove every entry in judged.over { entry.date.year == judged.year and is_over(farm, entry) }
+    over += judged.over
+  }
+
+  over
+}
+
+spec fn is_over(farm: Farm, entry: OverDate) -> Bool {
+  is_judged(farm, entry.date.year)
+    and not is_within_allowances(farm, entry.date)
+    and is_excess_of(farm, entry.date, entry.excess)
 }
 
 fn years_over(farm: Farm, ledgers: [Ledger]) -> List<OverYear> {
   proved require are_ledgers_of(farm, ledgers)
   claim lists_years_over(farm, result)
 
-  ledgers.flat_map(it => it.homes
+  var over = List<OverYear>()
+  for done, judged in ledgers {
+    invariant every entry in over { is_judged(farm, entry.year) and is_year_over(farm, entry) }
+    invariant every earlier in ledgers[..done] { has_homes_over(farm, earlier.year, over) }
+
+    over += homes_over_in(farm, judged)
+  }
+
+  over
+}
+
+fn homes_over_in(farm: Farm, ledger: Ledger) -> List<OverYear> {
+  proved require are_years_of_homes(farm, ledger.year, ledger.homes)
+  claim every entry in result { entry.year == ledger.year and is_year_over(farm, entry) }
+  claim has_homes_over(farm, ledger.year, result)
+
+  ledger.homes
     .filter(home => home.excess > 0)
-    .map(home => OverYear { id: home.id, year: it.year, excess: home.excess }))
+    .map(home => OverYear { id: home.id, year: ledger.year, excess: home.excess })
 }

@@ -5,14 +5,17 @@ import ./curfew { without_unlocked }
 import ./farm {
   Farm, House, Turbine, have_same_stops_on, only_open_stops_differ, only_stops_differ,
 }
-import ./flicker { Home, Pass, Rotor, disturbed_minutes, is_disturbed, is_moving, price }
-import ./ledger { yearly_excess }
-import ./limits { keeps_limits }
+import ./flicker {
+  Home, Pass, Rotor, disturbed_minutes, is_disturbed, is_in_shadow, is_moving, price,
+}
+import ./ledger { yearly_excess, yearly_flicker }
+import ./limits { keeps_limits, limit_at }
 import ./proposal { keeps_allowances }
 import ./shadow { Light, falls_on, is_in_runs, light_of }
 import ./stops { clips_on, keeps_locks }
 import ./sun { Sun }
 import ./track { minutes_in_day }
+import ./year { dates_in }
 
 part proofs/day
 
@@ -31,11 +34,15 @@ pub spec fn flicker_at(farm: Farm, date: Date, house: House) -> Int {
   range_list(0, minutes_in_day).count(minute => gets_flicker(farm, date, house, minute))
 }
 
+pub spec fn gets_shadow(farm: Farm, date: Date, house: House, minute: Int) -> Bool {
+  any _, turbine in farm.turbines {
+    falls_on(turbine.tower(), house.place, light_of(sun.at(farm.location, date, minute)))
+  }
+}
+
 // The flicker that a house would get if no turbine ever stopped.
 pub spec fn shadow_at(farm: Farm, date: Date, house: House) -> Int {
-  range_list(0, minutes_in_day).count(minute => any _, turbine in farm.turbines {
-    falls_on(turbine.tower(), house.place, light_of(sun.at(farm.location, date, minute)))
-  })
+  range_list(0, minutes_in_day).count(minute => gets_shadow(farm, date, house, minute))
 }
 
 pub spec fn is_within_allowances(farm: Farm, date: Date) -> Bool {
@@ -62,15 +69,22 @@ spec fn has_pass(passes: [Pass], rotor: Int, minute: Int) -> Bool {
   any pass in passes { pass.rotor == rotor and pass.start <= minute < pass.end }
 }
 
-// Whether a home has this house's allowance, and just the shadows that these turbines cast on it.
-pub spec fn is_home_of(home: Home, house: House, turbines: [Turbine], lights: [Light?]) -> Bool {
-  home.allowance == house.allowance
-    and (every pass in home.passes { pass.rotor < turbines.size })
-    and every rotor, turbine in turbines {
-      every minute, light in lights {
-        has_pass(home.passes, rotor, minute) == falls_on(turbine.tower(), house.place, light)
-      }
+// Whether a home has just the shadows that these turbines cast on this house.
+pub spec fn has_shadows_of(
+  home: Home,
+  house: House,
+  turbines: [Turbine],
+  lights: [Light?],
+) -> Bool {
+  (every pass in home.passes { pass.rotor < turbines.size }) and every rotor, turbine in turbines {
+    every minute, light in lights {
+      has_pass(home.passes, rotor, minute) == falls_on(turbine.tower(), house.place, light)
     }
+  }
+}
+
+pub spec fn is_home_of(home: Home, house: House, turbines: [Turbine], lights: [Light?]) -> Bool {
+  home.allowance == house.allowance and has_shadows_of(home, house, turbines, lights)
 }
 
 spec fn lights_of(farm: Farm, date: Date) -> [Light?] {
@@ -80,6 +94,19 @@ spec fn lights_of(farm: Farm, date: Date) -> [Light?] {
 pub spec fn are_homes_of(farm: Farm, date: Date, homes: [Home]) -> Bool {
   homes.size == farm.houses.size and every i, home in homes {
     is_home_of(home, farm.houses.value_at(i), farm.turbines.values(), lights_of(farm, date))
+  }
+}
+
+// The same for the open date, with each house's limit in place of its allowance.
+pub spec fn are_limited_homes_of(farm: Farm, homes: [Home]) -> Bool {
+  homes.size == farm.houses.size and every i, home in homes {
+    home.allowance == limit_at(farm, farm.houses.value_at(i))
+      and has_shadows_of(
+        home,
+        farm.houses.value_at(i),
+        farm.turbines.values(),
+        lights_of(farm, farm.date),
+      )
   }
 }
 
@@ -176,12 +203,16 @@ pub fn propose_stops(edit farm: Farm) {
   }
 
   (homes, rotors) = (limited_homes(farm), rotors_of(farm))
+  proof limits_judged_alike(farm, farm, homes, rotors)
   proposed = proposal.propose(homes, rotors)
   store(edit farm, farm.date, proposed)
+  proof limits_judged_alike(old farm, farm, homes, proposed)
+  proof limits_keep_the_years(old farm, farm)
 }
 
-// The open date's homes, with their limits for allowances.
 pub fn limited_homes(farm: Farm) -> List<Home> {
+  claim are_limited_homes_of(farm, result)
+
   (homes, allowed) = (homes_on_open_date(farm), limits.on_open_date(farm))
   List.filled_by(homes.size, i => Home { ..homes[i], allowance: allowed[i] })
 }

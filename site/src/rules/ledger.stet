@@ -124,7 +124,7 @@ pub fn Ledger.new(farm: Farm, year: Year) -> Ledger {
 }
 
 fn year_of_home(farm: Farm, year: Year, entries: [Entry], index: Size) -> HomeYear {
-  proved require are_entries_of(farm, year, entries)
+  proved require are_entries_of(farm, year, entries) and index < farm.houses.size
   claim result.id == farm.houses.key_at(index)
   claim is_year_of_home(farm, year, farm.houses.value_at(index), result)
 
@@ -153,7 +153,19 @@ fn dates_over(farm: Farm, year: Year, entries: [Entry]) -> List<OverDate> {
   claim are_dates_over(farm, year, result)
 
   var over = List<OverDate>()
-  for entry in entries {
+  for done, entry in entries {
+    invariant are_in_order(over)
+    invariant every listed in over {
+      listed.date.year == year
+        and not is_within_allowances(farm, listed.date)
+        and is_excess_of(farm, listed.date, listed.excess)
+        and every later in done..entries.size { listed.date < entries[later].date }
+    }
+
+    invariant every judged in dates_in(year)[..done] {
+      is_within_allowances(farm, judged) or any listed in over { listed.date == judged }
+    }
+
     excess = excess_of(farm, entry)
     if not excess.is_empty() { over.push(OverDate { date: entry.date, excess }) }
   }
@@ -190,3 +202,9 @@ pub fn Ledger.minutes_stopped(self) -> Int { @turbines.sum(turbine => turbine.mi
 pub fn Ledger.energy(self) -> Int { @turbines.sum(turbine => turbine.energy) }
 
 pub fn Ledger.is_within(self) -> Bool { @over.is_empty() and @homes.all(home => home.excess == 0) }
+
+pub proof fn sums_up_the_year(farm: Farm, ledger: Ledger) {
+  require is_ledger_of(farm, ledger)
+  claim ledger.is_within() == keeps_year(farm, ledger.year)
+  claim ledger.turbines.sum(turbine => turbine.energy) == yearly_energy(farm, ledger.year)
+}

@@ -7,6 +7,8 @@ import ./stops { clips_on }
 import ./track { Clip, minutes_in_day }
 import ./year { dates_in }
 
+part proofs/outages
+
 // Whether none, some or all of an outage's stops are locked.
 pub type Locked = no | partly | yes
 
@@ -109,9 +111,39 @@ pub spec fn minutes_planned_in(farm: Farm, id: Int, year: Year) -> Int {
 pub fn minutes_in_year(farm: Farm, id: Int, year: Year) -> Int {
   claim result == minutes_planned_in(farm, id, year)
 
-  planned =
-    dates_in(year).flat_map(date => farm.track_on(date, id).clips.map(clip => dated(date, clip)))
-  join(planned.sorted_by(outage => outage.start)).sum(outage => outage.end - outage.start)
+  joined = join(planned_in(farm, id, year).sorted_by(outage => outage.start))
+  prove every minute: Int {
+    is_out(joined, minute) == is_planned_in(farm, id, year, minute)
+  }
+
+  prove every outage in joined { -all_time <= outage.start and outage.end <= all_time } by {
+    prove is_out(joined, outage.start) and is_out(joined, outage.end - 1)
+  }
+
+  proof lengths_add_up(joined, joined.size)
+  joined.sum(outage => outage.end - outage.start)
+}
+
+fn planned_in(farm: Farm, id: Int, year: Year) -> List<Outage> {
+  claim every minute: Int {
+    is_out(result, minute) == is_planned_in(farm, id, year, minute)
+  }
+
+  var planned = List<Outage>()
+  dates = dates_in(year)
+  for done, date in dates {
+    invariant every outage in planned {
+      every minute in outage.start..outage.end { is_planned_in(farm, id, year, minute) }
+    }
+
+    invariant every earlier in dates[..done] {
+      every clip in clips_on(farm.stops, earlier, id) { planned.has(dated(earlier, clip)) }
+    }
+
+    planned += farm.track_on(date, id).clips.map(clip => dated(date, clip))
+  }
+
+  planned
 }
 
 // Outages have gaps between them, so minutes that follow on and are all out are in the same one.
