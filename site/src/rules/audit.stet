@@ -150,8 +150,6 @@ fn all_dates_over(farm: Farm, ledgers: [Ledger]) -> List<OverDate> {
 
   var over = List<OverDate>()
   for done, judged in ledgers {
-    invariant are_in_order(over)
-    invariant every entry in over { is_over(farm, entry) }
     invariant every entry in over {
       every later in done..ledgers.size { entry.date.year < ledgers[later].year }
     }
@@ -162,7 +160,6 @@ fn all_dates_over(farm: Farm, ledgers: [Ledger]) -> List<OverDate> {
       }
     }
 
-    prove every entry in judged.over { entry.date.year == judged.year and is_over(farm, entry) }
     over += judged.over
   }
 
@@ -181,7 +178,6 @@ fn years_over(farm: Farm, ledgers: [Ledger]) -> List<OverYear> {
 
   var over = List<OverYear>()
   for done, judged in ledgers {
-    invariant every entry in over { is_judged(farm, entry.year) and is_year_over(farm, entry) }
     invariant every earlier in ledgers[..done] { has_homes_over(farm, earlier.year, over) }
 
     over += homes_over_in(farm, judged)

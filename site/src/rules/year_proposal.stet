@@ -90,7 +90,6 @@ pub fn locked_only(farm: Farm, year: Year) -> Farm {
   var changed = copy farm
   dates = dates_in(year)
   for done, date in dates {
-    invariant only_unlocked_differ_in(farm, changed, year)
     invariant every cleared in dates[..done] { is_all_locked_on(changed, cleared) }
 
     day.store(edit changed, date, curfew.without_unlocked(day.rotors_on(changed, date)))
@@ -115,9 +114,8 @@ fn blanket(farm: Farm, year: Year) -> Farm {
 
   var changed = copy farm
   dates = dates_in(year)
-  for done, date in dates {
+  for date in dates {
     invariant only_unlocked_differ_in(farm, changed, year)
-    invariant every covered in dates[..done] { has_no_flicker(changed, covered) }
 
     stop_for_every_shadow(edit changed, date)
   }

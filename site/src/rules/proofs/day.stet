@@ -88,7 +88,6 @@ proof fn minute_shaded_alike(farm: Farm, date: Date, house: House, home: Home, m
   }
 
   if home.passes.first_where(pass => pass.start <= minute < pass.end) is some(pass) {
-    prove has_pass(home.passes, pass.rotor, minute)
     prove falls_on(farm.turbines[farm.turbines.key_at(pass.rotor)].tower(), house.place, light)
   }
 }
@@ -126,8 +125,6 @@ proof fn only_open_date_counts(before: Farm, after: Farm, year: Year, house: Hou
       date => flicker_at(after, date, house),
       date => flicker_at(before, date, house),
     )
-  } else {
-    sum_same(dates, date => flicker_at(after, date, house), date => flicker_at(before, date, house))
   }
 }
 

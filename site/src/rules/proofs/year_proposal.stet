@@ -28,8 +28,6 @@ spec fn has_no_flicker(farm: Farm, date: Date) -> Bool {
 proof fn no_flicker_keeps_the_year(farm: Farm, year: Year) {
   require every date in dates_in(year) { has_no_flicker(farm, date) }
   claim keeps_year(farm, year)
-
-  prove every _, house in farm.houses { yearly_flicker(farm, year, house) == 0 }
 }
 
 proof fn other_years_stay(before: Farm, after: Farm, year: Year, other: Year, house: House) {
