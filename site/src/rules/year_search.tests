@@ -1,6 +1,9 @@
 import ./example { example_farm }
-import ./farm { Hours }
+import ./farm { Hours, House, Model, Turbine }
 import ./flicker { lost_energy }
+import ./shadow { Point }
+import ./sun { Location, date_of }
+import ./track { clip, track_of }
 
 pub fn holds_for(farm: Farm, year: Year) -> List<List<Cell>> {
   var searching = YearSearch(farm, year)
@@ -63,4 +66,73 @@ test "progress never goes back, and ends at 100" {
   }
 
   expect percent == 100 and searching.holds().size == 366
+}
+
+// Three turbines and four homes, anywhere from pole to pole, with some stops locked.
+fn random_farm(edit rng: Rng) -> Farm {
+  var farm = Farm(
+    Location {
+      latitude: F64(rng.between(-90, 90)),
+      longitude: 0.0,
+      clock_offset: F64(rng.between(-12, 14)),
+    },
+    date_of("2027-01-01"),
+    turbines: [1, 2, 3].map(number => Turbine {
+      name: "T{number}",
+      place: random_place(edit rng),
+      model: Model.all[rng.below(3)],
+      run_down: rng.between(0, 10),
+    }),
+  )
+
+  farm.wind = rng.between(4, 12)
+  for id in 1..=4 {
+    yearly_hours: Hours? = if rng.chance(0.8) { rng.below(60) } else { none }
+    farm.houses[id] = House {
+      name: "H",
+      place: random_place(edit rng),
+      allowance: rng.below(90),
+      yearly_hours,
+    }
+  }
+
+  for date in rng.sample(dates_in(2027), 30) {
+    (id, start) = (rng.between(1, 3), rng.between(-10, 1200))
+    farm.date = date
+    farm.set_track(id, track_of([clip(start, start + rng.between(1, 240))]))
+    farm.set_locked(id, 0, true)
+  }
+
+  farm
+}
+
+fn random_place(edit rng: Rng) -> Point {
+  Point { east: rng.between(-500, 500), north: rng.between(-500, 500) }
+}
+
+// The daily allowances of the homes that have yearly ones, each lowered until its year fits.
+fn with_lower_allowances(farm: Farm) -> Farm {
+  var lowered = copy farm
+  tallies = dates_in(2027).map(date => day.tallies_on(farm, date))
+  for index, id in farm.houses.keys() {
+    edit house = lowered.houses[id]
+    hours = house.yearly_hours.take() else continue
+    while tallies.sum(it => min(it[index].flicker, house.allowance)) > hours * 60 {
+      house.allowance -= 1
+    }
+  }
+
+  lowered
+}
+
+test "on 20 farms, it keeps every allowance, and costs no more than lower daily allowances would" {
+  set_time_limit(120s)
+  var rng = random.new(each(0..20))
+  farm = random_farm(edit rng)
+  (energy, flicker) = outcome(farm)
+  for index, house in farm.houses.values() {
+    expect flicker[index] <= (house.yearly_hours else 8784) * 60
+  }
+
+  expect energy <= outcome(with_lower_allowances(farm)).0
 }
