@@ -125,6 +125,16 @@ function grown(example) {
   return farm
 }
 
+// The same, with the largest turbines 300 m apart, which gives three times the shadow.
+function crowded(example) {
+  const farm = grown(example)
+  farm.turbines.forEach(([, turbine], i) => {
+    Object.assign(turbine, { model: "large", run_down: 4, place: { east: i % 5 * 300 - 600, north: Math.floor(i / 5) * -300 } })
+  })
+  farm.houses.forEach(([, house], i) => house.place = { east: i * 1153 % 2200 - 1100, north: i * 617 % 1400 - 700 })
+  return farm
+}
+
 try {
   await sleep(500)
   const { targetId } = await send("Target.createTarget", { url: `http://127.0.0.1:${server.address().port}/` })
@@ -144,6 +154,7 @@ try {
   await timeEdits("With the year's tab open")
   await click("This date")
   await timeEdits("With the date's tab open")
+  await proposeYear("Crowded together, 30 hours each", withHours(crowded(example), 30), 180)
   withholdsWorker = true
   await proposeYear("The example, 30 hours each, with no worker", withHours(example, 30), 20)
 } finally {

@@ -32,6 +32,10 @@ const last_stiffness = 100.0
 // 40 homes, the usual number took over twice as long, and saved under 0.1% more.
 const rounds_after_pricing = 40
 
+// A round's time grows with about the square of a date's minutes of shadow. So a date that has more
+// than this many, added up over its passes, gets fewer rounds, and takes about as long.
+const busy_date = 2500
+
 const dates_per_step = 5
 
 // `rotors` have only their locked clips, and `flicker` is what the accounts have for each home.
@@ -125,8 +129,14 @@ fn toll(start: F64, slope: F64, minutes: Int) -> Int {
 // A home that's still over gets no flicker on the dates that come next, until it's within.
 fn YearSearch.settle(edit self, index: Size) {
   var board = @board_for(index, account => max(@room_on(index, account), 0))
-  search.improve(edit board, if @passes == 0 { search.usual_rounds } else { rounds_after_pricing })
+  rounds = if @passes == 0 { search.usual_rounds } else { rounds_after_pricing }
+  search.improve(edit board, affordable(rounds, @days[index].homes))
   @record(index, board)
+}
+
+fn affordable(rounds: Int, homes: [Home]) -> Int {
+  shadow = homes.sum(home => home.passes.sum(pass => pass.end - pass.start))
+  rounds * busy_date.pow(2) / max(shadow, busy_date).pow(2)
 }
 
 // What the other dates leave of a yearly allowance. It's negative if they exceed it.

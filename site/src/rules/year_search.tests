@@ -1,6 +1,6 @@
 import ./example { example_farm }
 import ./farm { Hours, House, Model, Turbine }
-import ./flicker { lost_energy }
+import ./flicker { home, lost_energy }
 import ./shadow { Point }
 import ./sun { Location, date_of }
 import ./track { clip, track_of }
@@ -28,9 +28,9 @@ fn outcome(farm: Farm) -> (Int, List<Int>) {
     }
 
     energy += lost_energy(rotors)
-    for at, home in day.homes_on(farm, date) {
-      expect home.flicker_minutes(rotors) <= home.allowance
-      flicker[at] += home.flicker_minutes(rotors)
+    for at, shaded in day.homes_on(farm, date) {
+      expect shaded.flicker_minutes(rotors) <= shaded.allowance
+      flicker[at] += shaded.flicker_minutes(rotors)
     }
   }
 
@@ -135,4 +135,9 @@ test "on 20 farms, it keeps every allowance, and costs no more than lower daily 
   }
 
   expect energy <= outcome(with_lower_allowances(farm)).0
+}
+
+test "a date gets fewer rounds only once it has very many shadows" {
+  shaded = home(30, [(0, 0, 1000), (1, 0, 250)])
+  expect [0, 2, 4].map(count => affordable(40, List.filled(count, shaded))) == [40, 40, 10]
 }
