@@ -7,6 +7,7 @@ home within the minutes it has agreed to, for little lost energy.
     stet run --watch    # serves it at http://127.0.0.1:8080
     stet test           # runs the tests, most of the page's in Chromium
     stet prove          # proves the claims
+    stet build && node slow/year.mjs    # times a year's proposal, for about five minutes
     stet release        # writes the site to site/dist
 
 It's written in Stet, whose pages are experimental, and it has only been tried in Chromium.
@@ -22,7 +23,7 @@ It opens on an example farm, with four homes over their allowance.
    trim it, and click it to lock it or to see whom it spares.
 5. Enter any yearly allowances in the year's tab, and press **Propose the year**.
 
-Each date has its own stops. A proposal replaces all of that date's unlocked stops, even those drawn
+Each date has its own stops. Propose stops replaces all of that date's unlocked stops, even those drawn
 by hand, and a locked stop can't be moved or removed until it's unlocked. Removing a turbine removes
 all of its stops. Undo takes back the last 200 steps, and opens the date that it changes. It forgets
 them at a reload, or when another tab saves. Press `?` for the keys, and Enter on a piece or a stop
@@ -81,11 +82,21 @@ These are proved, for any farm:
 - **After Propose stops, every house of the farm is within its allowance** on the open date. What
   the search finds is checked each time. If it fell short, the page would use a stop for every
   shadow, which is proved to leave no flicker.
-- **A proposal leaves the locked stops alone,** and adds no locked ones. It changes nothing on
+- **Propose stops leaves the locked stops alone,** and adds no locked ones. It changes nothing on
   another date, and nothing about the site, the turbines or the houses. The same goes for Clear
   unlocked, which leaves just the locked stops.
-- A proposal never costs more than stops that already kept every allowance, and it has no stops of
-  its own if the locked ones are enough.
+- **Propose stops also keeps each yearly allowance that the other dates leave room to keep.** Where
+  they don't, the home gets no more on that date than it had. The proposal never costs more than
+  stops that already kept those limits and the daily allowances, and it has no stops of its own if
+  the locked ones keep them.
+- **After Propose the year, no home is over its daily allowance on any date of that year, or over
+  its yearly one.** That's checked and backed up in the same way. It leaves the locked stops, the
+  other years, the site, the turbines and the houses alone. It never costs more, by the year's figure,
+  than stops that already kept all those allowances, and has none of its own if the locked ones do.
+- **Neither proposal takes a home over a yearly allowance,** or further over one, in any year.
+- **The year's figures count each of its dates once, by the rules for one date.** That's each home's
+  flicker with the stops and without, its excess and its dates over, and each turbine's time stopped
+  and energy, in which a minute that two dates share counts once.
 - No edit of a farm changes its locked stops, except locking or unlocking one, and removing their
   turbine. Undo, Redo, the Farm menu, a file and another tab replace the whole farm, locks and all.
 - Every stop belongs to one of the farm's turbines, so a new turbine has none on any date.
@@ -97,10 +108,11 @@ These are proved, for any farm:
 - **The CSV never switches a turbine on between stops that touch or overlap,** even across midnight.
   They're one row, and no row has a minute that wasn't planned. A row says that it's locked only if
   all of its stops are, and that it isn't only if none is. Otherwise it says "partly".
-- **A farm's audit lists just the planned dates on which a home is over its allowance,** earliest
-  first, each with just the homes that are over, and by how many minutes.
-- **The CSV is only made from a farm that has been audited,** and if that has a date over, only once
-  the function that asks about that audit has returned a yes.
+- **A farm's audit lists just what's over in the years that have a stop.** It has the planned dates
+  and those with no stops apart, earliest first, each with just the homes that are over, and by how
+  many minutes. It has each home that's over a yearly allowance, with the year and the excess.
+- **The CSV is only made from a farm that has been audited.** If a home is over either allowance in a
+  year that has a stop, that's only once the function that asks about that audit has returned a yes.
 - **No two turbines of a farm have the same name,** however the farm was made, edited or read. A
   name is refused only if another turbine has it. Telling a saved farm's turbines apart changes
   nothing about them but names, and the first to have a name keeps it.
@@ -115,9 +127,10 @@ These are checked as the page runs:
 - A farm that's read from a file or from the browser is refused if a number is out of range, a
   date's stops overlap, or it has stops for a turbine that it lacks. The first version of the page
   let such stops in, so a farm in its format opens without them.
-- An audit is only shown, or used for the CSV, if its farm is the one that's saved now.
-- A farm turns down a new track that would change its locked stops. A proposal and Clear unlocked
-  are proved never to be turned down.
+- An audit or a year's figures are only shown, or used for the CSV, and a year's proposal is only
+  kept, if their farm is the one that's saved now.
+- A farm turns down a new track that would change its locked stops. Clear unlocked is proved never
+  to be turned down, and the proposals' tracks are proved not to need the check.
 
 The rest is only tested:
 
@@ -128,12 +141,18 @@ The rest is only tested:
   with locked stops. The other two are within 2%. On four dates of a farm of 20 turbines and 40
   homes, no stop can be trimmed by a minute, but a cheaper plan may exist. No claim limits the cost
   while a home is over its allowance.
+- That the year's search ends, gives the same farm the same stops, and keeps the allowances by
+  itself, cheaply. The example's year costs 501,030 kWh, as its dates' own proposals do, and 637,168
+  with 30 hours for each home. On 20 random farms it costs no more than lowering the daily allowances
+  until the years fit. A cheaper plan may exist.
+- Propose the year's question, progress and Cancel, and that a change drops the proposal.
 - That the buttons call those functions and store what they return, and that a saved farm reads
   back the same.
 - Writing the CSV's rows as text, with their dates, energy and clock, and that "partly" is kept for
   rows that have both kinds of stop.
-- That the warning shows the audit and catches up with each kind of change, and that the CSV's
-  question is put to the planner, with the right number and date.
+- That the warning and the year's tab show the audit and the figures, add them up rightly and catch
+  up with each kind of change, and that the CSV's question is put to the planner, with the right
+  numbers and date.
 - Which names count as the same, the number that a shared name gains, and that a farm with such
   names keeps its stops.
 - Giving back a farm that can't be read.
@@ -156,25 +175,44 @@ It's a sketch, and no substitute for a survey.
   so whoever runs the turbines has to go by the CSV's Clock column.
 - Each date is judged by itself, and its energy is that of its own stops. Under a midnight sun, a
   stop may begin up to ten minutes before its date does. If that overlaps a stop of the date before,
-  the page counts the shared minutes in each date's energy, and the CSV counts them once.
-- 20 turbines and 40 homes work well. Larger farms are allowed, and may be slow. A proposal holds up
-  the page for about a second at that size, and for about 25 with 50 and 150 close together.
+  each date's energy has the shared minutes, and the year's figures and the CSV count them once. The
+  year's search doesn't look for such savings. A stop belongs to its date's year, so minutes that
+  December 31 shares with January 1 count in both years.
+- 20 turbines and 40 homes work well. Larger farms are allowed, and may be slow. Propose stops holds
+  up the page for about a second at that size, and for about 25 with 50 and 150 close together.
 - A browser that's killed may lose the last minute's work.
+
+## How long it takes
+
+slow/year.mjs measured these on the built site, in Chromium, with one core of a server for the search.
+
+| Propose the year | No yearly allowances | 30 hours for each home |
+|-|-:|-:|
+| The example | 3 s | 3 s |
+| 20 turbines and 40 homes | 48 s | 28 s |
+| The same, all 4.2 MW and 300 m apart | not timed | 109 s |
+
+It's slower with no yearly allowances, since each date then gets the whole of Propose stops' search.
+With a year planned for 20 turbines and 40 homes, a key or a drag's move takes 15 to 45 ms, as it did
+before there were yearly figures. The warning and the figures catch up in about a second for each year
+that has stops. The search and that check run in workers. If their script can't be loaded, the page
+does the work itself, and pauses as it goes.
 
 ## The code
 
 - site/src/rules has no vars or views. Start with flicker.stet, and then proposal.stet and day.stet.
-  The longer lemmas are in its proofs folder.
-- site/src/state has the open farm, its history, its audit, the playhead and the view of the plan.
+  For a year, go on to ledger.stet, year_proposal.stet and year_search.stet. The longer lemmas are in its proofs folder.
+- site/src/state has the open farm, its history, its audit, the year's proposal, the playhead and
+  the view of the plan.
 - site/src/views has the parts of the page, each with its styles and its tests beside it.
 
-The page uses Stet's look, icons, data table, undo, gestures, dialog, menus, toasts, tooltips,
-shortcuts and file button. It leaves these parts that might have fitted:
+The page uses Stet's look, icons, data table, undo, gestures, dialog, menus, tabs, toasts,
+tooltips, shortcuts and file button. It leaves these parts that might have fitted:
 
 - extra/zoomable suits a picture with edges, and would scale the labels too. The plan takes only its
   buttons, and pans with extra/gestures.
 - extra/panes fills its parent, but here the timeline is as tall as its rows, and a phone scrolls
   the whole page. Only its divider is used.
 - widgets/range_slider can't slide both thumbs together, which is how a zoomed timeline is scrolled.
-- extra/data_table isn't used for the dates that are over. They're a list to choose from, always
-  earliest first, with a sentence for each and no columns to sort.
+- extra/data_table isn't used for the warning's lists. The dates are to choose from, always
+  earliest first, and each row is a sentence, with no columns to sort.
