@@ -14,7 +14,7 @@ It's written in Stet, whose pages are experimental, and it has only been tried i
 
 ## Using it
 
-It opens on an example farm, with four homes over their allowance.
+It opens on an example farm, with four homes over their daily allowance.
 
 1. Add and drag turbines and houses on the plan, and enter each home's daily minutes in the table.
 2. Pick a date. The chart beside it shows which parts of the year have flicker.
@@ -38,6 +38,18 @@ Clock, gives the site's offset to the nearest minute, as in `UTC+05:45`.
 from 0 to 8784, or blank for none. That holds for each year separately, and exactly that much flicker
 is within it. The tab's figures count every date, planned or not, just as opening it would. A minute
 that two of the year's dates' stops share counts once in the time stopped and the energy.
+
+**Where its flicker comes from** is a table in a house's details. Each turbine whose shadow reaches
+the house in the open year has a row, in the timeline's order, even if stops take all its flicker
+away. A row has all the flicker from that turbine, with the stops as they stand, on the open date and
+in the year. The total is the home's own figure, in which a minute that several turbines share counts
+once. Where they do share minutes, a row called "Less overlap" takes the repeats off, so each column
+adds up. If no shadow reaches the house all year, a sentence says so instead.
+
+The date's column follows every change at once, even in a drag. The year's shows "…" from a change,
+or a drag's first move, until it has caught up. Until then the rows stay, and any turbine that now
+shades the house on the open date joins them. The table doesn't make the details cover more of the
+panel: they scroll by themselves, and grow only into spare room.
 
 **Propose the year** replaces the unlocked stops of all the year's dates, as one step for Undo, and
 asks first if there are any. Every home is then within its daily allowance on every date, and within
