@@ -28,7 +28,7 @@ test "a proposal leaves a locked stop alone, however useless, and replaces it on
   expect tab.is_disabled("Remove") and tab.is_disabled("End a minute later")
   propose(tab)
   expect clips(tab, "T3")[0] == "T3 locked stop 11:40–12:10"
-  expect tab.is_visible("Every home is within its allowance")
+  expect tab.is_visible("Every home is within its daily allowance")
 
   tab.click("Unlock")
   propose(tab)

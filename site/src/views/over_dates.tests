@@ -113,7 +113,7 @@ test "a date with only a locked stop is listed from another year, until the stop
   expect tab.is_disabled("Undo")
   tab.click("T1 locked stop 08:50–09:10")
   for step in ["Unlock", "Remove"] { tab.click(step) }
-  expect warning(tab) == none_over and tab.is_visible("5 homes are over their allowance")
+  expect warning(tab) == none_over and tab.is_visible("5 homes are over their daily allowance")
   expect tab.count(css(".over-dates .over")) == 0
 }
 

@@ -1,7 +1,8 @@
 .summary { display: grid; gap: 10px }
 p, dl, dd { margin: 0 }
 
-.verdict { display: flex; align-items: center; gap: 8px; color: var(--spared); font-size: 15px; font-weight: 650 }
+/* Any larger, and it would wrap beside a scroll bar. */
+.verdict { display: flex; align-items: center; gap: 8px; color: var(--spared); font-size: 14px; font-weight: 650 }
 .verdict.over { color: var(--flicker) }
 
 dl { display: grid; grid-template-columns: 1.25fr 1fr; gap: 8px }

@@ -70,8 +70,8 @@ fn verdict(over: Int) -> Text {
   }
 
   match over {
-    0 => "Every home is within its allowance"
-    1 => "1 home is over its allowance"
-    else => "{over} homes are over their allowance"
+    0 => "Every home is within its daily allowance"
+    1 => "1 home is over its daily allowance"
+    else => "{over} homes are over their daily allowance"
   }
 }

@@ -30,7 +30,7 @@ pub fn enter(tab: BrowserTab, field: Str, text: Str) {
 test "the example's figures are right" {
   tab = open_tab("/")
   expect flicker_minutes(tab) == [28, 50, 76, 43, 45]
-  expect tab.is_visible("4 homes are over their allowance")
+  expect tab.is_visible("4 homes are over their daily allowance")
   expect figures(tab) == ["413 kWh", "0.3% of the day’s output", "20 min", "1 stop, 1 locked"]
 
   // That's 48 minutes of T1, 53 + 92 of T2, 32 of T3, and 16 + 45 of T4.
@@ -41,7 +41,7 @@ test "a proposal brings every home within its allowance, and can be undone" {
   tab = open_tab("/")
   propose(tab)
   expect flicker_minutes(tab) == [28, 20, 30, 15, 20]
-  expect tab.is_visible("Every home is within its allowance")
+  expect tab.is_visible("Every home is within its daily allowance")
   expect figures(tab) == ["5,022 kWh", "3.3% of the day’s output", "155 min", "7 stops, 1 locked"]
 
   propose(tab)
@@ -95,7 +95,7 @@ test "a proposal takes in what another tab locks while it's on its way" {
 test "an allowance that's entered is used, even if Enter wasn't pressed" {
   tab = open_tab("/")
   enter(tab, "Minutes allowed at Old Forge", "50")
-  expect tab.is_visible("3 homes are over their allowance")
+  expect tab.is_visible("3 homes are over their daily allowance")
   tab.type("Minutes allowed at Heather Lea", "0")
   propose(tab)
   expect flicker_minutes(tab) == [0, 50, 30, 15, 20]
@@ -125,7 +125,7 @@ test "work outlasts a reload, and Undo never erases another tab's" {
   propose(first)
   second = open_tab("/")
   enter(second, "Minutes allowed at Old Forge", "5")
-  expect first.is_visible("1 home is over its allowance") and first.is_disabled("Undo")
+  expect first.is_visible("1 home is over its daily allowance") and first.is_disabled("Undo")
   first.reload()
   expect figures(first)[0] == "5,022 kWh" and first.value("Minutes allowed at Old Forge") == "5"
 }
@@ -170,4 +170,16 @@ test "the buttons and the table stay where they are, whatever the summary has to
     tab.store(:local, "farm", json.encode(farm))
     expect table_offset(tab).is_near(before, 0.5)
   }
+}
+
+test "the headline keeps to one line, so the buttons below it stay put" {
+  set_time_limit(120s)
+  tab = open_tab("/")
+  tab.resize(1280, 720)
+  tab.store(:local, "farm", json.encode(each(example_farm(), large_farm())))
+  tab.reload()
+  expect tab.bounding_box(css(".verdict")).height < 30.0
+  propose(tab)
+  expect tab.is_visible("Every home is within its daily allowance")
+  expect tab.bounding_box(css(".verdict")).height < 30.0
 }
