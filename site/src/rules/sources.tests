@@ -2,7 +2,6 @@ import ./example { example_farm, large_farm }
 import ./farm { Turbine }
 import ./ledger { Ledger }
 import ./shadow { Point }
-import ./sun { date_of }
 import ./track { clip, track_of }
 
 // The id and the minutes of each turbine whose shadow reaches the house.

@@ -29,6 +29,7 @@ pub var selection = Selection.nothing
 
 pub live farm = @drag?.draft else @store.value
 pub live is_dragging = @drag is not none
+pub live has_dragged_change = @is_dragging and @farm != @store.value
 pub live is_unreadable = @store.is_unreadable
 pub live can_undo = @history.can_undo()
 pub live can_redo = @history.can_redo()

@@ -6,6 +6,7 @@ import ../rules/wording { energy, times }
 import ../state/commands
 import ../state/editor
 import ../state/playhead
+import ./flicker_sources { FlickerSources }
 import ./stop_inspector { StopInspector }
 
 // Tab can't bring a selection here, since it selects each piece and stop on the way.
@@ -149,6 +150,7 @@ view HouseSettings(id: Int, house: House) {
       </button>
     }
   </div>
+  <FlickerSources key={id} id={id} house={house}/>
 }
 
 view Position(piece: Piece) {

@@ -8,7 +8,8 @@ import ../state/auditor
 import ../state/editor
 
 // This stands in for a figure that hasn't caught up. The rows stay, so a field keeps the focus.
-const pending = "…"
+pub const pending = "…"
+pub const catching_up = "The year’s figures are catching up…"
 
 data HomeRow { id: Int, name: Text, hours: Hours? }
 HomeRow is fields.Fields
@@ -16,7 +17,9 @@ HomeRow is fields.Fields
 data TurbineRow { id: Int, name: Text, stopped: Text, energy: Text }
 TurbineRow is fields.Fields
 
-fn minutes_text(minutes: Int?) -> Text { minutes.map(it => "{it.with_commas()} min") else pending }
+pub fn minutes_text(minutes: Int?) -> Text {
+  minutes.map(it => "{it.with_commas()} min") else pending
+}
 
 fn energy_text(amount: Int?) -> Text { amount.map(it => energy(it)) else pending }
 
@@ -24,7 +27,7 @@ pub view YearFigures() {
   <div class="year-figures">
     <p class="state" role="status">
       if auditor.figures is none {
-        "The year’s figures are catching up…"
+        {catching_up}
       } else {
         "These count every date of {editor.year}, planned or not."
       }

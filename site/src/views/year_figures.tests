@@ -24,7 +24,6 @@ fn caught_up(tab: BrowserTab, selector: Str) -> List<Text> {
   tab.texts(css(selector))
 }
 
-const catching_up = "The year’s figures are catching up…"
 const beck = "Hours a year allowed at Beck Cottage"
 
 test "a yearly allowance that makes no sense is refused, and blank takes it away" {

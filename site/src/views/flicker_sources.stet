@@ -1,0 +1,114 @@
+// The table of the turbines that a house's flicker comes from.
+import fields
+import time { Year }
+import worker
+import extra/data_table
+import ../rules/farm { Farm, House }
+import ../rules/sources { Sources }
+import ../rules/wording { hours_and_minutes }
+import ../state/editor
+import ./year_figures { catching_up, minutes_text, pending }
+
+// A year's figures, and the farm that they're for.
+data Reckoning { farm: Farm, year: Year, sources: Sources }
+
+data Line { id: Text, name: Text, date: Text, year: Text }
+Line is fields.Fields
+
+// Give it the house's id as its key, so that it never has another house's year.
+pub view FlickerSources(id: Int, house: House) {
+  var latest: Reckoning? = none
+
+  live in_saved_year: Sources? = if @latest is some(last)
+      and last.year == editor.year
+      and last.farm == editor.undated {
+    last.sources
+  } else {
+    none
+  }
+
+  // The date's figures follow a drag, so the year's can't stay beside them.
+  live in_year: Sources? = if editor.has_dragged_change { none } else { @in_saved_year }
+  live on_date = sources.on_date(editor.farm, editor.date, house)
+
+  // As with the audit, the page's own thread only does this if there's no worker.
+  task keep_up {
+    run while @in_saved_year is none
+    restart on editor.undated, editor.year
+
+    await sleep(200ms)
+    (farm, year) = (copy editor.undated, editor.year)
+    saved = copy farm.houses.get(id) else return
+    found = await worker.run(() => sources.in_year(farm, year, saved))
+      else sources.in_year(farm, year, saved)
+    @latest = Reckoning { farm, year, sources: found }
+  }
+
+  <div class="flicker-sources">
+    if @in_year is some(year) and not year.turbines.any(source => source.reaches) {
+      <p role="status">"No shadow reaches it in {editor.year}."</p>
+    } else {
+      <h3>"Where its flicker comes from"</h3>
+      <LineTable lines={lines(@on_date, @in_year, @latest?.sources)}/>
+      <p role="status">
+        if @in_year is none {
+          {catching_up}
+        } else {
+          "These count the stops. Where shadows overlap, the total counts the minute once."
+        }
+      </p>
+    }
+  </div>
+}
+
+// While the year catches up, the last one that was worked out keeps its rows in place.
+fn lines(date: Sources, year: Sources?, last_year: Sources?) -> List<Line> {
+  var found = date.turbines
+    .filter(source => source.reaches or last_year?.reaches(source.id) == true)
+    .map(source => Line {
+      id: "{source.id}",
+      name: editor.turbines[source.id].name,
+      date: minutes_text(source.minutes),
+      year: hours_text(year?.minutes_from(source.id)),
+    })
+
+  if date.overlap > 0 or (last_year?.overlap else 0) > 0 {
+    found.push(Line {
+      id: "overlap",
+      name: "Less overlap",
+      date: minus(date.overlap) + minutes_text(date.overlap),
+      year: minus(year?.overlap) + hours_text(year?.overlap),
+    })
+  }
+
+  found.push(Line {
+    id: "total",
+    name: "Total",
+    date: minutes_text(date.total),
+    year: hours_text(year?.total),
+  })
+
+  found
+}
+
+fn hours_text(minutes: Int?) -> Text { minutes.map(it => hours_and_minutes(it)) else pending }
+
+fn minus(minutes: Int?) -> Text {
+  if (minutes else 0) > 0 { "−" } else { "" }
+}
+
+view LineTable(lines: List<Line>) {
+  live columns = [
+    data_table.column("name", "Turbine", sortable: false),
+    data_table.column("date", "This date", sortable: false, numeric: true),
+    data_table.column("year", "In {editor.year}", sortable: false, numeric: true),
+  ]
+  live table = data_table.table(lines, line => line.id, @columns, is_paged: false)
+
+  <data_table.Table
+    class="lines"
+    table={@table}
+    label="Where its flicker comes from"
+    cards={false}
+  />
+}
