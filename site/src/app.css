@@ -23,6 +23,7 @@
 .panel {
   display: flex;
   flex-direction: column;
+  container-type: inline-size;
   gap: 10px;
   padding: 14px;
   overflow-y: auto;

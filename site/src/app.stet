@@ -43,7 +43,7 @@ view Page() {
     <Toolbar/>
     <main class="workspace">
       <Stage/>
-      <aside class="panel">
+      <aside class="panel" on.mount={inspector.uncover_focus(element)}>
         if editor.is_unreadable {
           <p class="alert warning" role="alert">
             "Your saved farm couldn’t be read, so this is the example. You can download it from the Farm menu."

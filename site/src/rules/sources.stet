@@ -41,6 +41,8 @@ pub fn in_year(farm: Farm, year: Year, house: House) -> Sources {
   Sources { turbines, overlap: turbines.sum(source => source.minutes) - total, total }
 }
 
+pub fn Sources.is_empty(self) -> Bool { not @turbines.any(source => source.reaches) }
+
 pub fn Sources.reaches(self, id: Int) -> Bool {
   @turbines.any(source => source.id == id and source.reaches)
 }

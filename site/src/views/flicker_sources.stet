@@ -30,6 +30,7 @@ pub view FlickerSources(id: Int, house: House) {
   // The date's figures follow a drag, so the year's can't stay beside them.
   live in_year: Sources? = if editor.has_dragged_change { none } else { @in_saved_year }
   live on_date = sources.on_date(editor.farm, editor.date, house)
+  live is_unreached = @latest?.sources.is_empty() == true and @on_date.is_empty()
 
   // As with the audit, the page's own thread only does this if there's no worker.
   task keep_up {
@@ -45,19 +46,19 @@ pub view FlickerSources(id: Int, house: House) {
   }
 
   <div class="flicker-sources">
-    if @in_year is some(year) and not year.turbines.any(source => source.reaches) {
-      <p role="status">"No shadow reaches it in {editor.year}."</p>
-    } else {
+    if not @is_unreached {
       <h3>"Where its flicker comes from"</h3>
       <LineTable lines={lines(@on_date, @in_year, @latest?.sources)}/>
-      <p role="status">
-        if @in_year is none {
-          {catching_up}
-        } else {
-          "These count the stops. Where shadows overlap, the total counts the minute once."
-        }
-      </p>
     }
+    <p role="status">
+      if @in_year is none {
+        {catching_up}
+      } else if @is_unreached {
+        "No shadow reaches it in {editor.year}."
+      } else {
+        "These figures count the stops. A minute in which shadows overlap is in the total once."
+      }
+    </p>
   </div>
 }
 
@@ -105,10 +106,13 @@ view LineTable(lines: List<Line>) {
   ]
   live table = data_table.table(lines, line => line.id, @columns, is_paged: false)
 
-  <data_table.Table
-    class="lines"
-    table={@table}
-    label="Where its flicker comes from"
-    cards={false}
-  />
+  <data_table.Table class="lines" table={@table} label="Where its flicker comes from" cards={false}>
+    // The table's own body would draw only some of a long list, and takes its rows to be of one
+    // height.
+    view body() {
+      for index, row in @table.page key row.id {
+        <data_table.TableRow table={@table} index={index} row={row}/>
+      }
+    }
+  </data_table.Table>
 }

@@ -1,6 +1,9 @@
 import json
-import test_tabs { BrowserTab, css, open_tab, wait }
-import ../rules/example { large_farm }
+import test_tabs { BrowserTab, becomes_true, css, open_tab, wait }
+import ../rules/example { example_farm, large_farm }
+import ../rules/farm { Farm, Turbine }
+import ../rules/shadow { Point }
+import ../rules/sun { date_of }
 import ./plan { drag_piece, piece }
 import ./summary { enter, flicker_minutes, propose }
 import ./year_figures { allow_hours, home_rows, show_year }
@@ -110,6 +113,9 @@ test "a house that no shadow reaches all year has a sentence instead" {
   tab.focus(piece("The Manse"))
   enter(tab, "North, m", "2000")
   expect rows(tab).is_empty() and tab.is_visible(sentence) and not tab.is_visible(heading)
+  enter(tab, "North, m", "2001")
+  expect tab.texts(css(".flicker-sources")) == [catching_up]
+  tab.click("Undo")
   tab.click("Undo")
   expect rows_now(tab) == ["T2 43 min …", "Total 43 min …"] and not tab.is_visible(sentence)
   expect rows(tab) == [
@@ -201,4 +207,116 @@ test "on a large farm, each column adds up to the figure that the tabs give the 
       expect cells.last() == total and cells[..cells.size - 1].sum() == total
     }
   }
+}
+
+const total_row = ".flicker-sources tbody tr:last-child"
+
+fn lies_between(tab: BrowserTab, target: Str, top: F64, bottom: F64) -> Bool {
+  box = tab.bounding_box(target)
+  top <= box.y and box.y + box.height <= bottom
+}
+
+// These two are for a window that's 720 high.
+fn is_uncovered(tab: BrowserTab, target: Str) -> Bool {
+  lies_between(tab, target, tab.bounding_box(css(".panel")).y, tab.bounding_box(css("#details")).y)
+}
+
+fn shows_total(tab: BrowserTab) -> Bool {
+  lies_between(tab, css(total_row), tab.bounding_box(css("#details")).y, 720.0)
+}
+
+fn open_details(farm: Farm, house: Str) -> BrowserTab {
+  tab = open_tab("/")
+  tab.resize(1280, 720)
+  tab.store(:local, "farm", json.encode(farm))
+  tab.reload()
+  tab.press_in(piece(house), "enter")
+  wait(400ms)
+  tab
+}
+
+// Thirty turbines with long names shade Curlew Farm, nearly all of them on the open date.
+fn ringed_farm() -> Farm {
+  moor = example_farm()
+  turbines = List.filled_by(30, i => Turbine {
+    name: "Blackmoor_Edge_Community_Turbine_{i}",
+    place: Point { east: i * 40 - 250, north: -60 },
+    model: :large,
+  })
+
+  var ringed = Farm(moor.location, moor.date, turbines: turbines)
+  ringed.houses = large_farm().houses
+  ringed
+}
+
+// The heights are those of the details before they had the table.
+test "in a small window the details cover no more than they did, and leave both Propose buttons" {
+  (date, height) = each(("2027-02-10", 236.7), ("2027-06-21", 193.5))
+  tab = open_details(example_farm().on(date_of(date)), "Curlew Farm")
+  expect tab.bounding_box(css("#details")).y >= 720.0 - height
+  expect is_uncovered(tab, "Propose stops") and is_uncovered(tab, "Propose the year")
+  expect lies_between(tab, css(".flicker-sources h3"), 0.0, 720.0)
+}
+
+test "scrolling reaches the total and each home's allowance" {
+  tab = open_details(example_farm(), "Curlew Farm")
+  expect not shows_total(tab) and not is_uncovered(tab, "Minutes allowed at Beck Cottage")
+  tab.scroll_by(css("#details h2"), 0.0, 400.0)
+  tab.scroll_by(css(".verdict"), 0.0, 400.0)
+  expect shows_total(tab) and rows(tab) == curlew
+  for _, house in example_farm().houses {
+    expect is_uncovered(tab, "Minutes allowed at {house.name}")
+  }
+}
+
+test "the keyboard reaches each home's allowance, and brings it out from under the details" {
+  set_time_limit(120s)
+  tab = open_details(example_farm(), "Curlew Farm")
+  (period, field) =
+    each(("This date", "Minutes allowed"), ("The year 2027", "Hours a year allowed"))
+  tab.press_in(period, "enter")
+  for _, house in example_farm().houses {
+    tab_to(tab, "{field} at {house.name}")
+    expect is_uncovered(tab, "{field} at {house.name}")
+  }
+
+  expect rows(tab) == curlew
+}
+
+fn tab_to(tab: BrowserTab, target: Str, key: Str = "tab") {
+  for _ in 0..40 {
+    tab.press(key)
+    if tab.is_focused(target) { return }
+  }
+
+  panic("Tab doesn't reach it")
+}
+
+test "the keyboard reaches the total" {
+  tab = open_details(example_farm(), "Curlew Farm")
+  tab_to(tab, css(".flicker-sources .lines"))
+  expect shows_total(tab) and rows(tab) == curlew
+  tab_to(tab, "Minutes allowed at Heather Lea", key: "shift+tab")
+  expect is_uncovered(tab, "Minutes allowed at Heather Lea")
+}
+
+test "with very many shadows and homes, all of both can still be reached" {
+  set_time_limit(240s)
+  tab = open_details(ringed_farm(), "Curlew Farm")
+  expect rows(tab).size == 32 and is_uncovered(tab, "Propose the year")
+  tab_to(tab, css(".flicker-sources .lines"))
+  tab.press("end")
+  expect becomes_true(5s, () => shows_total(tab))
+  for house in ["House 40", "House 20", "Heather Lea"] {
+    tab.focus("Minutes allowed at {house}")
+    expect is_uncovered(tab, "Minutes allowed at {house}")
+  }
+}
+
+test "the table fits a phone, however long the turbines' names are" {
+  set_time_limit(240s)
+  tab = open_details(each(example_farm(), ringed_farm()), "Curlew Farm")
+  tab.resize(360, 740)
+  expect rows(tab).last()?.starts_with("Total ") == true
+  expect not tab.overflows_horizontally(css("html, .panel, #details, .lines, .flicker-sources td"))
 }

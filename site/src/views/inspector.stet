@@ -1,4 +1,5 @@
 // The settings of whatever is selected, or else of the site.
+import browser
 import icons { Icon }
 import ../rules/farm { House, Model, Piece, Turbine }
 import ../rules/shadow { Point }
@@ -12,11 +13,23 @@ import ./stop_inspector { StopInspector }
 // Tab can't bring a selection here, since it selects each piece and stop on the way.
 pub fn take_focus() { Window.focus("details") }
 
+// The browser takes a control that's under the details to be in sight, so it wouldn't scroll to it.
+pub fn uncover_focus(panel: HTMLElement) {
+  panel.on_focusin(_ => {
+    focused = panel.query_selector(".period :is(input, button):focus-visible") else return
+    details = panel.query_selector("#details") else return
+    hidden =
+      focused.get_bounding_client_rect().bottom + 4.0 - details.get_bounding_client_rect().top
+    if hidden > 0.0 { panel.scroll_top += hidden }
+  })
+}
+
 pub view Inspector() {
   <section
     id="details"
     class="inspector"
     class.has-selection={editor.selection != :nothing}
+    class.has-house={editor.selection is :piece(:house(_))}
     aria-label="Details"
     tabindex="-1"
   >
@@ -128,7 +141,7 @@ view HouseSettings(id: Int, house: House) {
   home = editor.homes[editor.houses.position(id) else return]
 
   <Heading title="House"/>
-  <label>
+  <label class="beside">
     "Name"
     <input
       value={house.name}
@@ -146,11 +159,12 @@ view HouseSettings(id: Int, house: House) {
   <div class="passes">
     for i, pass in home.passes.sorted_by(it => it.start) key i {
       <button class="small" on.click={playhead.jump((pass.start + pass.end) / 2)}>
-        "{editor.turbines.values()[pass.rotor].name} {times(pass.start, pass.end)}"
+        <span>{editor.turbines.values()[pass.rotor].name}</span>
+        " {times(pass.start, pass.end)}"
       </button>
     }
   </div>
-  <FlickerSources key={id} id={id} house={house}/>
+  <div class="below"><FlickerSources key={id} id={id} house={house}/></div>
 }
 
 view Position(piece: Piece) {
