@@ -105,6 +105,8 @@ async function timeEdits(name) {
   const move = await milliseconds(count => mouse("mouseMoved", 5 + count))
   await mouse("mouseReleased", 45)
   console.log(`${name}: a key takes ${key} ms, and a drag's move ${move} ms.`)
+  const table = await secondsUntil(async () => !(await texts(".flicker-sources")).join().includes("…"))
+  console.log(`The house's table then catches up in ${table.toFixed(1)} s.`)
 }
 
 function withHours(farm, yearly_hours) {
@@ -155,8 +157,10 @@ try {
   await click("This date")
   await timeEdits("With the date's tab open")
   await proposeYear("Crowded together, 30 hours each", withHours(crowded(example), 30), 180)
+  await timeEdits("Crowded together")
   withholdsWorker = true
   await proposeYear("The example, 30 hours each, with no worker", withHours(example, 30), 20)
+  await timeEdits("The example, with no worker")
 } finally {
   browser.kill()
   server.close()

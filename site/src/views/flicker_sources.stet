@@ -6,6 +6,7 @@ import extra/data_table
 import ../rules/farm { Farm, House }
 import ../rules/sources { Sources }
 import ../rules/wording { hours_and_minutes }
+import ../state/auditor
 import ../state/editor
 import ./year_figures { catching_up, minutes_text, pending }
 
@@ -32,12 +33,13 @@ pub view FlickerSources(id: Int, house: House) {
   live on_date = sources.on_date(editor.farm, editor.date, house)
   live is_unreached = @latest?.sources.is_empty() == true and @on_date.is_empty()
 
-  // As with the audit, the page's own thread only does this if there's no worker.
+  // This waits for the audit, so that a run of edits sends the farm to one worker and not two. The
+  // page's own thread only does the work if there's no worker.
   task keep_up {
-    run while @in_saved_year is none
+    run while auditor.current is not none and @in_saved_year is none
     restart on editor.undated, editor.year
 
-    await sleep(200ms)
+    await sleep(50ms)
     (farm, year) = (copy editor.undated, editor.year)
     saved = copy farm.houses.get(id) else return
     found = await worker.run(() => sources.in_year(farm, year, saved))

@@ -146,7 +146,7 @@ test "another house never has the last one's year" {
   expect rows_now(tab) == ["T1 28 min …", "Total 28 min …"] and tab.is_visible(catching_up)
 
   // This leaves Heather Lea as its year is being worked out.
-  wait(205ms)
+  wait(55ms)
   expect rows_of(tab, "Curlew Farm") == curlew
 }
 
