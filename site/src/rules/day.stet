@@ -65,7 +65,7 @@ pub spec fn are_rotors_of(farm: Farm, date: Date, rotors: [Rotor]) -> Bool {
   }
 }
 
-spec fn has_pass(passes: [Pass], rotor: Int, minute: Int) -> Bool {
+pub spec fn has_pass(passes: [Pass], rotor: Int, minute: Int) -> Bool {
   any pass in passes { pass.rotor == rotor and pass.start <= minute < pass.end }
 }
 
@@ -87,7 +87,7 @@ pub spec fn is_home_of(home: Home, house: House, turbines: [Turbine], lights: [L
   home.allowance == house.allowance and has_shadows_of(home, house, turbines, lights)
 }
 
-spec fn lights_of(farm: Farm, date: Date) -> [Light?] {
+pub spec fn lights_of(farm: Farm, date: Date) -> [Light?] {
   range_list(0, minutes_in_day).map(minute => light_of(sun.at(farm.location, date, minute)))
 }
 

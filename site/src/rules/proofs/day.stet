@@ -30,7 +30,7 @@ proof fn limits_judged_alike(before: Farm, after: Farm, homes: [Home], rotors: [
   }
 }
 
-proof fn home_judged_alike(farm: Farm, date: Date, house: House, home: Home, rotors: [Rotor]) {
+pub proof fn home_judged_alike(farm: Farm, date: Date, house: House, home: Home, rotors: [Rotor]) {
   require has_shadows_of(home, house, farm.turbines.values(), lights_of(farm, date))
     and are_rotors_of(farm, date, rotors)
   claim disturbed_minutes(home, rotors) == flicker_at(farm, date, house)
