@@ -109,6 +109,12 @@ These are proved, for any farm:
 - **The year's figures count each of its dates once, by the rules for one date.** That's each home's
   flicker with the stops and without, its excess and its dates over, and each turbine's time stopped
   and energy, in which a minute that two dates share counts once.
+- **The figures for where a house's flicker comes from are right, and add up,** for a date and for a
+  year. Each turbine's is the minutes in which its shadow is on the house and its rotor is moving.
+  Whether it reaches the house doesn't depend on the stops, and if it doesn't, it has no minutes. The
+  total is the home's flicker, and no turbine has more. The overlap has each minute once for every
+  turbine after the first, and the turbines' minutes less the overlap are the total. Making the
+  table's rows from those figures is only tested.
 - No edit of a farm changes its locked stops, except locking or unlocking one, and removing their
   turbine. Undo, Redo, the Farm menu, a file and another tab replace the whole farm, locks and all.
 - Every stop belongs to one of the farm's turbines, so a new turbine has none on any date.
@@ -141,6 +147,7 @@ These are checked as the page runs:
   let such stops in, so a farm in its format opens without them.
 - An audit or a year's figures are only shown, or used for the CSV, and a year's proposal is only
   kept, if their farm is the one that's saved now.
+- A house's table only shows a year's figures if they're for the open year of the farm as it's drawn.
 - A farm turns down a new track that would change its locked stops. Clear unlocked is proved never
   to be turned down, and the proposals' tracks are proved not to need the check.
 
@@ -165,6 +172,8 @@ The rest is only tested:
 - That the warning and the year's tab show the audit and the figures, add them up rightly and catch
   up with each kind of change, and that the CSV's question is put to the planner, with the right
   numbers and date.
+- That a house's table has the right rows, writes their figures so that they add up, and follows each
+  kind of change, and that it and the table of homes can be reached in a small window and on a phone.
 - Which names count as the same, the number that a shared name gains, and that a farm with such
   names keeps its stops.
 - Giving back a farm that can't be read.
@@ -210,10 +219,15 @@ before there were yearly figures. The warning and the figures catch up in about 
 that has stops. The search and that check run in workers. If their script can't be loaded, the page
 does the work itself, and pauses as it goes.
 
+A house's table works out its year once that check is over, also in a worker, which takes under a
+second more. Run side by side with the build before it, keys and drags took about the same time. That
+was on a busier server, where both builds' proposals took nearly twice the times above.
+
 ## The code
 
 - site/src/rules has no vars or views. Start with flicker.stet, and then proposal.stet and day.stet.
-  For a year, go on to ledger.stet, year_proposal.stet and year_search.stet. The longer lemmas are in its proofs folder.
+  For a year, go on to ledger.stet, year_proposal.stet and year_search.stet. sources.stet
+  splits a home's flicker by turbine. The longer lemmas are in its proofs folder.
 - site/src/state has the open farm, its history, its audit, the year's proposal, the playhead and
   the view of the plan.
 - site/src/views has the parts of the page, each with its styles and its tests beside it.
