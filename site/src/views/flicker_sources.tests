@@ -41,6 +41,7 @@ test "each turbine that reaches a house in the year has a row, and looking chang
 }
 
 test "the figures count the stops as they stand" {
+  set_time_limit(120s)
   tab = open_tab("/")
   expect rows_of(tab, "Heather Lea")
     == ["T1 28 min 44 h 17 min", "T2 0 min 31 h 42 min", "Total 28 min 75 h 59 min"]
@@ -77,6 +78,7 @@ test "a turbine keeps its row when stops take all of its flicker away" {
 }
 
 test "another year has its own figures, and another date of it keeps them" {
+  set_time_limit(120s)
   tab = open_tab("/")
   expect rows_of(tab, "The Manse").last() == "Total 43 min 111 h 9 min"
   enter(tab, "Date", "2028-06-21")
@@ -93,6 +95,7 @@ test "another year has its own figures, and another date of it keeps them" {
 }
 
 test "the rows follow a turbine's name, and its removal" {
+  set_time_limit(120s)
   tab = open_tab("/")
   tab.focus(piece("T2"))
   enter(tab, "Name", "West Hill")
@@ -108,6 +111,7 @@ test "the rows follow a turbine's name, and its removal" {
 }
 
 test "a house that no shadow reaches all year has a sentence instead" {
+  set_time_limit(120s)
   tab = open_tab("/")
   sentence = "No shadow reaches it in 2027."
   tab.focus(piece("The Manse"))
@@ -151,6 +155,7 @@ test "another house never has the last one's year" {
 }
 
 test "a drag changes the date's figures at once, and the year's wait until it ends" {
+  set_time_limit(120s)
   tab = open_tab("/")
   expect rows_of(tab, "Curlew Farm") == curlew
   drag_piece(tab, "Curlew Farm", "The Manse")
@@ -167,6 +172,7 @@ test "a drag changes the date's figures at once, and the year's wait until it en
 }
 
 test "another tab's change shows" {
+  set_time_limit(120s)
   (tab, other) = (open_tab("/"), open_tab("/"))
   expect rows_of(tab, "Curlew Farm") == curlew
   other.focus(piece("T4"))

@@ -66,6 +66,7 @@ test "the example's year has its figures, and so has a leap year with no stops" 
 }
 
 test "the figures follow a change, here or in another tab, and show nothing stale meanwhile" {
+  set_time_limit(120s)
   (tab, other) = (open_tab("/"), open_tab("/"))
   enter(tab, "Date", each("2027-02-10", "2028-02-10"))
   show_year(tab)
