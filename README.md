@@ -219,9 +219,9 @@ before there were yearly figures. The warning and the figures catch up in about 
 that has stops. The search and that check run in workers. If their script can't be loaded, the page
 does the work itself, and pauses as it goes.
 
-A house's table works out its year once that check is over, also in a worker, which takes under a
+A house's table works out its year once that check is over, also in a worker, which takes about a
 second more. Run side by side with the build before it, keys and drags took about the same time. That
-was on a busier server, where both builds' proposals took nearly twice the times above.
+was on a busy server, where both builds' proposals took about twice the times above, and at times more.
 
 ## The code
 
