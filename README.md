@@ -91,65 +91,66 @@ These are proved, for any farm:
 - **A slowing rotor still flickers.** It's only still once it has been off for its whole run-down,
   which may take in several stops that touch. Whether a rotor is turning, slowing or stopped, and
   the minutes in the timeline's bands, follow the same rules.
-- **After Propose stops, every house of the farm is within its allowance** on the open date. What
-  the search finds is checked each time. If it fell short, the page would use a stop for every
-  shadow, which is proved to leave no flicker.
-- **Propose stops leaves the locked stops alone,** and adds no locked ones. It changes nothing on
-  another date, and nothing about the site, the turbines or the houses. The same goes for Clear
-  unlocked, which leaves just the locked stops.
-- **Propose stops also keeps each yearly allowance that the other dates leave room to keep.** Where
-  they don't, the home gets no more on that date than it had. The proposal never costs more than
-  stops that already kept those limits and the daily allowances, and it has no stops of its own if
-  the locked ones keep them.
-- **After Propose the year, no home is over its daily allowance on any date of that year, or over
-  its yearly one.** That's checked and backed up in the same way. It leaves the locked stops, the
-  other years, the site, the turbines and the houses alone. It never costs more, by the year's figure,
-  than stops that already kept all those allowances, and has none of its own if the locked ones do.
+- **After Propose stops, every home is within its daily allowance** on the open date. It's within
+  its yearly one too, unless the other dates alone exceed that. It then gets no more flicker on the
+  open date than it had.
+- **After Propose the year, every home is within its daily allowance on every date of that year,**
+  and within its yearly one.
 - **Neither proposal takes a home over a yearly allowance,** or further over one, in any year.
+- **Both proposals leave the locked stops alone,** and add no locked ones. They change only the
+  stops of their own date or year. Clear unlocked removes just the open date's unlocked stops.
+- **If your stops already do all that a proposal has to, it costs no more than they do.** If the
+  locked stops are enough, it adds none. That it's cheap in any other case is only tested.
 - **The year's figures count each of its dates once, by the rules for one date.** That's each home's
   flicker with the stops and without, its excess and its dates over, and each turbine's time stopped
   and energy, in which a minute that two dates share counts once.
 - **The figures for where a house's flicker comes from are right, and add up,** for a date and for a
-  year. Each turbine's is the minutes in which its shadow is on the house and its rotor is moving.
-  Whether it reaches the house doesn't depend on the stops, and if it doesn't, it has no minutes. The
-  total is the home's flicker, and no turbine has more. The overlap has each minute once for every
-  turbine after the first, and the turbines' minutes less the overlap are the total. Making the
-  table's rows from those figures is only tested.
+  year. A turbine has the minutes in which its shadow is on the house and its rotor is moving. The
+  turbines' minutes, less the overlap, are the home's total. Making the table's rows from those
+  figures is only tested.
 - No edit of a farm changes its locked stops, except locking or unlocking one, and removing their
   turbine. Undo, Redo, the Farm menu, a file and another tab replace the whole farm, locks and all.
 - Every stop belongs to one of the farm's turbines, so a new turbine has none on any date.
 - The minutes that a stop is said to spare a home are those that would flicker without it.
 - One turbine's stops for one date never overlap, and that date's energy given up is each turbine's
-  power times the minutes that it's off.
-- A stop that's drawn or dragged goes just where it's asked to, if it's unlocked, stays within the
-  day and at least a minute long, and nothing is in its way.
+  power times the minutes of its stops.
+- A stop that's drawn or dragged goes to just the minutes that are asked for, if it's unlocked, stays
+  within the day and at least a minute long, and nothing is in its way.
 - **The CSV never switches a turbine on between stops that touch or overlap,** even across midnight.
-  They're one row, and no row has a minute that wasn't planned. A row says that it's locked only if
-  all of its stops are, and that it isn't only if none is. Otherwise it says "partly".
-- **A farm's audit lists just what's over in the years that have a stop.** It has the planned dates
-  and those with no stops apart, earliest first, each with just the homes that are over, and by how
-  many minutes. It has each home that's over a yearly allowance, with the year and the excess.
-- **The CSV is only made from a farm that has been audited.** If a home is over either allowance in a
-  year that has a stop, that's only once the function that asks about that audit has returned a yes.
+  What's proved is each turbine's list of times. Such stops are joined into one, no stop is left out,
+  and no minute is added. A time is marked as locked only if all of its stops are, and as unlocked
+  only if none is. That the file has every turbine's list, under the right name, is only tested.
+- **The warning's check finds just what's over in the years that have a stop.** It has the planned
+  dates and those with no stops apart, earliest first, each with just the homes that are over, and by
+  how many minutes. It has each home that's over a yearly allowance, with the year and the excess.
+- **The CSV is only made from a farm that has had that check.** If anything is over, it needs a yes
+  first. That the question is shown, and that the yes is the planner's, is only tested. This proof
+  rests on Stet's experimental model of pages.
 - **No two turbines of a farm have the same name,** however the farm was made, edited or read. A
-  name is refused only if another turbine has it. Telling a saved farm's turbines apart changes
-  nothing about them but names, and the first to have a name keeps it.
+  name is only called taken if another turbine has it. If a saved farm's turbines share a name, the
+  first keeps it, and nothing else about them changes but the others' names.
 
-The proofs are of the functions in site/src/rules, for calls that return. They take as given whether
-a turbine's shadow is on a house in a minute, what power it makes, and which spellings are the same
-name. They end at the farm or the figures that those functions return. The one about the CSV's
-question is of the page itself, and rests on Stet's experimental model of pages.
+The proofs share three gaps:
+
+- **They count whole minutes, and take the shadows as given.** Whether a shadow is on a house in a
+  minute is only tested, and so are a turbine's power and which spellings are the same name. A home
+  that's just within an allowance by that count can be a little over it by a stopwatch. See
+  "Assumptions and limits".
+- **They cover the calculations, in site/src/rules.** That the page shows and saves the answers is
+  only tested.
+- **They don't say that a proposal finishes, or how soon.**
 
 These are checked as the page runs:
 
+- The stops that a proposal's search finds are checked against the allowances. If they fell short,
+  the page would use a stop for every shadow, which is proved to leave no flicker.
 - A farm that's read from a file or from the browser is refused if a number is out of range, a
   date's stops overlap, or it has stops for a turbine that it lacks. The first version of the page
   let such stops in, so a farm in its format opens without them.
-- An audit or a year's figures are only shown, or used for the CSV, and a year's proposal is only
-  kept, if their farm is the one that's saved now.
+- The warning, the year's figures, the CSV and a year's proposal are only used if they were worked
+  out for the farm as it's saved now.
 - A house's table only shows a year's figures if they're for the open year of the farm as it's drawn.
-- A farm turns down a new track that would change its locked stops. Clear unlocked is proved never
-  to be turned down, and the proposals' tracks are proved not to need the check.
+- Drawing, dragging or removing a stop is turned down if it would change a locked one.
 
 The rest is only tested:
 
@@ -158,8 +159,7 @@ The rest is only tested:
 - That the search ends, and that its stops are cheap. They're the cheapest possible for the example's
   own date, for 150 tiny farms, and for 998 of 1,000 farms of three turbines and three homes, most
   with locked stops. The other two are within 2%. On four dates of a farm of 20 turbines and 40
-  homes, no stop can be trimmed by a minute, but a cheaper plan may exist. No claim limits the cost
-  while a home is over its allowance.
+  homes, no stop can be trimmed by a minute, but a cheaper plan may exist.
 - That the year's search ends, gives the same farm the same stops, and keeps the allowances by
   itself, cheaply. The example's year costs 501,030 kWh, as its dates' own proposals do, and 637,168
   with 30 hours for each home. On 20 random farms it costs no more than lowering the daily allowances
@@ -169,9 +169,8 @@ The rest is only tested:
   back the same.
 - Writing the CSV's rows as text, with their dates, energy and clock, and that "partly" is kept for
   rows that have both kinds of stop.
-- That the warning and the year's tab show the audit and the figures, add them up rightly and catch
-  up with each kind of change, and that the CSV's question is put to the planner, with the right
-  numbers and date.
+- That the warning and the year's tab show what was worked out, add it up rightly and catch up with
+  each kind of change, and that the CSV's question has the right numbers and date.
 - That a house's table has the right rows, writes their figures so that they add up, and follows each
   kind of change, and that it and the table of homes can be reached in a small window and on a phone.
 - Which names count as the same, the number that a shared name gains, and that a farm with such
@@ -189,7 +188,8 @@ It's a sketch, and no substitute for a survey.
   the sun. They count while the sun is at least 3° high, out to ten rotor diameters.
 - A house is an upright disc of radius 5 m that faces the sun.
 - A minute is judged by its middle, and proposals leave no margin. So up to half a minute at each end
-  of a shadow isn't counted, which comes to 85 seconds for one of the example's homes.
+  of a shadow isn't counted, which comes to 85 seconds on one date for one of the example's homes.
+  With the example's year proposed for 30 hours each, it comes to 20 to 46 minutes a year for a home.
 - One wind speed holds all day and on every date, and a typical power curve turns it into power. A
   turbine makes nothing while it slows, and is back at full power as soon as its stop ends.
 - Times are on the site's clock, whose offset from UTC you enter. It doesn't change for summer time,
