@@ -90,3 +90,51 @@ export async function withSite(run) {
     rmSync(profile, { recursive: true, force: true, maxRetries: 10 })
   }
 }
+
+// Times a proposal, which `button` starts. It's canceled after `patience` seconds. `freeze` is the
+// longest that the page's own thread was held up, until the warning had caught up too.
+export async function timeProposal(button, patience = Infinity) {
+  await inPage(() => {
+    let last = performance.now()
+    window.freeze = 0
+    clearInterval(window.heartbeat)
+    window.heartbeat = setInterval(() => {
+      window.freeze = Math.max(window.freeze, -last + (last = performance.now()))
+    }, 10)
+  })
+  const deadline = performance.now() + patience * 1000
+  const isWorking = async () => (await texts(".summary [aria-busy=true]")).length > 0
+  await click(button)
+  const seconds = await secondsUntil(async () => !await isWorking() || performance.now() > deadline)
+  const progress = await inPage(() => {
+    const shown = document.querySelector("progress")?.value
+    ;[...document.querySelectorAll(".summary button")].find(it => it.textContent === "Cancel")?.click()
+    return shown
+  })
+  await sleep(100)
+  if (await isWorking()) throw new Error(`${button} couldn't be canceled`)
+  await catchingUp()
+  return { seconds, progress, freeze: await inPage(() => window.freeze / 1000) }
+}
+
+// The example's site on 2027-12-01, with 4.2 MW turbines and homes at these places.
+export function farmOf(example, turbines, houses, { run_down = 2, allowance = 30 } = {}) {
+  return {
+    ...example,
+    date: "2027-12-01",
+    turbines: turbines.map((place, i) => [i + 1, { name: `T${i + 1}`, place, model: "large", run_down }]),
+    houses: houses.map((place, i) => [i + 1, { name: `House ${i + 1}`, place, allowance }]),
+    stops: {},
+  }
+}
+
+export const listOf = (count, make) => Array.from({ length: count }, (_, i) => make(i))
+
+// Forty homes in eight columns, from `north` on, and rows of five turbines to the south of them.
+export function village(example, { rows, spacing, north }) {
+  return farmOf(
+    example,
+    listOf(rows * 5, i => ({ east: (i % 5 - 2) * spacing, north: Math.floor(i / 5) * -spacing })),
+    listOf(40, i => ({ east: i % 8 * 30, north: north + Math.floor(i / 8) * 40 })),
+  )
+}
