@@ -18,6 +18,33 @@ pub fn large_farm() -> Farm {
   large
 }
 
+// Forty homes in eight columns, from `north` on, with rows of five turbines to the south of them.
+pub fn village(rows: Int, spacing: Int = 500, north: Int = 500) -> Farm {
+  village_under(
+    List.filled_by(rows * 5, i => at((i % 5 - 2) * spacing, -(i / 5) * spacing)),
+    north,
+    30,
+  )
+}
+
+fn village_under(turbines: [Point], north: Int, allowance: Int) -> Farm {
+  var farm = Farm(
+    example_farm().location,
+    date_of("2027-12-01"),
+    turbines: List.filled_by(
+      turbines.size,
+      i => Turbine { name: "T{i + 1}", place: turbines[i], model: :large },
+    ),
+  )
+
+  for i in 0..40 {
+    place = at(i % 8 * 30, north + i / 8 * 40)
+    farm.houses[i + 1] = House { name: "House {i + 1}", place, allowance }
+  }
+
+  farm
+}
+
 // The example with proposals for two dates in February, and a date in June open.
 pub fn two_date_farm() -> Farm {
   var moor = example_farm()

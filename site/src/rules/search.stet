@@ -2,7 +2,7 @@
 // plan greedily, and then keeps tearing out a part and rebuilding it. Nothing here is trusted:
 // proposal.stet checks what it finds.
 import random { Rng }
-import ./board { Board, Cell }
+import ./board { Board, Cell, Relief }
 import ./flicker { Home, Rotor }
 
 // The seed is fixed, so the same farm always gets the same proposal.
@@ -45,22 +45,39 @@ fn build(edit board: Board, edit rng: Rng, noise: F64) {
   trim(edit board, edit rng)
 }
 
-// It's none once every home is within its allowance.
+// It's none once every home is within its allowance. In a village each minute of a trial touches
+// many homes, so a window is only tried if it could beat the best so far.
 fn best_window(edit board: Board, edit rng: Rng, noise: F64) -> Window? {
-  var windows = List<Window>()
-  for home in 0..board.home_count() {
-    if not board.is_over(home) { continue }
-    for minute in copy board.shaded(home) {
-      if not board.flickers(home, minute) { continue }
+  var best: Window? = none, to_beat = -1.0
+  for home, reliefs in board.reliefs() {
+    for at, relief in reliefs {
       for step in [1, -1] {
-        if not board.is_edge(home, minute, step) { continue }
-        window = grow(edit board, home, minute, step)
-        windows.push(Window { ..window, worth: window.worth * (1.0 + noise * rng.float()) })
+        if not board.is_edge(home, relief.minute, step) { continue }
+        luck = 1.0 + noise * rng.float()
+        if most_worth(reliefs, at, step, board.excess(home)) * luck <= to_beat { continue }
+        window = grow(edit board, home, relief.minute, step)
+        if window.worth * luck > to_beat { (best, to_beat) = (window, window.worth * luck) }
       }
     }
   }
 
-  windows.max_by(window => window.worth)
+  best
+}
+
+// No window that grows from this relief is worth more. Adding up reliefs can only overrate one,
+// since it misses the homes that come within on the way, and any run-downs but the earliest.
+fn most_worth(reliefs: [Relief], from: Int, step: Int, longest: Int) -> F64 {
+  var overrun = 0.0, cost = 0.0, most = 0.0
+  for length in 0..longest {
+    at = from + length * step
+    if not (0 <= at < reliefs.size) { break }
+    if reliefs[at].minute != reliefs[from].minute + length * step { break }
+    overrun += reliefs[at].overrun
+    cost += reliefs[at].cost
+    most = max(most, overrun / max(cost + reliefs[min(from, at)].run_down, 1.0))
+  }
+
+  most
 }
 
 // Tries ever longer windows from one minute, forward or backward, and leaves the board as it was.

@@ -1,5 +1,5 @@
 import ./day
-import ./example { example_farm, large_farm }
+import ./example { example_farm, large_farm, village }
 import ./flicker { are_all_within, home, lost_energy, rotor }
 import ./proposal { propose }
 import ./sun { date_of }
@@ -146,6 +146,43 @@ test "on a farm of 20 turbines and 40 homes, no proposed stop could be a minute 
         edit track = trimmed[index].track
         expect if start < end { track.reshape(at, start, end) } else { track.remove(at) }
         expect not are_all_within(shaded, trimmed)
+      }
+    }
+  }
+}
+
+test "the villages' stops cost what they did when every window was tried" {
+  set_time_limit(120s)
+  (farm, energy) =
+    each((village(1), 9_287), (village(4), 12_759), (village(4, spacing: 300, north: 350), 42_705))
+  expect extra_energy(day.homes_on_open_date(farm), day.rotors_of(farm)) / 60 == energy
+}
+
+test "no window is worth more than its reliefs allow, whatever is held, locked or charged" {
+  set_time_limit(120s)
+  var rng = random.new(5)
+  for _ in 0..2000 {
+    (homes, rotors) = random_farm(edit rng)
+    var board = Board(homes, rotors)
+    for cell in copy board.cells {
+      if rng.chance(0.2) { board.hold(cell) }
+    }
+
+    for index, _ in homes {
+      tenths = rng.below(9)
+      if rng.chance(0.3) {
+        board.charge(index, minutes => (minutes * minutes * tenths + 5) / 10)
+      }
+    }
+
+    for index, reliefs in board.reliefs() {
+      expect reliefs.map(it => it.minute)
+        == board.shaded(index).filter(it => board.is_over(index) and board.flickers(index, it))
+      for at, relief in reliefs {
+        for step in [1, -1] {
+          expect grow(edit board, index, relief.minute, step).worth
+            <= most_worth(reliefs, at, step, board.excess(index))
+        }
       }
     }
   }
