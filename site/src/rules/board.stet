@@ -21,8 +21,8 @@ type RotorRow {
 
 type HomeRow {
   rotors: List<List<Size>?>,  // For each minute, the rotors that shade it.
-  moving: List<Int>,         // For each minute, how many of those aren't held.
-  shaded: List<Int> = [],    // The minutes that have any such rotor, in order.
+  moving: List<Int>,          // For each minute, how many of those aren't held.
+  shaded: List<Int> = [],     // The minutes that have any such rotor, in order.
   allowance: Int,
   flicker: Int = 0,
   tolls: List<Int> = [],  // For each amount of flicker, what it adds to the cost, if anything.
@@ -54,11 +54,7 @@ fn RotorRow.new(rotor: Rotor) -> RotorRow {
 }
 
 fn HomeRow.new(home: Home) -> HomeRow {
-  HomeRow {
-    rotors: for_each_minute(none),
-    moving: for_each_minute(0),
-    allowance: home.allowance,
-  }
+  HomeRow { rotors: for_each_minute(none), moving: for_each_minute(0), allowance: home.allowance }
 }
 
 fn RotorRow.homes_at(self, minute: Int) -> [Size] {
@@ -195,7 +191,9 @@ fn Board.relief(self, home: Size, minute: Int) -> Relief {
       if @is_over(other) { overrun += 1 }
 
       // Tolls are rounded, so the next minute that's spared may save one more than this.
-      if not row.tolls.is_empty() { cost -= row.tolls[row.flicker] - row.tolls[row.flicker - 1] + 1 }
+      if not row.tolls.is_empty() {
+        cost -= row.tolls[row.flicker] - row.tolls[row.flicker - 1] + 1
+      }
     }
   }
 

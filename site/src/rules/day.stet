@@ -1,6 +1,7 @@
 // Turns a farm into the rotors and homes that the rules of flicker.stet work on. Both lists are in
 // the farm's order.
 import time { Date, Year }
+import ./board { Cell }
 import ./curfew { without_unlocked }
 import ./farm {
   Farm, House, Turbine, have_same_stops_on, only_open_stops_differ, only_stops_differ,
@@ -176,8 +177,9 @@ pub fn tallies_on(farm: Farm, date: Date) -> List<Tally> {
   })
 }
 
-// Replaces the unlocked stops of the date that's open.
-pub fn propose_stops(edit farm: Farm) {
+// Replaces the unlocked stops of the date that's open. `holds` is the search's suggestion.
+pub fn propose_stops(edit farm: Farm, homes: [Home], holds: [Cell]) {
+  proved require are_limited_homes_of(farm, homes)
   claim is_within_allowances(farm, farm.date)
   claim keeps_limits(old farm, farm)
   claim keeps_locks(old farm.stops, farm.stops)
@@ -196,15 +198,15 @@ pub fn propose_stops(edit farm: Farm) {
   }
 
   // No turbine is stopped for nothing, when the locked stops are enough.
-  claim if keeps_allowances(limited_homes(old farm), without_unlocked(rotors_of(old farm))) {
+  claim if keeps_allowances(homes, without_unlocked(rotors_of(old farm))) {
     every id, _ in farm.turbines {
       every clip in clips_on(farm.stops, farm.date, id) { clip.is_locked }
     }
   }
 
-  (homes, rotors) = (limited_homes(farm), rotors_of(farm))
+  rotors = rotors_of(farm)
   proof limits_judged_alike(farm, farm, homes, rotors)
-  proposed = proposal.propose(homes, rotors)
+  proposed = proposal.propose(homes, rotors, holds)
   store(edit farm, farm.date, proposed)
   proof limits_judged_alike(old farm, farm, homes, proposed)
   proof limits_keep_the_years(old farm, farm)

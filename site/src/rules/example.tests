@@ -1,7 +1,7 @@
 import json
 import random
+import ./day_search
 import ./year
-import ./day
 import ./sun { date_of }
 
 // The example, grown to 20 turbines and 40 homes.
@@ -31,10 +31,11 @@ fn village_under(turbines: [Point], north: Int, allowance: Int) -> Farm {
   var farm = Farm(
     example_farm().location,
     date_of("2027-12-01"),
-    turbines: List.filled_by(
-      turbines.size,
-      i => Turbine { name: "T{i + 1}", place: turbines[i], model: :large },
-    ),
+    turbines: List.filled_by(turbines.size, i => Turbine {
+      name: "T{i + 1}",
+      place: turbines[i],
+      model: :large,
+    }),
   )
 
   for i in 0..40 {
@@ -50,7 +51,7 @@ pub fn two_date_farm() -> Farm {
   var moor = example_farm()
   for date in ["2027-02-10", "2027-02-11"] {
     moor.date = date_of(date)
-    day.propose_stops(edit moor)
+    day_search.propose_stops(edit moor)
   }
 
   moor.on(date_of("2027-06-21"))

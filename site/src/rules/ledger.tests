@@ -1,3 +1,4 @@
+import ./day_search
 import ./example { arctic_farm, example_farm }
 import ./sun { date_of }
 import ./track { clip, track_of }
@@ -42,7 +43,7 @@ test "a minute that two dates' stops share counts once" {
   var arctic = arctic_farm()
   for date in ["2027-06-21", "2027-06-22"] {
     arctic.date = date_of(date)
-    day.propose_stops(edit arctic)
+    day_search.propose_stops(edit arctic)
     expect arctic.track(1).clips.sum(stop => stop.minutes()) == 38
   }
 

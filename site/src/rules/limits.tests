@@ -1,3 +1,4 @@
+import ./day_search
 import ./example { example_farm }
 import ./flicker { lost_energy }
 import ./sun { date_of }
@@ -7,7 +8,7 @@ fn flicker_today(farm: Farm) -> List<Int> { day.tallies_on(farm, farm.date).map(
 
 fn proposed(take farm: Farm) -> Farm {
   var changed = farm
-  day.propose_stops(edit changed)
+  day_search.propose_stops(edit changed)
   changed
 }
 

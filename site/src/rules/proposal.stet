@@ -2,14 +2,14 @@
 import ./board { Cell }
 import ./curfew { only_unlocked_differ }
 import ./flicker { Home, Rotor, are_all_within, disturbed_minutes, lost_energy, price }
-import ./search
 
 pub spec fn keeps_allowances(homes: [Home], rotors: [Rotor]) -> Bool {
   every home in homes { disturbed_minutes(home, rotors) <= home.allowance }
 }
 
-// Returns the rotors with new unlocked clips. There's always an answer.
-pub fn propose(homes: [Home], rotors: [Rotor]) -> List<Rotor> {
+// Returns the rotors with new unlocked clips. `holds` is the search's suggestion, and however bad
+// that is, there's always an answer.
+pub fn propose(homes: [Home], rotors: [Rotor], holds: [Cell]) -> List<Rotor> {
   claim keeps_allowances(homes, result)
   claim only_unlocked_differ(rotors, result)
 
@@ -26,14 +26,10 @@ pub fn propose(homes: [Home], rotors: [Rotor]) -> List<Rotor> {
   locked_only = curfew.without_unlocked(rotors)
   if are_all_within(homes, locked_only) { return locked_only }
 
-  suggested = suggest(homes, locked_only)
+  suggested = with_holds(locked_only, holds)
   safe = if are_all_within(homes, suggested) { suggested } else { curfew.blanket(homes, rotors) }
   if are_all_within(homes, rotors) and lost_energy(rotors) <= lost_energy(safe) { return rotors }
   safe
-}
-
-fn suggest(homes: [Home], rotors: [Rotor]) -> List<Rotor> {
-  with_holds(rotors, search.find_holds(homes, rotors))
 }
 
 // Adds the stops that hold these cells still.

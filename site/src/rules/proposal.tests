@@ -1,40 +1,45 @@
 import random
 import ./flicker { RunDown, home, rotor }
+import ./search
 import ./track { Clip, clip, locked }
 
+pub fn proposal_for(homes: [Home], rotors: [Rotor]) -> List<Rotor> {
+  propose(homes, rotors, search.find_holds(homes, curfew.without_unlocked(rotors)))
+}
+
 test "a stop is just long enough, and allows for the run-down" {
-  proposed = propose([home(30, [(0, 500, 540)])], [rotor([], run_down: 3)])
+  proposed = proposal_for([home(30, [(0, 500, 540)])], [rotor([], run_down: 3)])
   expect proposed[0].track.clips.map(stop => stop.minutes()) == [13]
 }
 
 test "one stop serves two homes where their shadows overlap" {
   homes = [home(30, [(0, 500, 540)]), home(30, [(0, 530, 570)])]
-  expect propose(homes, [rotor([])])[0].track.clips == [clip(528, 540)]
+  expect proposal_for(homes, [rotor([])])[0].track.clips == [clip(528, 540)]
 }
 
 test "the smaller turbine is stopped, and not while another shades the home anyway" {
   homes = [home(30, [(0, 500, 520), (1, 515, 540)])]
-  proposed = propose(homes, [rotor([], power: 3000), rotor([], power: 800)])
+  proposed = proposal_for(homes, [rotor([], power: 3000), rotor([], power: 800)])
   expect proposed[0].track.clips.is_empty()
   expect lost_energy(proposed) == 12 * 800
   expect proposed[1].track.clips[0].start >= 518
 }
 
 test "a locked clip is kept, and built on to save a second run-down" {
-  proposed = propose([home(20, [(0, 500, 540)])], [rotor([locked(490, 510), clip(100, 200)])])
+  proposed = proposal_for([home(20, [(0, 500, 540)])], [rotor([locked(490, 510), clip(100, 200)])])
   expect proposed[0].track.clips == [locked(490, 510), clip(510, 520)]
 }
 
 test "stops that aren't needed are taken away" {
-  proposed = propose([home(40, [(0, 500, 540)])], [rotor([clip(500, 540), locked(1, 2)])])
+  proposed = proposal_for([home(40, [(0, 500, 540)])], [rotor([clip(500, 540), locked(1, 2)])])
   expect proposed[0].track.clips == [locked(1, 2)]
-  expect propose([], []).is_empty()
+  expect proposal_for([], []).is_empty()
 }
 
 test "a plan that's already as cheap as any is left as it is" {
   for start in [498, 507, 528] {
     own = [rotor([clip(start, start + 12)])]
-    expect propose([home(30, [(0, 500, 540)])], own) == own
+    expect proposal_for([home(30, [(0, 500, 540)])], own) == own
   }
 }
 
@@ -67,7 +72,7 @@ test "the search keeps every allowance by itself" (
     rotor(clips, power: 500 + 400 * index, run_down: if index == 0 { 1 } else { run_down })
   })
 
-  expect are_all_within(homes, suggest(homes, rotors))
+  expect are_all_within(homes, with_holds(rotors, search.find_holds(homes, rotors)))
 }
 
 const span = 6
@@ -119,6 +124,6 @@ test "on 150 small farms, no plan at all is cheaper than the proposal" {
       )
     )
 
-    expect lost_energy(propose(homes, rotors)) == least_energy(homes, rotors)
+    expect lost_energy(proposal_for(homes, rotors)) == least_energy(homes, rotors)
   }
 }

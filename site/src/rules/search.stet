@@ -2,8 +2,8 @@
 // plan greedily, and then keeps tearing out a part and rebuilding it. Nothing here is trusted:
 // proposal.stet checks what it finds.
 import random { Rng }
-import ./board { Board, Cell, Relief }
-import ./flicker { Home, Rotor }
+import ./board { Board, Relief }
+import ./flicker { Home }
 
 // The seed is fixed, so the same farm always gets the same proposal.
 const seed = 1
@@ -18,31 +18,39 @@ const whim = 0.6
 // away for each unit of energy, at every home, so a stop that serves several homes wins.
 data Window { home: Size, start: Int, end: Int, worth: F64 }
 
-// Returns the cells to hold still, in order, beyond what the rotors' clips already do.
-pub fn find_holds(homes: [Home], rotors: [Rotor]) -> List<Cell> {
-  var board = Board(homes, rotors)
-  improve(edit board, usual_rounds)
-  board.held_cells()
+// How far the search of a board has got. Round 0 builds the first plan, and each later one starts
+// from the plan that `mark` goes back to, which has this `cost`.
+pub type Search { rng: Rng, rounds: Int, round: Int = 0, mark: Size = 0, cost: Int = 0 }
+
+pub fn Search.new(rounds: Int) -> Search { Search { rng: random.new(seed), rounds } }
+
+// It's over at 100.
+pub fn Search.percent(self) -> Int { @round * 100 / (@rounds + 1) }
+
+// Spares a home for one more window, or else ends a round and begins the next.
+pub fn Search.advance(edit self, edit board: Board) {
+  if best_window(edit board, edit @rng, if @round == 0 { 0.0 } else { whim }) is some(window) {
+    for minute in window.start..window.end { board.spare(window.home, minute) }
+    return
+  }
+
+  trim(edit board, edit @rng)
+  if @round > 0 and board.cost > @cost { board.rewind(@mark) }
+  @round += 1
+  if @round > @rounds { return }
+  (@mark, @cost) = (board.mark(), board.cost)
+  for _ in 0..=@rng.below(3) { tear_out(edit board, edit @rng) }
 }
 
 // Goes on from whatever is held, and leaves every home within its allowance.
 pub fn improve(edit board: Board, rounds: Int) {
-  var rng = random.new(seed)
-  build(edit board, edit rng, 0.0)
-  for _ in 0..rounds {
-    (mark, cost) = (board.mark(), board.cost)
-    for _ in 0..=rng.below(3) { tear_out(edit board, edit rng) }
-    build(edit board, edit rng, whim)
-    if board.cost > cost { board.rewind(mark) }
-  }
+  var search = Search(rounds)
+  while search.percent() < 100 { search.advance(edit board) }
 }
 
-fn build(edit board: Board, edit rng: Rng, noise: F64) {
-  while best_window(edit board, edit rng, noise) is some(window) {
-    for minute in window.start..window.end { board.spare(window.home, minute) }
-  }
-
-  trim(edit board, edit rng)
+// The minutes of all the homes' passes, which is what the search's time grows with.
+pub fn shadow_in(homes: [Home]) -> Int {
+  homes.sum(home => home.passes.sum(pass => pass.end - pass.start))
 }
 
 // It's none once every home is within its allowance. In a village each minute of a trial touches

@@ -1,9 +1,17 @@
+import ./board { Cell }
 import ./day
 import ./example { example_farm, large_farm, village }
-import ./flicker { are_all_within, home, lost_energy, rotor }
-import ./proposal { propose }
+import ./flicker { Rotor, are_all_within, home, lost_energy, rotor }
+import ./proposal { proposal_for }
 import ./sun { date_of }
 import ./track { earliest_minute, locked }
+
+// The cells that the whole search holds still, beyond what the rotors' clips already do.
+pub fn find_holds(homes: [Home], rotors: [Rotor]) -> List<Cell> {
+  var board = Board(homes, rotors)
+  improve(edit board, usual_rounds)
+  board.held_cells()
+}
 
 // How things stand after some minute: how long each rotor has been off, up to its run-down, and how
 // much flicker each home has had.
@@ -78,7 +86,7 @@ fn advance(
 }
 
 fn extra_energy(homes: [Home], rotors: [Rotor]) -> Int {
-  lost_energy(propose(homes, rotors)) - lost_energy(rotors)
+  lost_energy(proposal_for(homes, rotors)) - lost_energy(rotors)
 }
 
 // Three rotors and three homes over half an hour. Most rotors have a locked stop somewhere in it.
@@ -135,7 +143,7 @@ test "on a farm of 20 turbines and 40 homes, no proposed stop could be a minute 
   var large = large_farm()
   large.date = date_of(each("2027-02-10", "2027-04-20", "2027-06-21", "2027-12-21"))
   homes = day.homes_on_open_date(large)
-  proposed = propose(homes, day.rotors_of(large))
+  proposed = proposal_for(homes, day.rotors_of(large))
   expect lost_energy(proposed) > lost_energy(day.rotors_of(large))
   for index, stopped in proposed {
     shaded = homes.filter(it => it.passes.any(pass => pass.rotor == index))

@@ -1,3 +1,4 @@
+import ./day_search
 import ./example { example_farm, large_farm }
 import ./farm { Turbine }
 import ./ledger { Ledger }
@@ -46,7 +47,7 @@ test "a shadow still reaches a house when stops take all of its flicker away" {
 test "a turbine's year is what the house would get if the others weren't there" {
   set_time_limit(120s)
   var large = large_farm()
-  day.propose_stops(edit large)
+  day_search.propose_stops(edit large)
   id = each(5, 17, 36)  // Shadows overlap at each of these.
   large.houses.retain((other, _) => other == id)
   year = in_year(large, 2027, large.houses[id])

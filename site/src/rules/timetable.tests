@@ -1,4 +1,4 @@
-import ./day
+import ./day_search
 import ./example { example_farm }
 import ./farm { House, Turbine }
 import ./shadow { Point }
@@ -44,7 +44,7 @@ fn t1_rows(farm: Farm) -> List<Text> {
 test "a proposed stop that leads into a locked one is one row with it" {
   var moor = example_farm()
   moor.houses[1].allowance = 23
-  day.propose_stops(edit moor)
+  day_search.propose_stops(edit moor)
   expect moor.track(1).clips.map(stop => (stop.start, stop.end)) == [(530, 550), (525, 530)]
   expect t1_rows(moor) == ["T1,2027-02-10 08:45,2027-02-10 09:10,25,partly,516.7,UTC+00:00"]
   moor.set_locked(1, 1, true)
@@ -58,9 +58,9 @@ test "under a midnight sun, two dates' proposals make one stop across midnight" 
     turbines: [Turbine { name: "T1", place: Point { east: 0, north: 0 } }],
   )
   arctic.houses[1] = House { name: "Hut", place: Point { east: 0, north: -390 }, allowance: 0 }
-  day.propose_stops(edit arctic)
+  day_search.propose_stops(edit arctic)
   arctic.date = date_of("2027-06-22")
-  day.propose_stops(edit arctic)
+  day_search.propose_stops(edit arctic)
   expect arctic.track_on(date_of("2027-06-21"), 1).clips == [clip(-2, 31), clip(1406, 1440)]
   expect arctic.track(1).clips == [clip(-2, 31), clip(1406, 1440)]
   expect to_csv(arctic).lines()[1..] == [

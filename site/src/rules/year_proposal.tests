@@ -1,4 +1,5 @@
 import json
+import ./day_search
 import ./example { arctic_farm, example_farm }
 import ./flicker { lost_energy }
 import ./sun { date_of }
@@ -27,7 +28,7 @@ test "with 30 hours each, neither a date's proposal nor another year's costs mor
   cost = kilowatt_hours(planned)
   expect cost <= 640_000 and Ledger(planned, 2027).homes.all(home => home.flicker <= 1800)
   expect with_year_proposed(planned) == planned
-  day.propose_stops(edit planned)
+  day_search.propose_stops(edit planned)
   expect kilowatt_hours(planned) <= cost and Ledger(planned, 2027).is_within()
 }
 
@@ -42,7 +43,7 @@ test "a home that's allowed no hours gets no flicker, even once a date is propos
   expect Ledger(planned, 2027).homes[1].flicker == 0
   planned.clear_unlocked()
   expect Ledger(planned, 2027).homes[1].excess == 50
-  day.propose_stops(edit planned)
+  day_search.propose_stops(edit planned)
   expect flicker_today(planned) == [28, 0, 30, 15, 20]
 }
 

@@ -135,8 +135,7 @@ fn YearSearch.settle(edit self, index: Size) {
 }
 
 fn affordable(rounds: Int, homes: [Home]) -> Int {
-  shadow = homes.sum(home => home.passes.sum(pass => pass.end - pass.start))
-  rounds * busy_date.pow(2) / max(shadow, busy_date).pow(2)
+  rounds * busy_date.pow(2) / max(search.shadow_in(homes), busy_date).pow(2)
 }
 
 // What the other dates leave of a yearly allowance. It's negative if they exceed it.

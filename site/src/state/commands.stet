@@ -1,35 +1,10 @@
 // Things that the planner can ask for from more than one place.
 import widgets/toasts
-import ../rules/day
 import ../rules/farm { Piece }
 import ../rules/trimming { Grip }
 import ../rules/wording { clock }
 import ./editor
 import ./playhead
-
-pub action propose() {
-  skip if running
-
-  // A large farm takes a moment, so let the button show that it's working first. Another date may
-  // have been opened by then.
-  asked_for = editor.date
-  await sleep(30ms)
-  outcome = editor.change((edit farm) => {
-    open_date = replace(edit farm.date, asked_for)
-    day.propose_stops(edit farm)
-    farm.date = open_date
-  })
-
-  if outcome == :unchanged {
-    toasts.show(
-      if editor.houses.all((_, house) => house.yearly_hours is none) {
-        "Every home is already within its allowance, and nothing cheaper was found."
-      } else {
-        "Every home is already within its daily allowance, and nothing cheaper was found that doesn’t spoil the year."
-      }
-    )
-  }
-}
 
 pub fn clear_unlocked() { editor.change((edit farm) => farm.clear_unlocked()) }
 

@@ -7,11 +7,10 @@ import ../rules/farm { Farm }
 import ../rules/year_proposal
 import ../rules/year_search { YearSearch }
 import ./editor
-
-pub data Progress { year: Year, percent: Int }
+import ./proposing { Progress, say_canceled, say_overtaken }
 
 var asked_of: Farm? = none
-var reached = Progress { year: 0, percent: 0 }
+var reached = Progress {}
 
 // It's none unless a proposal is on its way.
 pub live progress: Progress? = if work.running { @reached } else { none }
@@ -38,44 +37,35 @@ pub action propose() {
 
 pub fn cancel() {
   work.stop()
-  toasts.show("The proposal for {@reached.year} was canceled, and none of it was kept.")
+  say_canceled(@reached.period)
 }
 
 task drop_if_overtaken {
   run while @is_overtaken
 
   work.stop()
-  say_overtaken()
-}
-
-// This stays until it's dismissed, since the planner may be in another tab.
-fn say_overtaken() {
-  toasts.show(
-    "The farm changed while {@reached.year} was being proposed, so none of that proposal was kept.",
-    kind: :warning,
-    duration: 0s,
-  )
+  say_overtaken(@reached.period)
 }
 
 action work(farm: Farm, year: Year) {
   skip if running
 
   @asked_of = farm
-  @reached = Progress { year, percent: 0 }
+  @reached = Progress { period: "{year}" }
   editor.read_again()
   proposed = await find(farm, year)
 
   // Saving now would call off a drag, and a move has to stand.
   while editor.is_dragging { await sleep(50ms) }
   editor.read_again()
-  if farm != editor.undated { return say_overtaken() }
+  if farm != editor.undated { return say_overtaken(@reached.period) }
   match editor.change((edit open) => open = proposed.on(open.date)) {
     :saved =>
       toasts.show("{year} has its stops, and every home is within its allowances.", kind: :success)
     :unchanged => toasts.show(
       "Every home is already within its allowances in {year}, and nothing cheaper was found."
     )
-    :overtaken => say_overtaken()
+    :overtaken => say_overtaken(@reached.period)
   }
 }
 

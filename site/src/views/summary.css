@@ -11,3 +11,7 @@ dt, dd, .blanket { color: var(--muted-foreground); font-size: 12px; font-weight:
 .figure { color: var(--foreground); font-size: 21px; font-weight: 650; line-height: 1.3; font-variant-numeric: tabular-nums }
 
 .buttons { display: grid; grid-template-columns: 1.25fr 1fr; gap: 8px }
+
+/* A proposal's progress is taller than this line's words, and spreads into the gaps around it. */
+.line { display: flex; align-items: center; gap: 8px; min-height: 1lh; outline: none; font-size: 12px }
+.line > :global(:not(p)) { margin-block: -8px }

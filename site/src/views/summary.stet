@@ -5,8 +5,10 @@ import ../rules/flicker { lost_energy }
 import ../rules/track { minutes_in_day }
 import ../rules/wording { energy }
 import ../state/commands
+import ../state/day_planner
 import ../state/editor
 import ./over_dates { OverDates }
+import ./progress_bar { ProgressBar }
 import ./year_button { YearButton }
 
 pub view Summary() {
@@ -38,20 +40,22 @@ pub view Summary() {
       </div>
     </dl>
     // There's always a line here, or the buttons could move in the middle of a click.
-    <p class="blanket">
-      if editor.homes.any(home => not home.passes.is_empty()) {
-        "Stopping for every shadow would cost {energy(@blanket)}."
+    <div class="line" tabindex="-1">
+      if day_planner.progress is some(progress) {
+        <ProgressBar progress={progress} on.cancel={day_planner.cancel()}/>
+      } else if editor.homes.any(home => not home.passes.is_empty()) {
+        <p class="blanket">"Stopping for every shadow would cost {energy(@blanket)}."</p>
       } else {
-        "There’s no shadow to stop for."
+        <p class="blanket">"There’s no shadow to stop for."</p>
       }
-    </p>
+    </div>
     <div class="buttons">
       <button
         class="primary"
         data-tip="Replaces the unlocked stops, and keeps the locked ones"
-        aria-busy={commands.propose.running}
+        aria-busy={day_planner.propose.running}
         disabled={editor.turbines.is_empty()}
-        on.click={commands.propose()}
+        on.click={day_planner.propose()}
       >
         <Icon name={icons.wand_sparkles}/>"Propose stops"
       </button>

@@ -1,6 +1,6 @@
 import json
 import test_tabs { BrowserTab, css, open_tab, wait }
-import ../rules/day
+import ../rules/day_search
 import ../rules/example { example_farm, large_farm }
 import ../rules/farm { Farm }
 import ../rules/sun { date_of }
@@ -18,6 +18,7 @@ pub fn figures(tab: BrowserTab) -> List<Text> { tab.texts(css(".summary dd")) }
 pub fn propose(tab: BrowserTab) {
   tab.click("Propose stops")
   wait(100ms)
+  while tab.attribute(css(".buttons .primary"), "aria-busy") == "true" { wait(100ms) }
 }
 
 pub fn enter(tab: BrowserTab, field: Str, text: Str) {
@@ -74,7 +75,7 @@ test "Propose and Clear unlocked store just what the rules give" {
   tab.store(:local, "farm", json.encode(moor))
   tab.reload()
   propose(tab)
-  day.propose_stops(edit moor)
+  day_search.propose_stops(edit moor)
   expect stored_farm(tab) == moor and flicker_minutes(tab) == [0, 20, 30, 15, 0]
 
   tab.click("Clear unlocked")
@@ -164,7 +165,7 @@ test "the buttons and the table stay where they are, whatever the summary has to
   tab.resize(width, height)
   before = table_offset(tab)
   var within = example_farm(), unshaded = example_farm()
-  day.propose_stops(edit within)
+  day_search.propose_stops(edit within)
   unshaded.date = date_of("2027-06-21")
   for farm in [within, unshaded, Farm(within.location, within.date), large_farm()] {
     tab.store(:local, "farm", json.encode(farm))

@@ -2,6 +2,7 @@
 import icons { Icon }
 import ../state/editor
 import ../state/year_planner
+import ./progress_bar { ProgressBar }
 
 // The row is as tall whether or not a proposal is on its way, so that nothing moves under a click.
 pub view YearButton() {
@@ -15,15 +16,7 @@ pub view YearButton() {
       <Icon name={icons.calendar_check}/>"Propose the year"
     </button>
     if year_planner.progress is some(progress) {
-      <div class="progress">
-        <span>"{progress.year}: {progress.percent}%"</span>
-        <progress
-          aria-label="Proposing {progress.year}"
-          max="100"
-          value={progress.percent}
-        ></progress>
-      </div>
-      <button class="small" on.click={year_planner.cancel()}>"Cancel"</button>
+      <ProgressBar progress={progress} on.cancel={year_planner.cancel()}/>
     }
   </div>
 }

@@ -22,14 +22,14 @@ const all_clear: List<Text> = [
 const overtaken =
   "The farm changed while 2027 was being proposed, so none of that proposal was kept."
 
-fn open_farm(farm: Farm) -> BrowserTab {
+pub fn open_farm(farm: Farm) -> BrowserTab {
   tab = open_blank_tab()
   tab.store(:local, "farm", json.encode(farm))
   tab.visit("/")
   tab
 }
 
-fn is_working(tab: BrowserTab) -> Bool { tab.count(css("progress")) > 0 }
+pub fn is_working(tab: BrowserTab) -> Bool { tab.count(css("progress")) > 0 }
 
 // In a test, each of the search's steps takes 10 ms.
 fn start(tab: BrowserTab) {

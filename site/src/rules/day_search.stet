@@ -1,0 +1,36 @@
+// Looks for the open date's stops, a step at a time.
+import ./board { Board }
+import ./curfew
+import ./day { are_limited_homes_of }
+import ./farm { Farm }
+import ./flicker { Home }
+import ./search { Search }
+
+// A step looks over about this many minutes of shadow, which is enough to finish a small farm.
+const shadow_per_step = 500_000
+
+// The homes are kept, since their limits may take a whole year to work out.
+pub type DaySearch { farm: Farm, homes: List<Home>, board: Board, search: Search }
+  claim are_limited_homes_of(@farm, @homes)
+
+pub fn DaySearch.new(farm: Farm) -> DaySearch {
+  homes = day.limited_homes(farm)
+  board = Board(homes, curfew.without_unlocked(day.rotors_of(farm)))
+  DaySearch { farm, homes, board, search: Search(search.usual_rounds) }
+}
+
+// Does the next step, and returns how far the search has got. It's over at 100.
+pub fn DaySearch.advance(edit self) -> Int {
+  for _ in 0..=shadow_per_step / max(search.shadow_in(@homes), 1) {
+    if @search.percent() == 100 { break }
+    @search.advance(edit @board)
+  }
+
+  @search.percent()
+}
+
+pub fn DaySearch.proposed(self) -> Farm {
+  var changed = copy @farm
+  day.propose_stops(edit changed, @homes, @board.held_cells())
+  changed
+}

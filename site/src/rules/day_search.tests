@@ -1,0 +1,25 @@
+import ./example { example_farm, village }
+
+// All that Propose stops does to a farm.
+pub fn propose_stops(edit farm: Farm) {
+  var searching = DaySearch(farm)
+  while searching.advance() < 100 {}
+  farm = searching.proposed()
+}
+
+test "the example takes one step" {
+  var searching = DaySearch(example_farm())
+  expect searching.advance() == 100
+}
+
+test "a village's progress never goes back, and its stops don't depend on where the steps end" {
+  farm = village(1)
+  var searching = DaySearch(farm), percent = 0
+  while percent < 100 {
+    next = searching.advance()
+    expect percent <= next <= percent + 10
+    percent = next
+  }
+
+  expect searching.board.held_cells() == search.find_holds(searching.homes, day.rotors_of(farm))
+}

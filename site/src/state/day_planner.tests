@@ -1,0 +1,114 @@
+import json
+import test_tabs { BrowserTab, becomes_true, css, open_tab, wait }
+import ../rules/day_search
+import ../rules/example { large_farm, village }
+import ../rules/sun { date_of }
+import ../views/plan { drag_piece }
+import ../views/summary { enter, stored_farm }
+import ../views/year_button { is_working, open_farm }
+
+with test_tabs
+
+const overtaken =
+  "The farm changed while 2027-02-10 was being proposed, so none of that proposal was kept."
+
+// In a test, each of the search's steps takes 10 ms.
+fn start(tab: BrowserTab) {
+  tab.press_in("Propose stops", "enter")
+  wait(55ms)
+  expect is_working(tab)
+}
+
+fn finish(tab: BrowserTab) { expect becomes_true(10s, () => not is_working(tab)) }
+
+fn large_proposed() -> Farm {
+  var large = large_farm()
+  day_search.propose_stops(edit large)
+  large
+}
+
+test "a long proposal shows its progress, and can be canceled by keyboard, with nothing to undo" {
+  set_time_limit(120s)
+  farm = village(each(1, 4))
+  tab = open_farm(farm)
+  (width, height) = each((1280, 720), (360, 740))
+  tab.resize(width, height)
+  before = tab.bounding_box(css(".summary")).height
+  start(tab)
+  expect tab.has_text(css(".progress"), "2027-12-01: ")
+  expect tab.bounding_box(css(".summary")).height == before
+  expect not tab.overflows_horizontally(css("html, .summary, .progress"))
+  for key in ["shift+tab", "enter"] { tab.press(key) }
+  expect tab.is_visible("The proposal for 2027-12-01 was canceled, and none of it was kept.")
+  wait(10s)
+  expect not is_working(tab) and stored_farm(tab) == farm and tab.is_disabled("Undo")
+}
+
+test "another date can be opened meanwhile, and the stops go to their own, as one step" {
+  set_time_limit(120s)
+  tab = open_farm(large_farm())
+  start(tab)
+  tab.click("Next day")
+  expect tab.has_text(css(".progress"), "2027-02-10: ")
+  finish(tab)
+  expect stored_farm(tab) == large_proposed().on(date_of("2027-02-11"))
+  tab.click("Undo")
+  expect stored_farm(tab) == large_farm() and tab.is_disabled("Undo")
+}
+
+test "an edit meanwhile stands, here or in another tab, heard or not, and no stop changes" {
+  set_time_limit(120s)
+  var edited = large_farm()
+  tab = open_farm(edited)
+  edited.wind = 5
+  start(tab)
+  place = each("here", "heard", "unheard")
+  if place == "here" {
+    enter(tab, "Wind, m/s", "5")
+  } else {
+    tab.store(:local, "farm", json.encode(edited), is_heard: place == "heard")
+  }
+
+  expect is_working(tab) == (place == "unheard")
+  finish(tab)
+  expect stored_farm(tab) == edited and tab.count(css(".toast")) == 1
+  expect tab.is_visible(overtaken) == (place != "unheard")
+}
+
+test "a proposal that's ready during a drag waits, and is only kept if the drag is called off" {
+  set_time_limit(120s)
+  tab = open_farm(large_farm())
+  start(tab)
+  drag_piece(tab, "Beck Cottage", "Curlew Farm")
+  wait(1s)
+  is_called_off = each(false, true)
+  if is_called_off { tab.press("escape") }
+  tab.pointer_up()
+  finish(tab)
+  expect (stored_farm(tab).houses == large_farm().houses) == is_called_off
+  expect stored_farm(tab).stops
+    == (if is_called_off { large_proposed() } else { large_farm() }).stops
+}
+
+test "if two tabs propose at once, the first to finish is kept" {
+  set_time_limit(120s)
+  (first, second) = (open_farm(large_farm()), open_tab("/"))
+  first.click("Propose stops")
+  wait(20ms)
+  start(second)
+  finish(second)
+  expect second.is_visible(overtaken) and not first.is_visible(overtaken)
+  expect stored_farm(second) == large_proposed()
+}
+
+test "a date's proposal that lands while the year's is on its way drops that" {
+  set_time_limit(120s)
+  tab = open_farm(large_farm())
+  tab.click("Propose stops")
+  tab.click("Propose the year")
+  wait(35ms)
+  expect tab.count(css("progress")) == 2
+  finish(tab)
+  expect stored_farm(tab) == large_proposed()
+  expect tab.has_text(css(".toast"), "The farm changed while 2027 was being proposed")
+}
