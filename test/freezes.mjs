@@ -33,4 +33,11 @@ await withSite(async example => {
     await check(name, farm, "Propose stops")
     await check(name, farm, "Propose the year")
   }
+
+  // The page does a small farm's search itself, in steps, and any other's if it can't load a worker.
+  const [name, farm] = farms[2]
+  const fewer = { ...farm, turbines: farm.turbines.slice(0, 4), houses: farm.houses.slice(0, 25) }
+  await check(`${name}, with fewer pieces`, fewer, "Propose stops")
+  withholdWorker()
+  await check(`${name}, with no worker`, withHours(farm, null), "Propose stops")
 })

@@ -36,7 +36,13 @@ const rounds_after_pricing = 40
 // than this many, added up over its passes, gets fewer rounds, and takes about as long.
 const busy_date = 2500
 
-const dates_per_step = 5
+// A stage is a pricing pass, or this many dates of the last pass.
+const dates_per_stage = 5
+
+// A step does a stage, or as much of it as has about this many minutes of shadow, so a page that
+// has no worker isn't held up for long. In the last pass, a minute is this many times the work.
+const shadow_per_step = 50_000
+const last_pass_weight = 20
 
 // `rotors` have only their locked clips, and `flicker` is what the accounts have for each home.
 data Day { homes: List<Home>, rotors: List<Rotor>, held: List<Cell> = [], flicker: List<Int> }
@@ -51,7 +57,8 @@ pub type YearSearch {
   order: List<Size>,
   rng: Rng,
   passes: Int,
-  steps_done: Int = 0,
+  stages_done: Int = 0,
+  dates_done: Int = 0,  // In this pass.
 }
 
 pub fn YearSearch.new(farm: Farm, year: Year) -> YearSearch {
@@ -83,36 +90,55 @@ pub fn YearSearch.new(farm: Farm, year: Year) -> YearSearch {
 
 // Does the next step, and returns how far the search has got. It's over at 100.
 pub fn YearSearch.advance(edit self) -> Int {
-  if @steps_done < @passes {
-    @set_prices(@steps_done)
+  is_pricing = @stages_done < @passes
+  stage_end = if is_pricing {
+    @days.size
   } else {
-    from = (@steps_done - @passes) * dates_per_step
-    for at in from..min(from + dates_per_step, @days.size) { @settle(@order[at]) }
+    min((@stages_done - @passes + 1) * dates_per_stage, @days.size)
   }
 
-  @steps_done += 1
-  @steps_done * 100 / (@passes + @days.size.ceil_div(dates_per_step))
+  // In the calendar's order, January would take the brunt of each change of price.
+  if is_pricing and @dates_done == 0 { @rng.shuffle(edit @order) }
+  var work = 0
+  while @dates_done < stage_end and work < shadow_per_step {
+    index = @order[@dates_done]
+    if is_pricing { @pay_tolls(index) } else { @settle(index) }
+    work += search.shadow_in(@days[index].homes) * if is_pricing { 1 } else { last_pass_weight }
+    @dates_done += 1
+  }
+
+  if @dates_done == stage_end {
+    if is_pricing {
+      @set_prices()
+      @dates_done = 0
+    }
+
+    @stages_done += 1
+  }
+
+  @stages_done * 100 / (@passes + @days.size.ceil_div(dates_per_stage))
 }
 
 // For each of the year's dates, the cells to hold still beyond what its locked stops do.
 pub fn YearSearch.holds(self) -> List<List<Cell>> { @days.map(it => it.held) }
 
-fn YearSearch.set_prices(edit self, pass: Int) {
-  stiffness = first_stiffness * (last_stiffness / first_stiffness).pow(F64(pass) / F64(@passes - 1))
+fn YearSearch.stiffness(self) -> F64 {
+  first_stiffness * (last_stiffness / first_stiffness).pow(F64(@stages_done) / F64(@passes - 1))
+}
 
-  // In the calendar's order, January would take the brunt of each change of price.
-  @rng.shuffle(edit @order)
-  for index in copy @order {
-    var board = @board_for(index, account => account.allowed)
-    for account in @accounts {
-      (room, slope) = (@room_on(index, account), stiffness * account.unit)
-      board.charge(account.home, minutes => toll(account.price - slope * F64(room), slope, minutes))
-    }
-
-    tolls.respond(edit board, edit @rng)
-    @record(index, board)
+fn YearSearch.pay_tolls(edit self, index: Size) {
+  var board = @board_for(index, account => account.allowed)
+  for account in @accounts {
+    (room, slope) = (@room_on(index, account), @stiffness() * account.unit)
+    board.charge(account.home, minutes => toll(account.price - slope * F64(room), slope, minutes))
   }
 
+  tolls.respond(edit board, edit @rng)
+  @record(index, board)
+}
+
+fn YearSearch.set_prices(edit self) {
+  stiffness = @stiffness()
   for edit account in @accounts {
     rise = stiffness * account.unit * F64(account.used - account.allowed)
     account.price = max(account.price + rise, 0.0)

@@ -1,4 +1,4 @@
-import ./example { example_farm }
+import ./example { example_farm, village }
 import ./farm { Hours, House, Model, Turbine }
 import ./flicker { home, lost_energy }
 import ./shadow { Point }
@@ -140,4 +140,12 @@ test "on 20 farms, it keeps every allowance, and costs no more than lower daily 
 test "a date gets fewer rounds only once it has very many shadows" {
   shaded = home(30, [(0, 0, 1000), (1, 0, 250)])
   expect [0, 2, 4].map(count => affordable(40, List.filled(count, shaded))) == [40, 40, 10]
+}
+
+test "a village's step is only a part of a stage, whether or not it sets prices" {
+  set_time_limit(120s)
+  var farm = village(1)
+  farm.houses[1].yearly_hours = each(none, 30)
+  var searching = YearSearch(farm, 2027)
+  expect searching.advance() == 0 and searching.stages_done == 0 and searching.dates_done > 0
 }
