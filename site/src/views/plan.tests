@@ -1,14 +1,17 @@
-import test_tabs { BoundingBox, BrowserTab, css, open_tab }
-import ./summary { flicker_minutes, propose }
+import test_tabs { BoundingBox, BrowserTab, css, open_blank_tab, open_tab }
+import ../rules/example { example_farm }
+import ./summary { flicker_minutes, propose, stored_farm }
 
 with test_tabs
 
 pub fn piece(name: Str) -> Text { css(".movable[aria-label='{name}']") }
 
-fn middle(box: BoundingBox) -> (F64, F64) { (box.x + box.width / 2.0, box.y + box.height / 2.0) }
+pub fn middle(box: BoundingBox) -> (F64, F64) {
+  (box.x + box.width / 2.0, box.y + box.height / 2.0)
+}
 
 // Where a piece stands on the screen.
-fn foot_of(tab: BrowserTab, name: Str) -> (F64, F64) {
+pub fn foot_of(tab: BrowserTab, name: Str) -> (F64, F64) {
   middle(tab.bounding_box(css("[aria-label='{name}'] :is(.foot, .glow)")))
 }
 
@@ -24,7 +27,7 @@ pub fn drag_piece(tab: BrowserTab, name: Str, onto: Str) {
   point_to(tab, target)
 }
 
-fn pixels_to_the_meter(tab: BrowserTab) -> F64 {
+pub fn pixels_to_the_meter(tab: BrowserTab) -> F64 {
   (foot_of(tab, "T4").0 - foot_of(tab, "T1").0) / 940.0
 }
 
@@ -111,4 +114,62 @@ test "only the stopped turbines have shadows that stand still" {
     n => tab.attribute(css("g:nth-child({n}) > g > .shadow"), "data-motion") else ""
   )
   expect motions == ["turning", "still", "turning", "still"]
+}
+
+pub fn open_phone() -> BrowserTab {
+  tab = open_blank_tab()
+  tab.add_touch_screen()
+  tab.resize(360, 740)
+  tab.visit("/")
+  tab
+}
+
+// These two take a spot in the window, which mustn't have been scrolled.
+pub fn land(tab: BrowserTab, finger: Int, spot: (F64, F64)) {
+  tab.finger_down(css(".app"), spot.0, spot.1, finger: finger)
+}
+
+pub fn slide(tab: BrowserTab, finger: Int, spot: (F64, F64), right: F64) {
+  tab.finger_move(css(".app"), spot.0 + right, spot.1, finger: finger)
+}
+
+// Lands a finger on each spot in turn, moves each so far away from the other, and lifts them.
+pub fn spread(tab: BrowserTab, first: (F64, F64), second: (F64, F64), pixels: F64) {
+  land(tab, 1, first)
+  land(tab, 2, second)
+  slide(tab, 1, first, pixels.copysign(first.0 - second.0))
+  slide(tab, 2, second, pixels.copysign(second.0 - first.0))
+  for finger in [1, 2] { tab.finger_up(finger: finger) }
+}
+
+test "a pinch with either finger on a piece zooms the plan, and moves nothing" {
+  set_time_limit(120s)
+  tab = open_phone()
+  (scale, spot) = (pixels_to_the_meter(tab), foot_of(tab, each("Curlew Farm", "T3")))
+  (first, second) = each((spot, (spot.0 - 80.0, spot.1)), ((spot.0 - 80.0, spot.1), spot))
+  spread(tab, first, second, 40.0)
+  expect (pixels_to_the_meter(tab) / scale).is_near(2.0, 0.05) and tab.is_disabled("Undo")
+  tab.reload()
+  expect tab.stored(:local, "farm") is none and flicker_minutes(tab)[2] == 76
+}
+
+test "a second finger puts back what the first has dragged, and a new drag then works" {
+  tab = open_phone()
+  spot = foot_of(tab, "Curlew Farm")
+  land(tab, 1, spot)
+  slide(tab, 1, spot, 30.0)
+  expect flicker_minutes(tab)[2] != 76
+  land(tab, 2, (spot.0 - 80.0, spot.1))
+  expect flicker_minutes(tab)[2] == 76
+  tab.finger_up(finger: 2)
+  slide(tab, 1, spot, 60.0)
+  tab.finger_up()
+  expect foot_of(tab, "Curlew Farm") == spot and tab.is_disabled("Undo")
+
+  land(tab, 1, spot)
+  slide(tab, 1, spot, 30.0)
+  tab.finger_up()
+  expect foot_of(tab, "Curlew Farm").0.is_near(spot.0 + 30.0, 1.0)
+  tab.click("Undo")
+  expect stored_farm(tab) == example_farm() and tab.is_disabled("Undo")
 }
