@@ -1,5 +1,6 @@
-import test_tabs { BrowserTab, css, open_tab }
-import ./summary { figures, flicker_minutes, propose }
+import test_tabs { BrowserTab, css, open_tab, wait }
+import ./plan { middle, open_phone, spread }
+import ./summary { figures, flicker_minutes, propose, stored_farm }
 import ./timeline { bands, point_at_time }
 
 with test_tabs
@@ -100,18 +101,19 @@ test "a drag doesn't overwrite what another tab saves meanwhile" {
   expect clips(first, "T2").is_empty() and clips(first, "T3") == ["T3 stop 15:48–15:58"]
 }
 
-test "a second finger takes over from the first, and its drag is saved" {
-  tab = open_tab("/")
-  lane = css("[aria-label='Track of T2']")
-  tab.finger_down(lane, 20.0, 10.0)
-  tab.finger_down(lane, 300.0, 10.0, finger: 2)
-  tab.finger_move(lane, 350.0, 10.0, finger: 2)
-  tab.finger_move(lane, 60.0, 10.0)
-  tab.finger_up()
-  tab.finger_up(finger: 2)
-  drawn = clips(tab, "T2")
-  tab.reload()
-  expect drawn.size == 1 and clips(tab, "T2") == drawn
+test "a pinch neither moves a stop nor draws one" {
+  tab = open_phone()
+  tab.press("p")
+  wait(100ms)
+  proposed = stored_farm(tab)
+  stop = middle(tab.bounding_box("T2 stop 08:44–09:17"))
+  spread(tab, (stop.0 + 60.0, stop.1), stop, 30.0)
+  expect stored_farm(tab) == proposed
+  empty = middle(tab.bounding_box(css("[aria-label='Track of T1']")))
+  spread(tab, empty, (empty.0 + 40.0, empty.1), 30.0)
+  expect stored_farm(tab) == proposed and figures(tab)[0] == "5,022 kWh"
+  tab.click("Undo")
+  expect figures(tab)[0] == "413 kWh" and tab.is_disabled("Undo")
 }
 
 test "a clip that's out of sight comes into it when it gets the focus" {
