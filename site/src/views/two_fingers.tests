@@ -1,0 +1,68 @@
+// Gestures of two fingers, on every kind of thing that one finger could change the farm by.
+import random
+import test_tabs { BrowserTab, css, wait }
+import ./plan { land, middle, open_phone, pixels_to_the_meter, slide, spread }
+import ./summary { stored_farm }
+
+with test_tabs
+
+table Spot    | target: Str                       | is_on_plan: Bool {
+  ground      | ".scale"                          | true
+  house       | "[aria-label='Old Forge'] .glow"  | true
+  turbine     | "[aria-label='T3'] .foot"         | true
+  tool        | ".tools button:last-child"        | true
+  zoom_button | "[aria-label='Zoom out']"         | true
+  stop        | "#clip-2-0"                       | false
+  track       | "[aria-label='Track of T1']"      | false
+  add_stop    | "[aria-label='Add a stop to T3']" | false
+  undo        | "[aria-label='Undo']"             | false
+  idle_button | "[aria-label='Redo']"             | false
+}
+
+fn place_of(tab: BrowserTab, spot: Spot) -> (F64, F64) {
+  middle(tab.bounding_box(css(spot.target)))
+}
+
+// The first finger may drag before the second lands, and either may go on after the other lifts.
+test "no gesture of two fingers changes the farm, or adds a step to Undo" {
+  set_time_limit(240s)
+  first = Spot.all[each(0..Spot.all.size)]
+  var rng = random.new(Int(first))
+  tab = open_phone()
+  tab.press("p")
+  wait(100ms)
+  proposed = stored_farm(tab)
+  for second in Spot.all {
+    tab.press_in("Show all", "enter")
+    if rng.chance(0.3) { tab.tap("Add turbine") }
+    spots = [place_of(tab, first), place_of(tab, second)]
+    land(tab, 1, spots[0])
+    if rng.chance(0.5) { slide(tab, 1, spots[0], 20.0) }
+    land(tab, 2, (spots[1].0 + 1.0, spots[1].1))
+    for finger in rng.sample([1, 2], 2) {
+      if rng.chance(0.5) { slide(tab, finger, spots[finger - 1], -20.0) }
+      tab.finger_up(finger: finger)
+    }
+
+    expect stored_farm(tab) == proposed
+    tab.press("escape")
+  }
+
+  tab.press("ctrl+z")
+  expect tab.is_disabled("Undo")
+}
+
+test "a pinch zooms the plan as far as the fingers spread, whatever they land on there" {
+  set_time_limit(240s)
+  tab = open_phone()
+  on_plan = Spot.all.filter(spot => spot.is_on_plan)
+  first = on_plan[each(0..on_plan.size)]
+  for second in on_plan.filter(spot => spot != first) {
+    tab.press_in("Show all", "enter")
+    (from, to) = (place_of(tab, first), place_of(tab, second))
+    (across, down) = ((to.0 - from.0).abs(), to.1 - from.1)
+    scale = pixels_to_the_meter(tab) * (across + 40.0).hypot(down) / across.hypot(down)
+    spread(tab, from, to, 20.0)
+    expect (pixels_to_the_meter(tab) / scale).is_near(1.0, 0.01) and tab.is_disabled("Undo")
+  }
+}
