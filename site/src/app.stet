@@ -38,8 +38,16 @@ task cancel_drag_on_leaving {
   }
 }
 
+// A finger is only primary if no other was down when it landed.
+fn watch_for_pinches(app: HTMLElement) {
+  app.on_pointerdown(
+    event => editor.hear_press(event.pointer_type == "touch" and not event.is_primary),
+    capture: true,
+  )
+}
+
 view Page() {
-  <div class="app dark" on.keydown={keys.press(event)}>
+  <div class="app dark" on.keydown={keys.press(event)} on.mount={watch_for_pinches(element)}>
     <Toolbar/>
     <main class="workspace">
       <Stage/>

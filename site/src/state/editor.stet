@@ -27,6 +27,9 @@ var history = undo.History<Farm>.new(max_steps: 200)
 var drag: Drag? = none
 pub var selection = Selection.nothing
 
+// Whether the latest press was a second finger's. Then no finger that's down may edit the farm.
+pub var is_pinching = false
+
 pub live farm = @drag?.draft else @store.value
 pub live is_dragging = @drag is not none
 pub live has_dragged_change = @is_dragging and @farm != @store.value
@@ -154,9 +157,18 @@ fn hear_other_tab() {
   @selection = :nothing
 }
 
-pub fn begin_drag(pointer: Int) {
+// This hears every press on the page, before whatever it lands on does.
+pub fn hear_press(is_second_finger: Bool) {
+  @is_pinching = is_second_finger
+  if is_second_finger { cancel_drag() }
+}
+
+// Returns false for a finger of a pinch.
+pub fn begin_drag(pointer: Int) -> Bool {
+  if @is_pinching { return false }
   cancel_drag()
   @drag = Drag { pointer, draft: @store.value }
+  true
 }
 
 // This turns false if a drag is called off, so that the rest of it does nothing.

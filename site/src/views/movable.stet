@@ -14,14 +14,14 @@ live is_crowded = viewport.placement.scale < 0.3 and editor.turbines.size + edit
 // Where the pointer and the piece were when a drag began.
 data Press { x: F64, y: F64, place: Point, has_moved: Bool = false }
 
-pub view Movable(piece: Piece, name: Str, place: Point, children: view()) {
+pub view Movable(piece: Piece, name: Str, place: Point, children: view(), on.grab: PointerEvent) {
   var press: Press? = none
 
-  // While a new piece is being placed, the press goes through to the plan.
+  // While a new piece is being placed, or in a pinch, the press goes through to the plan.
   fn begin(event: PointerEvent) {
-    if event.button != 0 or placing.kind is not none { return }
+    if event.button != 0 or placing.kind is not none or not editor.begin_drag(event.id) { return }
     event.stop_propagation()
-    editor.begin_drag(event.id)
+    on.grab(event)
     editor.select(:piece(piece))
     @press = Press { x: event.client_x, y: event.client_y, place }
   }

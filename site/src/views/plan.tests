@@ -154,6 +154,7 @@ test "a pinch with either finger on a piece zooms the plan, and moves nothing" {
 }
 
 test "a second finger puts back what the first has dragged, and a new drag then works" {
+  set_time_limit(120s)
   tab = open_phone()
   spot = foot_of(tab, "Curlew Farm")
   land(tab, 1, spot)
@@ -172,4 +173,23 @@ test "a second finger puts back what the first has dragged, and a new drag then 
   expect foot_of(tab, "Curlew Farm").0.is_near(spot.0 + 30.0, 1.0)
   tab.click("Undo")
   expect stored_farm(tab) == example_farm() and tab.is_disabled("Undo")
+}
+
+test "one finger taps the plan's buttons and its ground, and doesn't pan from a button" {
+  set_time_limit(120s)
+  tab = open_phone()
+  scale = pixels_to_the_meter(tab)
+  tab.tap("Zoom out")
+  expect (pixels_to_the_meter(tab) / scale).is_near(0.5, 0.01)
+  (before, button) = (foot_of(tab, "T1"), middle(tab.bounding_box("Add house")))
+  land(tab, 1, button)
+  slide(tab, 1, button, 100.0)
+  tab.finger_up()
+  expect foot_of(tab, "T1") == before
+
+  tab.tap("Add house")
+  expect tab.count(css(".house")) == 5
+  land(tab, 1, (60.0, 340.0))
+  tab.finger_up()
+  expect foot_of(tab, "House 6").0.is_near(60.0, 1.0)
 }

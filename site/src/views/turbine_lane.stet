@@ -22,8 +22,7 @@ pub view TurbineLane(id: Int, rotor_index: Size, name: Str, rotor: Rotor) {
   live slowing = bands.slowing(rotor)
 
   fn begin(event: PointerEvent) {
-    if event.button != 0 { return }
-    editor.begin_drag(event.id)
+    if event.button != 0 or not editor.begin_drag(event.id) { return }
     grip = grip_under(event, id)
     @press = Press { x: event.x, time: time_under(event), grip }
     editor.select(if grip is some(held) { :clip(id, held.index) } else { :nothing })

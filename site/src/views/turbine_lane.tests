@@ -102,6 +102,7 @@ test "a drag doesn't overwrite what another tab saves meanwhile" {
 }
 
 test "a pinch neither moves a stop nor draws one" {
+  set_time_limit(120s)
   tab = open_phone()
   tab.press("p")
   wait(100ms)

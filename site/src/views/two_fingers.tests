@@ -10,7 +10,7 @@ table Spot    | target: Str                       | is_on_plan: Bool {
   ground      | ".scale"                          | true
   house       | "[aria-label='Old Forge'] .glow"  | true
   turbine     | "[aria-label='T3'] .foot"         | true
-  tool        | ".tools button:last-child"        | true
+  tool        | "#plan .tools > :last-child"      | true
   zoom_button | "[aria-label='Zoom out']"         | true
   stop        | "#clip-2-0"                       | false
   track       | "[aria-label='Track of T1']"      | false
