@@ -3,6 +3,7 @@ import random
 import ./day_search
 import ./year
 import ./sun { date_of }
+import ./track { clip, track_of }
 
 // The example, grown to 20 turbines and 40 homes.
 pub fn large_farm() -> Farm {
@@ -25,6 +26,13 @@ pub fn village(rows: Int, spacing: Int = 500, north: Int = 500) -> Farm {
     north,
     30,
   )
+}
+
+// One turbine, whose first stop spares 30 of the village's homes.
+pub fn single() -> Farm {
+  var farm = village_under([at(0, 0)], 500, 15)
+  farm.set_track(1, track_of([clip(695, 758), clip(771, 831)]))
+  farm
 }
 
 fn village_under(turbines: [Point], north: Int, allowance: Int) -> Farm {

@@ -217,13 +217,13 @@ test "on a large farm, each column adds up to the figure that the tabs give the 
 
 const total_row = ".flicker-sources tbody tr:last-child"
 
-fn lies_between(tab: BrowserTab, target: Str, top: F64, bottom: F64) -> Bool {
+pub fn lies_between(tab: BrowserTab, target: Str, top: F64, bottom: F64) -> Bool {
   box = tab.bounding_box(target)
   top <= box.y and box.y + box.height <= bottom
 }
 
 // These two are for a window that's 720 high.
-fn is_uncovered(tab: BrowserTab, target: Str) -> Bool {
+pub fn is_uncovered(tab: BrowserTab, target: Str) -> Bool {
   lies_between(tab, target, tab.bounding_box(css(".panel")).y, tab.bounding_box(css("#details")).y)
 }
 
@@ -289,8 +289,8 @@ test "the keyboard reaches each home's allowance, and brings it out from under t
   expect rows(tab) == curlew
 }
 
-fn tab_to(tab: BrowserTab, target: Str, key: Str = "tab") {
-  for _ in 0..40 {
+pub fn tab_to(tab: BrowserTab, target: Str, key: Str = "tab") {
+  for _ in 0..60 {
     tab.press(key)
     if tab.is_focused(target) { return }
   }
