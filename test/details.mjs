@@ -1,6 +1,7 @@
 #!/usr/bin/env node
-// Checks the details' layout where scroll bars take up room. In `stet test` they take none.
-import { inPage, open, secondsUntil, send, texts, withSite } from "./browser.mjs"
+// Details never put the rest of the panel out of reach, and nothing in them is cut off. This is a
+// script because scroll bars take up no room in `stet test`.
+import { farmOf, inPage, listOf, open, secondsUntil, send, texts, withSite } from "./browser.mjs"
 
 const resize = (width, height) =>
   send("Emulation.setDeviceMetricsOverride", { width, height, deviceScaleFactor: 1, mobile: false })
@@ -31,6 +32,32 @@ function cutOff() {
   return found
 }
 
+// The parts of the panel, details and all, that no scrolling brings wholly into sight.
+function outOfReach() {
+  const panel = document.querySelector(".panel")
+  const shows = part => {
+    const { x, y, width, height } = part.getBoundingClientRect()
+    return [y + 2, y + height - 2].every(at => part.contains(document.elementFromPoint(x + width / 2, at)))
+  }
+  const canReach = part => ["start", "center", "end"].some(block => [0, 50].some(back => {
+    part.scrollIntoView({ block })
+    panel.scrollTop -= back
+    return shows(part)
+  }))
+  return [...panel.querySelectorAll(".verdict, dd, button:enabled, input, select, li, .note, .flicker-sources td")]
+    .filter(part => part.checkVisibility() && !canReach(part))
+    .map(part => part.ariaLabel || part.textContent || part.value)
+}
+
+// Forty homes, and turbines that each have a stop that spares most of them.
+function withNames(example, turbineCount, nameOf) {
+  const turbines = listOf(turbineCount, i => ({ east: i * 40, north: 0 }))
+  const farm = farmOf(example, turbines, listOf(40, i => ({ east: i % 8 * 30, north: 500 + Math.floor(i / 8) * 40 })))
+  for (const [id, piece] of [...farm.turbines, ...farm.houses]) piece.name = nameOf(id)
+  farm.stops = { [farm.date]: farm.turbines.map(([id]) => [id, { clips: [{ start: 600, end: 860 }] }]) }
+  return farm
+}
+
 function report(where, faults) {
   if (faults.length === 0) return
   console.log(`${where}: ${faults.slice(0, 6).join(" | ")}`)
@@ -46,5 +73,25 @@ await withSite(async example => {
     const cells = await texts(".flicker-sources :is(th, td)")
     report("Missing", ["In 2027", "77 h 2 min", "179 h 11 min"].filter(text => !cells.includes(text)))
     report(`Curlew Farm at ${size.join(" by ")}, cut off`, await inPage(cutOff))
+  }
+
+  for (const [name, farm] of [
+    ["The example", example],
+    ["A village", withNames(example, 1, id => `North Ridge Community Turbine ${id}`)],
+    ["Very long names", withNames(example, 6, id => `${"Blackmoor_Edge_".repeat(6)}${id}`)],
+  ]) {
+    for (const hidden of [false, true]) {
+      await send("Emulation.setScrollbarsHidden", { hidden })
+      await open(farm)
+      for (const piece of [".clip", ".movable:has(.turbine)", ".movable:has(.house)"]) {
+        await select(piece)
+        for (const size of [[1920, 1080], [1280, 720], [900, 400], [360, 740]]) {
+          await resize(...size)
+          const where = `${name}, ${piece} at ${size.join(" by ")}, ${hidden ? "without" : "with"} scroll bars`
+          report(`${where}, cut off`, await inPage(cutOff))
+          report(`${where}, out of reach`, await inPage(outOfReach))
+        }
+      }
+    }
   }
 })
