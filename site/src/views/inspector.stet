@@ -13,14 +13,18 @@ import ./stop_inspector { StopInspector }
 // Tab can't bring a selection here, since it selects each piece and stop on the way.
 pub fn take_focus() { Window.focus("details") }
 
-// The browser takes a control that's under the details to be in sight, so it wouldn't scroll to it.
+// The browser takes a control that's under the details or the headline to be in sight, so it
+// wouldn't scroll to it.
 pub fn uncover_focus(panel: HTMLElement) {
   panel.on_focusin(_ => {
-    focused = panel.query_selector(".period :is(input, button):focus-visible") else return
+    focused = panel.query_selector(":is(input, button):focus-visible:not(#details *, dialog *)")
+      else return
     details = panel.query_selector("#details") else return
-    hidden =
-      focused.get_bounding_client_rect().bottom + 4.0 - details.get_bounding_client_rect().top
-    if hidden > 0.0 { panel.scroll_top += hidden }
+    headline = panel.query_selector(".verdict") else return
+    box = focused.get_bounding_client_rect()
+    below = box.bottom + 4.0 - details.get_bounding_client_rect().top
+    above = headline.get_bounding_client_rect().bottom + 4.0 - box.top
+    panel.scroll_top += max(below, 0.0) - max(above, 0.0)
   })
 }
 

@@ -12,6 +12,7 @@
 
 small { color: var(--muted-foreground) }
 
-.spares { margin: 0; padding: 0; list-style: none; font-size: 13px }
-.spares li { margin: 2px 0 }
+/* A long list scrolls by itself, so the stop's times and buttons stay in sight. */
+.spares { max-height: max(16vh, 6lh); margin: 0; padding: 0; overflow-y: auto; list-style: none; font-size: 13px; scrollbar-width: thin }
+.spares li { margin: 2px 0; overflow-wrap: anywhere }
 .spares b { color: var(--spared) }

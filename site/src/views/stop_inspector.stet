@@ -38,7 +38,7 @@ pub view StopInspector(turbine: Int, index: Size) {
   if spared.all(minutes => minutes == 0) {
     <p class="spares">"This stop spares nobody."</p>
   } else {
-    <ul class="spares">
+    <ul class="spares" aria-label="Homes that it spares" tabindex="0">
       for at, house in editor.houses.values() key at {
         if spared[at] > 0 { <li>"Spares {house.name} " <b>"{spared[at]} min"</b></li> }
       }

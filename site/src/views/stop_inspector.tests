@@ -6,7 +6,7 @@ import ./year_button { open_farm }
 with test_tabs
 
 const last_spared = ".spares li:last-child"
-const first_home = ".homes tbody tr:first-child .minutes"
+const first_home = "tr:has([aria-label='Minutes allowed at House 1']) .minutes"
 
 // Moves the stop that spares 30 homes by two minutes, which puts House 1 over.
 fn move_stop(scrolled: F64 = 0.0) -> BrowserTab {

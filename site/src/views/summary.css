@@ -5,6 +5,13 @@ p, dl, dd { margin: 0 }
 .verdict { display: flex; align-items: center; gap: 8px; color: var(--spared); font-size: 14px; font-weight: 650 }
 .verdict.over { color: var(--flicker) }
 
+/* While a stop is selected, the headline stays in sight however far the panel is scrolled. */
+@media (min-width: 861px) {
+  .pinned { display: contents }
+  .pinned > :global(*) { flex: none }
+  .pinned .verdict { position: sticky; top: -14px; z-index: 3; margin: -14px -4px -6px; padding: 14px 4px 6px; background: var(--panel) }
+}
+
 dl { display: grid; grid-template-columns: 1.25fr 1fr; gap: 8px }
 dl > div { display: block; padding: 8px 10px; border-radius: var(--radius); background: var(--chrome) }
 dt, dd, .blanket { color: var(--muted-foreground); font-size: 12px; font-weight: 400 }
