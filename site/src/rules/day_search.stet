@@ -1,10 +1,12 @@
 // Looks for the open date's stops, a step at a time.
 import ./board { Board }
 import ./curfew
-import ./day { are_limited_homes_of }
-import ./farm { Farm }
+import ./day { are_limited_homes_of, is_within_allowances }
+import ./farm { Farm, only_open_stops_differ }
 import ./flicker { Home }
+import ./limits { keeps_limits }
 import ./search { Search }
+import ./stops { keeps_locks }
 
 // A step looks over about this many minutes of shadow, which is enough to finish a small farm.
 const shadow_per_step = 500_000
@@ -29,7 +31,11 @@ pub fn DaySearch.advance(edit self) -> Int {
   @search.percent()
 }
 
+// The farm with the stops that have been found, or safe ones if the search hasn't got far enough.
 pub fn DaySearch.proposed(self) -> Farm {
+  claim is_within_allowances(result, @farm.date) and keeps_limits(@farm, result)
+  claim keeps_locks(@farm.stops, result.stops) and only_open_stops_differ(@farm, result)
+
   var changed = copy @farm
   day.propose_stops(edit changed, @homes, @board.held_cells())
   changed
