@@ -5,9 +5,10 @@ windows. This page shows where those shadows fall on any date, and plans the sto
 home within the minutes it has agreed to, for little lost energy.
 
     stet run --watch    # serves it at http://127.0.0.1:8080
-    stet test           # runs the tests, most of the page's in Chromium
+    stet test --scripts # runs the tests, most of the page's in Chromium
     stet prove          # proves the claims
-    stet build && node slow/year.mjs    # times a year's proposal, for about five minutes
+    stet build && node slow/year.mjs    # times a year's proposal, for about three minutes
+    stet build && node slow/villages.mjs    # times both proposals for villages, for about five
     stet release        # writes the site to site/dist
 
 It's written in Stet, whose pages are experimental, and it has only been tried in Chromium.
@@ -32,7 +33,17 @@ to go to its details.
 The browser keeps one farm, whose date all tabs share. The page asks before it replaces a farm that
 has work in it. If a tab has missed another's save, its next edit is dropped, and it shows the newer
 farm and says so. The Farm menu saves the farm to a file, or its stops as CSV. The CSV's last column,
-Clock, gives the site's offset to the nearest minute, as in `UTC+05:45`.
+Clock, gives the site's offset to the nearest minute, as in `UTC+05:45`. A name that a
+spreadsheet would change or run, such as 02 or E1, has an apostrophe before it, as in `'02`. A program
+that reads the file has to take that off.
+
+**Two fingers never change the farm,** or add a step to Undo. When a second lands, anywhere on the
+page, whatever the first has dragged goes back, and neither edits anything until both have lifted. A
+pinch zooms the plan, whatever the fingers land on there. The timeline doesn't zoom by a pinch.
+
+**The details** of what's selected cover less than half the panel, and scroll by themselves. So does a
+long list of the homes that a stop spares, and long names wrap. While a stop is selected, the headline
+stays in sight however the panel is scrolled. On a phone the details come first, and the page scrolls.
 
 **The year** is the open date's calendar year. Its tab has each home's yearly allowance, in whole hours
 from 0 to 8784, or blank for none. That holds for each year separately, and exactly that much flicker
@@ -56,6 +67,11 @@ asks first if there are any. Every home is then within its daily allowance on ev
 its yearly one. Other dates can be opened while it runs. If it's canceled, or the farm changes here or
 in another tab, none of it is kept. If it ends during a drag, it waits to see whether that changes the
 farm.
+
+**Propose stops** shows its progress and a Cancel, unless it's over at once. As with the year, other
+dates can be opened meanwhile, none of it is kept if it's canceled or the farm changes, and it waits
+for a drag to end. It works on one date at a time, and ignores presses until that's done. The same
+farm always gets the same stops from either proposal, however fast the machine.
 
 **Propose stops doesn't spoil the year.** A home with a yearly allowance gets no more on that date
 than the other dates leave of it. If they alone exceed it, the home gets no more than it had.
@@ -147,7 +163,7 @@ These are checked as the page runs:
 - A farm that's read from a file or from the browser is refused if a number is out of range, a
   date's stops overlap, or it has stops for a turbine that it lacks. The first version of the page
   let such stops in, so a farm in its format opens without them.
-- The warning, the year's figures, the CSV and a year's proposal are only used if they were worked
+- The warning, the year's figures, the CSV and both proposals are only used if they were worked
   out for the farm as it's saved now.
 - A house's table only shows a year's figures if they're for the open year of the farm as it's drawn.
 - Drawing, dragging or removing a stop is turned down if it would change a locked one.
@@ -159,12 +175,19 @@ The rest is only tested:
 - That the search ends, and that its stops are cheap. They're the cheapest possible for the example's
   own date, for 150 tiny farms, and for 998 of 1,000 farms of three turbines and three homes, most
   with locked stops. The other two are within 2%. On four dates of a farm of 20 turbines and 40
-  homes, no stop can be trimmed by a minute, but a cheaper plan may exist.
+  homes, no stop can be trimmed by a minute, but a cheaper plan may exist. On 2,000 small
+  farms, the bound by which the search skips a trial is never too low.
 - That the year's search ends, gives the same farm the same stops, and keeps the allowances by
   itself, cheaply. The example's year costs 501,030 kWh, as its dates' own proposals do, and 637,168
   with 30 hours for each home. On 20 random farms it costs no more than lowering the daily allowances
   until the years fit. A cheaper plan may exist.
-- Propose the year's question, progress and Cancel, and that a change drops the proposal.
+- Propose the year's question, both proposals' progress and Cancel, and that a change drops either.
+- That neither proposal freezes the page for more than 3 s, on three dense farms of 20 turbines and
+  40 homes, and that the same farm gets the same stops.
+- That two fingers never change the farm, for each pair of ten kinds of thing that they can land on,
+  and that they zoom the plan. That's on an emulated phone.
+- That nothing in the details is cut off, and that all of the panel can be reached, with long names
+  and many homes, in four windows, with scroll bars and without.
 - That the buttons call those functions and store what they return, and that a saved farm reads
   back the same.
 - Writing the CSV's rows as text, with their dates, energy and clock, and that "partly" is kept for
@@ -199,25 +222,42 @@ It's a sketch, and no substitute for a survey.
   each date's energy has the shared minutes, and the year's figures and the CSV count them once. The
   year's search doesn't look for such savings. A stop belongs to its date's year, so minutes that
   December 31 shares with January 1 count in both years.
-- 20 turbines and 40 homes work well. Larger farms are allowed, and may be slow. Propose stops holds
-  up the page for about a second at that size, and for about 25 with 50 and 150 close together.
+- 20 turbines and 40 homes work well. Larger farms are allowed, and may be slow. Propose stops
+  took 76 s with 50 and 150 close together, but the page went on answering.
 - A browser that's killed may lose the last minute's work.
 
 ## How long it takes
 
-slow/year.mjs measured these on the built site, in Chromium, with one core of a server for the search.
+slow/villages.mjs and slow/year.mjs measured these on the built site, in Chromium, with one core of a
+server for the search. Runs on that server differ by up to a half.
+
+Each village has 40 homes in 8 columns 30 m apart and 5 rows 40 m apart, allowed 30 minutes a day. Its
+4.2 MW turbines stand in rows of five to the south, and Propose stops is for 2027-12-01.
+
+| Village | Propose stops | Propose the year |
+|-|-:|-:|
+| Row: 5 turbines, 500 m apart and 500 m away | 1.3 s | 54 s |
+| Row, with 30 hours a year for each home | not timed | 21 s |
+| Grid: 20 turbines, 500 m apart and 500 m away | 1.4 s | 52 s |
+| Crowded: 20 turbines, 300 m apart and 350 m away | 5.7 s | 79 s |
+
+These farms' homes are scattered:
 
 | Propose the year | No yearly allowances | 30 hours for each home |
 |-|-:|-:|
-| The example | 3 s | 3 s |
-| 20 turbines and 40 homes | 48 s | 28 s |
-| The same, all 4.2 MW and 300 m apart | not timed | 109 s |
+| The example | 3 s | 2 s |
+| 20 turbines and 40 homes | 42 s | 22 s |
+| The same, all 4.2 MW and 300 m apart | not timed | 59 s |
 
 It's slower with no yearly allowances, since each date then gets the whole of Propose stops' search.
 With a year planned for 20 turbines and 40 homes, a key or a drag's move takes 15 to 45 ms, as it did
 before there were yearly figures. The warning and the figures catch up in about a second for each year
-that has stops. The search and that check run in workers. If their script can't be loaded, the page
-does the work itself, and pauses as it goes.
+that has stops. The searches and that check run in workers, except that the page does a date's search
+itself, in short steps, if the turbines times the homes come to 100 or fewer.
+
+If the workers' script can't be loaded, the page does all the work itself, and pauses as it goes. It
+can then be held up for longer than 3 s. The last check of Crowded's year took 3.1 s, and a step took
+6 s with 40 homes in 35 m, ringed by 20 turbines under a midnight sun.
 
 A house's table works out its year once that check is over, also in a worker, which takes about a
 second more. Run side by side with the build before it, keys and drags took about the same time. That
@@ -226,11 +266,13 @@ was on a busy server, where both builds' proposals took about twice the times ab
 ## The code
 
 - site/src/rules has no vars or views. Start with flicker.stet, and then proposal.stet and day.stet.
-  For a year, go on to ledger.stet, year_proposal.stet and year_search.stet. sources.stet
-  splits a home's flicker by turbine. The longer lemmas are in its proofs folder.
-- site/src/state has the open farm, its history, its audit, the year's proposal, the playhead and
+  day_search.stet runs search.stet in steps. For a year, go on to ledger.stet, year_proposal.stet and
+  year_search.stet. sources.stet splits a home's flicker by turbine. The longer lemmas are in its
+  proofs folder.
+- site/src/state has the open farm, its history, its audit, both proposals, the playhead and
   the view of the plan.
 - site/src/views has the parts of the page, each with its styles and its tests beside it.
+- test has scripts for what only the built site shows, which is freezes and scroll bars.
 
 The page uses Stet's look, icons, data table, undo, gestures, dialog, menus, tabs, toasts,
 tooltips, shortcuts and file button. It leaves these parts that might have fitted:

@@ -86,3 +86,10 @@ test "the last column names the site's clock" {
     "T1,2027-02-10 08:50,2027-02-10 09:10,20,yes,413.3,{name}",
   ]
 }
+
+test "a name that a spreadsheet would change has an apostrophe in front" {
+  var moor = example_farm()
+  name = each("02", "E1")
+  expect moor.change_turbine(1, (edit turbine) => turbine.name = copy name)
+  expect to_csv(moor).lines()[1].starts_with("\"'{name}\",")
+}

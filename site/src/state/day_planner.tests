@@ -52,6 +52,7 @@ test "another date can be opened meanwhile, and the stops go to their own, as on
   expect tab.has_text(css(".progress"), "2027-02-10: ")
   finish(tab)
   expect stored_farm(tab) == large_proposed().on(date_of("2027-02-11"))
+  expect tab.count(css(".toast")) == 0
   tab.click("Undo")
   expect stored_farm(tab) == large_farm() and tab.is_disabled("Undo")
 }

@@ -17,8 +17,8 @@ pub fn take_focus() { Window.focus("details") }
 // wouldn't scroll to it.
 pub fn uncover_focus(panel: HTMLElement) {
   panel.on_focusin(_ => {
-    focused = panel.query_selector(":is(input, button):focus-visible:not(#details *, dialog *)")
-      else return
+    focused =
+      panel.query_selector(":is(input, button):focus-visible:not(#details *, dialog *)") else return
     details = panel.query_selector("#details") else return
     headline = panel.query_selector(".verdict") else return
     box = focused.get_bounding_client_rect()
