@@ -39,7 +39,8 @@ that reads the file has to take that off.
 
 **Two fingers never change the farm,** or add a step to Undo. When a second lands, anywhere on the
 page, whatever the first has dragged goes back, and neither edits anything until both have lifted. A
-pinch zooms the plan, whatever the fingers land on there. The timeline doesn't zoom by a pinch.
+pinch zooms the plan, whatever the fingers land on there. The timeline doesn't zoom by a pinch. Like
+any touch on those two, it does store an entry that was being typed.
 
 **The details** of what's selected cover less than half the panel, and scroll by themselves. So does a
 long list of the homes that a stop spares, and long names wrap. While a stop is selected, the headline
@@ -182,8 +183,9 @@ The rest is only tested:
   with 30 hours for each home. On 20 random farms it costs no more than lowering the daily allowances
   until the years fit. A cheaper plan may exist.
 - Propose the year's question, both proposals' progress and Cancel, and that a change drops either.
-- That neither proposal freezes the page for more than 3 s, on three dense farms of 20 turbines and
-  40 homes, and that the same farm gets the same stops.
+- That neither proposal freezes the page for more than 3 s, and that the same farm gets the same
+  stops. The villages below are watched to the end, and three drawn farms of 20 turbines and 40 homes
+  for their first seconds.
 - That two fingers never change the farm, for each pair of ten kinds of thing that they can land on,
   and that they zoom the plan. That's on an emulated phone.
 - That nothing in the details is cut off, and that all of the panel can be reached, with long names
