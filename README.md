@@ -28,7 +28,8 @@ Each date has its own stops. Propose stops replaces all of that date's unlocked 
 by hand, and a locked stop can't be moved or removed until it's unlocked. Removing a turbine removes
 all of its stops. Undo takes back the last 200 steps, and opens the date that it changes. It forgets
 them at a reload, or when another tab saves. Press `?` for the keys, and Enter on a piece or a stop
-to go to its details.
+to go to its details. Backspace or Delete removes what's selected without asking, even a turbine that
+has locked stops.
 
 The browser keeps one farm, whose date all tabs share. The page asks before it replaces a farm that
 has work in it. If a tab has missed another's save, its next edit is dropped, and it shows the newer
@@ -226,6 +227,9 @@ It's a sketch, and no substitute for a survey.
   December 31 shares with January 1 count in both years.
 - 20 turbines and 40 homes work well. Larger farms are allowed, and may be slow. Propose stops
   took 76 s with 50 and 150 close together, but the page went on answering.
+- A browser holds about nine planned years of 20 turbines and 40 homes. Once it's full, the page says
+  that it couldn't save, and a reload loses the changes since. Old years can only be cleared a date at
+  a time.
 - A browser that's killed may lose the last minute's work.
 
 ## How long it takes
