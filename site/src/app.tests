@@ -1,6 +1,6 @@
 import json
 import test_tabs { css, open_tab }
-import ./rules/example { large_farm }
+import ./testing/farms { large_farm }
 import ./views/summary { propose }
 
 test "the plan opens with three homes in flickering shadow" with test_tabs {

@@ -1,7 +1,7 @@
 import json
-import ./example { example_farm, two_date_farm }
-import ./sun { date_of }
-import ./track { clip, track_of }
+import ../testing/farms { two_date_farm }
+import ../testing/parts { clip, date_of, track_of }
+import ./example { example_farm }
 
 fn listed(farm: Farm) -> List<Text> {
   Audit(farm).planned.map(entry => {

@@ -1,5 +1,4 @@
-import ./flicker { home, rotor }
-import ./track { clip, locked }
+import ../testing/parts { clip, home, locked, rotor }
 
 test "a blanket curfew begins each stop early enough, and joins those that overlap" {
   homes = [home(30, [(0, 510, 530), (1, 900, 905)]), home(30, [(0, 500, 515)])]

@@ -1,7 +1,6 @@
-import ./day_search
+import ../testing/parts { clip, date_of, locked, track_of }
+import ../testing/proposals { with_date_proposed }
 import ./example { example_farm }
-import ./sun { date_of }
-import ./track { clip, locked, track_of }
 
 fn passes_on(date: Str) -> List<List<(Int, Int, Int)>> {
   var moor = example_farm()
@@ -27,7 +26,7 @@ test "the example's shadows cross each home when they should" {
 test "a proposal goes to the right turbines after one has been removed" {
   var moor = example_farm()
   moor.remove(:turbine(2))
-  day_search.propose_stops(edit moor)
+  moor = with_date_proposed(moor)
   expect flicker.are_all_within(homes_on_open_date(moor), rotors_of(moor))
   expect moor.track(1).clips == [locked(530, 550)]
   expect moor.track(2).clips.is_empty() and not moor.track(4).clips.is_empty()
@@ -39,7 +38,7 @@ test "a proposal follows the turbines' ids, in whatever order they were added" {
   moor.remove(:turbine(1))
   expect moor.add_turbine(first.place) == :turbine(1) and moor.turbines.keys() == [2, 3, 4, 1]
   moor.houses[1].allowance = 0
-  day_search.propose_stops(edit moor)
+  moor = with_date_proposed(moor)
   expect moor.track(1).clips == [clip(507, 555)]
 }
 
@@ -49,7 +48,7 @@ test "a proposal changes nothing but the unlocked stops of its own date" {
   moor.date = date_of("2027-12-21")
   moor.set_track(4, track_of([clip(100, 200)]))
   before = copy moor
-  day_search.propose_stops(edit moor)
+  moor = with_date_proposed(moor)
   expect not moor.track(4).is_off(150) and not moor.track(4).clips.is_empty()
 
   moor.clear_unlocked()

@@ -1,11 +1,6 @@
-import ./example { example_farm, village }
-
-// All that Propose stops does to a farm.
-pub fn propose_stops(edit farm: Farm) {
-  var searching = DaySearch(farm)
-  while searching.advance() < 100 {}
-  farm = searching.proposed()
-}
+import ../testing/farms { village }
+import ../testing/proposals { find_holds }
+import ./example { example_farm }
 
 test "the example takes one step" {
   var searching = DaySearch(example_farm())
@@ -21,5 +16,5 @@ test "a village's progress never goes back, and its stops don't depend on where 
     percent = next
   }
 
-  expect searching.board.held_cells() == search.find_holds(searching.homes, day.rotors_of(farm))
+  expect searching.board.held_cells() == find_holds(searching.homes, day.rotors_of(farm))
 }

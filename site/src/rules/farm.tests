@@ -1,6 +1,6 @@
+import ../testing/farms { with_shared_names, with_stray_stops }
+import ../testing/parts { clip, date_of, locked, track_of }
 import ./example { example_farm }
-import ./sun { date_of }
-import ./track { clip, locked, track_of }
 
 const middle = Point { east: 0, north: 0 }
 
@@ -42,16 +42,6 @@ test "power follows the wind, up to the turbine's rating" {
 test "a farm reads back as it was saved" {
   expect json.try_decode<Farm>(json.encode(example_farm())) == example_farm()
 }
-
-// As version 1 wrote it. Turbine 2 has two stops, but isn't there.
-pub const with_stray_stops = """
-  \{"location":\{"latitude":54.6,"longitude":-2.1,"clock_offset":0},"date":"2027-02-10","wind":12,
-  "turbines":[[1,\{"name":"T1","place":\{"east":-420,"north":-170},"model":"small","run_down":3}]],
-  "houses":[[1,\{"name":"Heather Lea","place":\{"east":-800,"north":130},"allowance":25}]],
-  "stops":\{"2027-02-10":[[1,\{"clips":[\{"start":530,"end":550,"is_locked":true}]}],
-  [2,\{"clips":[\{"start":600,"end":630,"is_locked":true}]}]],
-  "2027-03-01":[[2,\{"clips":[\{"start":1,"end":2}]}]]}}
-  """
 
 test "an older farm loses the stops of a turbine that it lacks, and nothing else" {
   var opened = json.decode<Farm>(with_stray_stops)
@@ -152,22 +142,6 @@ test "a new turbine passes over names that are taken in other capitals" {
   _ = moor.add_turbine(middle)
   expect turbine_names(moor) == ["t5", " T6 ", "T3", "T4", "T7"]
 }
-
-// As an earlier page wrote it. The ids aren't in the timeline's order, and each turbine has a stop.
-pub const with_shared_names = """
-  \{"stet_version":2,"location":\{"latitude":54.6,"longitude":-2.1,"clock_offset":0},
-  "date":"2027-02-10","wind":12,"turbines":[
-  [4,\{"name":"T3","place":\{"east":-420,"north":-170},"model":"medium","run_down":2}],
-  [2,\{"name":"T3","place":\{"east":-60,"north":-60},"model":"large","run_down":3}],
-  [3,\{"name":"T3 (2)","place":\{"east":250,"north":-230},"model":"medium","run_down":2}],
-  [1,\{"name":"t3","place":\{"east":520,"north":-40},"model":"medium","run_down":2}]],
-  "houses":[[1,\{"name":"Lea","place":\{"east":-800,"north":130},"allowance":25}],
-  [2,\{"name":"Lea","place":\{"east":-560,"north":330},"allowance":20}]],
-  "stops":\{"2027-02-10":[[4,\{"clips":[\{"start":530,"end":550,"is_locked":true}]}],
-  [2,\{"clips":[\{"start":600,"end":610,"is_locked":false}]}],
-  [3,\{"clips":[\{"start":660,"end":670,"is_locked":false}]}],
-  [1,\{"clips":[\{"start":720,"end":730,"is_locked":false}]}]]}}
-  """
 
 test "an older farm's turbines are told apart, and nothing else changes" {
   opened = json.decode<Farm>(with_shared_names)

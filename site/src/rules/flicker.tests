@@ -1,13 +1,4 @@
-import ./track { Clip, clip, locked, track_of }
-
-pub fn rotor(clips: [Clip], power: Kilowatts = 600, run_down: RunDown = 2) -> Rotor {
-  Rotor { power, run_down, track: track_of(clips) }
-}
-
-// Each pass is a rotor's index, a start and an end.
-pub fn home(allowance: Allowance, passes: [(Size, Int, Int)]) -> Home {
-  Home { allowance, passes: passes.map(((rotor, start, end)) => Pass { rotor, start, end }) }
-}
+import ../testing/parts { clip, home, locked, rotor }
 
 test "two turbines shading one home in the same minute count as one minute" {
   both = home(30, [(0, 500, 520), (1, 510, 535)])

@@ -1,7 +1,7 @@
-import ./day_search
-import ./example { arctic_farm, example_farm }
-import ./sun { date_of }
-import ./track { clip, track_of }
+import ../testing/farms { arctic_farm }
+import ../testing/parts { clip, date_of, track_of }
+import ../testing/proposals { with_date_proposed }
+import ./example { example_farm }
 
 fn in_minutes(times: [(Int, Int)]) -> List<Int> {
   times.map(((hours, minutes)) => hours * 60 + minutes)
@@ -43,7 +43,7 @@ test "a minute that two dates' stops share counts once" {
   var arctic = arctic_farm()
   for date in ["2027-06-21", "2027-06-22"] {
     arctic.date = date_of(date)
-    day_search.propose_stops(edit arctic)
+    arctic = with_date_proposed(arctic)
     expect arctic.track(1).clips.sum(stop => stop.minutes()) == 38
   }
 

@@ -1,45 +1,37 @@
-import ./day_search
+import ../testing/parts { clip, date_of, track_of }
+import ../testing/proposals { flicker_today, with_date_proposed }
 import ./example { example_farm }
 import ./flicker { lost_energy }
-import ./sun { date_of }
-import ./track { clip, track_of }
-
-fn flicker_today(farm: Farm) -> List<Int> { day.tallies_on(farm, farm.date).map(it => it.flicker) }
-
-fn proposed(take farm: Farm) -> Farm {
-  var changed = farm
-  day_search.propose_stops(edit changed)
-  changed
-}
 
 test "with no yearly allowances, or generous ones, the limits are the daily allowances" {
   var moor = example_farm()
   moor.houses[3].yearly_hours = each(none, 200)
   expect on_open_date(moor) == [30, 20, 30, 15, 20]
-  expect proposed(moor).stops == proposed(example_farm()).stops
+  expect with_date_proposed(moor).stops == with_date_proposed(example_farm()).stops
 }
 
 // Curlew Farm gets 179 h 11 min, of which 76 minutes are on the open date.
 test "a date gets only what the other dates leave of a yearly allowance" {
   var moor = example_farm()
   moor.houses[3].yearly_hours = 178
-  after = proposed(moor)
+  after = with_date_proposed(moor)
   expect flicker_today(after) == [28, 20, 5, 15, 20]
   expect Ledger(after, 2027).homes[2].flicker == 178 * 60
-  expect proposed(after) == after
+  expect with_date_proposed(after) == after
 }
 
 test "if the other dates alone exceed it, the daily allowance still holds" {
   var moor = example_farm()
   moor.houses[2].yearly_hours = 0
-  expect on_open_date(moor)[1] == 20 and lost_energy(day.rotors_of(proposed(moor))) == 301_320
+  expect on_open_date(moor)[1] == 20
+    and lost_energy(day.rotors_of(with_date_proposed(moor))) == 301_320
 }
 
 test "and the home gets no more than it had, though that would be cheaper" {
   var moor = example_farm()
   moor.houses[2].yearly_hours = 0
   moor.set_track(2, track_of([clip(400, 550)]))
-  expect flicker_today(moor)[1] == 7 and flicker_today(proposed(moor))[1] == 7
+  expect flicker_today(moor)[1] == 7 and flicker_today(with_date_proposed(moor))[1] == 7
 }
 
 // Beck Cottage gets 65 h 59 min in 2028, and 9 minutes less in 2027.

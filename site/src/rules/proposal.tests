@@ -1,11 +1,7 @@
 import random
-import ./flicker { RunDown, home, rotor }
-import ./search
-import ./track { Clip, clip, locked }
-
-pub fn proposal_for(homes: [Home], rotors: [Rotor]) -> List<Rotor> {
-  propose(homes, rotors, search.find_holds(homes, curfew.without_unlocked(rotors)))
-}
+import ../testing/parts { clip, home, locked, rotor }
+import ../testing/proposals { find_holds, proposal_for }
+import ./flicker { RunDown }
 
 test "a stop is just long enough, and allows for the run-down" {
   proposed = proposal_for([home(30, [(0, 500, 540)])], [rotor([], run_down: 3)])
@@ -72,7 +68,7 @@ test "the search keeps every allowance by itself" (
     rotor(clips, power: 500 + 400 * index, run_down: if index == 0 { 1 } else { run_down })
   })
 
-  expect are_all_within(homes, with_holds(rotors, search.find_holds(homes, rotors)))
+  expect are_all_within(homes, with_holds(rotors, find_holds(homes, rotors)))
 }
 
 const span = 6

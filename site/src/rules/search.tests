@@ -1,17 +1,11 @@
+import ../testing/farms { large_farm, village }
+import ../testing/parts { date_of, home, locked, rotor }
+import ../testing/proposals { proposal_for }
 import ./board { Cell }
 import ./day
-import ./example { example_farm, large_farm, village }
-import ./flicker { Rotor, are_all_within, home, lost_energy, rotor }
-import ./proposal { proposal_for }
-import ./sun { date_of }
-import ./track { earliest_minute, locked }
-
-// The cells that the whole search holds still, beyond what the rotors' clips already do.
-pub fn find_holds(homes: [Home], rotors: [Rotor]) -> List<Cell> {
-  var board = Board(homes, rotors)
-  improve(edit board, usual_rounds)
-  board.held_cells()
-}
+import ./example { example_farm }
+import ./flicker { Rotor, are_all_within, lost_energy }
+import ./track { earliest_minute }
 
 // How things stand after some minute: how long each rotor has been off, up to its run-down, and how
 // much flicker each home has had.

@@ -1,9 +1,10 @@
-import ./day_search
-import ./example { example_farm, large_farm }
+import ../testing/farms { large_farm }
+import ../testing/parts { clip, track_of }
+import ../testing/proposals { with_date_proposed }
+import ./example { example_farm }
 import ./farm { Turbine }
 import ./ledger { Ledger }
 import ./shadow { Point }
-import ./track { clip, track_of }
 
 // The id and the minutes of each turbine whose shadow reaches the house.
 fn reaching(sources: Sources) -> List<(Int, Int)> {
@@ -46,8 +47,7 @@ test "a shadow still reaches a house when stops take all of its flicker away" {
 
 test "a turbine's year is what the house would get if the others weren't there" {
   set_time_limit(120s)
-  var large = large_farm()
-  day_search.propose_stops(edit large)
+  var large = with_date_proposed(large_farm())
   id = each(5, 17, 36)  // Shadows overlap at each of these.
   large.houses.retain((other, _) => other == id)
   year = in_year(large, 2027, large.houses[id])

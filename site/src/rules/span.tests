@@ -1,4 +1,4 @@
-import ./track { clip }
+import ../testing/parts { clip }
 
 fn suns_up(from: Int, to: Int) -> List<Sun> {
   List.filled_by(1440, minute => Sun {

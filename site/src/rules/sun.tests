@@ -1,4 +1,4 @@
-pub fn date_of(text: Str) -> Date { Date.parse(text) else panic("not a date") }
+import ../testing/parts { date_of }
 
 test "it agrees with the worked example of NREL's Solar Position Algorithm" {
   golden = Location { latitude: 39.742476, longitude: -105.1786, clock_offset: -7.0 }

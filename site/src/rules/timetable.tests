@@ -1,9 +1,9 @@
-import ./day_search
+import ../testing/parts { clip, date_of, track_of }
+import ../testing/proposals { with_date_proposed }
 import ./example { example_farm }
 import ./farm { House, Turbine }
 import ./shadow { Point }
-import ./sun { Location, date_of }
-import ./track { clip, track_of }
+import ./sun { Location }
 
 test "the stops are listed in order of time, whichever turbine and date they're on" {
   var moor = example_farm()
@@ -44,7 +44,7 @@ fn t1_rows(farm: Farm) -> List<Text> {
 test "a proposed stop that leads into a locked one is one row with it" {
   var moor = example_farm()
   moor.houses[1].allowance = 23
-  day_search.propose_stops(edit moor)
+  moor = with_date_proposed(moor)
   expect moor.track(1).clips.map(stop => (stop.start, stop.end)) == [(530, 550), (525, 530)]
   expect t1_rows(moor) == ["T1,2027-02-10 08:45,2027-02-10 09:10,25,partly,516.7,UTC+00:00"]
   moor.set_locked(1, 1, true)
@@ -58,9 +58,9 @@ test "under a midnight sun, two dates' proposals make one stop across midnight" 
     turbines: [Turbine { name: "T1", place: Point { east: 0, north: 0 } }],
   )
   arctic.houses[1] = House { name: "Hut", place: Point { east: 0, north: -390 }, allowance: 0 }
-  day_search.propose_stops(edit arctic)
+  arctic = with_date_proposed(arctic)
   arctic.date = date_of("2027-06-22")
-  day_search.propose_stops(edit arctic)
+  arctic = with_date_proposed(arctic)
   expect arctic.track_on(date_of("2027-06-21"), 1).clips == [clip(-2, 31), clip(1406, 1440)]
   expect arctic.track(1).clips == [clip(-2, 31), clip(1406, 1440)]
   expect to_csv(arctic).lines()[1..] == [

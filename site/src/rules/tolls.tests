@@ -1,4 +1,5 @@
-import ./flicker { Home, home, rotor }
+import ../testing/parts { home, rotor }
+import ./flicker { Home }
 
 // Each home pays this toll for each minute. The rotor makes 600 kW, and takes 2 minutes to stop.
 fn flicker_left(homes: [Home], toll: Int, starts_held: Bool = false) -> List<Int> {

@@ -1,12 +1,4 @@
-pub fn track_of(clips: [Clip]) -> Track {
-  var track = Track()
-  for clip in clips { track.add(clip) }
-  track
-}
-
-pub fn clip(start: Minute, end: Minute) -> Clip { Clip { start, end } }
-
-pub fn locked(start: Minute, end: Minute) -> Clip { Clip { start, end, is_locked: true } }
+import ../testing/parts { clip, locked, track_of }
 
 test "a clip covers its first minute, and not the one that it ends at" {
   track = track_of([clip(10, 13)])

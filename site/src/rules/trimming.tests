@@ -1,4 +1,4 @@
-import ./track { clip, locked, track_of }
+import ../testing/parts { clip, locked, track_of }
 
 fn dragged(part: Part, minutes: Int) -> Clip {
   var track = track_of([clip(140, 150), clip(100, 120), locked(50, 90)])

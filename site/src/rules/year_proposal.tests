@@ -1,16 +1,11 @@
 import json
-import ./day_search
-import ./example { arctic_farm, example_farm }
+import ../testing/farms { arctic_farm, with_hours }
+import ../testing/parts { clip, date_of, locked, track_of }
+import ../testing/proposals { flicker_today, holds_for, with_date_proposed, with_year_proposed }
+import ./example { example_farm }
 import ./flicker { lost_energy }
-import ./sun { date_of }
-import ./track { clip, locked, track_of }
-import ./year_search { holds_for, with_hours }
-
-pub fn with_year_proposed(farm: Farm) -> Farm { propose(farm, 2027, holds_for(farm, 2027)) }
 
 fn kilowatt_hours(farm: Farm) -> Int { (Ledger(farm, 2027).energy() + 30) / 60 }
-
-fn flicker_today(farm: Farm) -> List<Int> { day.tallies_on(farm, farm.date).map(it => it.flicker) }
 
 test "the example's year has stops on 191 dates, and the locked stop and 2028 are as they were" {
   var moor = example_farm().on(date_of("2028-06-21"))
@@ -28,7 +23,7 @@ test "with 30 hours each, neither a date's proposal nor another year's costs mor
   cost = kilowatt_hours(planned)
   expect cost <= 640_000 and Ledger(planned, 2027).homes.all(home => home.flicker <= 1800)
   expect with_year_proposed(planned) == planned
-  day_search.propose_stops(edit planned)
+  planned = with_date_proposed(planned)
   expect kilowatt_hours(planned) <= cost and Ledger(planned, 2027).is_within()
 }
 
@@ -43,7 +38,7 @@ test "a home that's allowed no hours gets no flicker, even once a date is propos
   expect Ledger(planned, 2027).homes[1].flicker == 0
   planned.clear_unlocked()
   expect Ledger(planned, 2027).homes[1].excess == 50
-  day_search.propose_stops(edit planned)
+  planned = with_date_proposed(planned)
   expect flicker_today(planned) == [28, 0, 30, 15, 20]
 }
 

@@ -1,21 +1,10 @@
-import ./example { example_farm, village }
+import ../testing/farms { village, with_hours }
+import ../testing/parts { clip, date_of, home, track_of }
+import ../testing/proposals { find_holds, holds_for }
 import ./farm { Hours, House, Model, Turbine }
-import ./flicker { home, lost_energy }
+import ./flicker { lost_energy }
 import ./shadow { Point }
-import ./sun { Location, date_of }
-import ./track { clip, track_of }
-
-pub fn holds_for(farm: Farm, year: Year) -> List<List<Cell>> {
-  var searching = YearSearch(farm, year)
-  while searching.advance() < 100 {}
-  searching.holds()
-}
-
-pub fn with_hours(hours: [Hours?]) -> Farm {
-  var moor = example_farm()
-  for index, allowed in hours { moor.houses[index + 1].yearly_hours = allowed }
-  moor
-}
+import ./sun { Location }
 
 // What the search's own stops give, in kWh and in each home's minutes. No date may be over.
 fn outcome(farm: Farm) -> (Int, List<Int>) {
@@ -39,8 +28,8 @@ fn outcome(farm: Farm) -> (Int, List<Int>) {
 
 test "if no yearly allowance is in the way, each date gets what it would by itself" {
   moor = with_hours([each(none, 8784)])
-  expect holds_for(moor, 2027) == dates_in(2027)
-    .map(date => search.find_holds(day.homes_on(moor, date), day.rotors_on(moor, date)))
+  expect holds_for(moor, 2027)
+    == dates_in(2027).map(date => find_holds(day.homes_on(moor, date), day.rotors_on(moor, date)))
 }
 
 // The owner found a plan for 648,679 kWh, and lowering the daily allowances costs about 696,000.

@@ -1,8 +1,8 @@
 import json
 import test_tabs { BrowserTab, becomes_true, css, open_tab, wait }
-import ../rules/day_search
-import ../rules/example { large_farm, village }
-import ../rules/sun { date_of }
+import ../testing/farms { large_farm, village }
+import ../testing/parts { date_of }
+import ../testing/proposals { with_date_proposed }
 import ../views/plan { drag_piece }
 import ../views/summary { enter, stored_farm }
 import ../views/year_button { is_working, open_farm }
@@ -21,11 +21,7 @@ fn start(tab: BrowserTab) {
 
 fn finish(tab: BrowserTab) { expect becomes_true(10s, () => not is_working(tab)) }
 
-fn large_proposed() -> Farm {
-  var large = large_farm()
-  day_search.propose_stops(edit large)
-  large
-}
+fn large_proposed() -> Farm { with_date_proposed(large_farm()) }
 
 test "a long proposal shows its progress, and can be canceled by keyboard, with nothing to undo" {
   set_time_limit(120s)

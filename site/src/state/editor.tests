@@ -1,7 +1,7 @@
 import json
 import test_tabs { BrowserTab, css, open_tab, wait }
 import ../rules/example { example_farm }
-import ../rules/track { clip, track_of }
+import ../testing/parts { clip, track_of }
 import ../views/plan { drag_piece, piece }
 import ../views/summary { enter, figures }
 import ../views/turbine_lane { drag }

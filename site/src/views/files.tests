@@ -1,7 +1,7 @@
 import json
 import test_tabs { BrowserTab, css, open_blank_tab, open_tab, role, wait }
-import ../rules/example { example_farm, two_date_farm }
-import ../rules/farm { with_shared_names, with_stray_stops }
+import ../rules/example { example_farm }
+import ../testing/farms { two_date_farm, with_shared_names, with_stray_stops }
 import ./over_dates { open_two_date_farm }
 import ./plan { piece }
 import ./summary { enter, figures, flicker_minutes, propose }

@@ -1,9 +1,10 @@
 import json
 import test_tabs { BrowserTab, becomes_true, css, open_tab, wait }
-import ../rules/example { example_farm, large_farm }
+import ../rules/example { example_farm }
 import ../rules/farm { Farm, Turbine }
 import ../rules/shadow { Point }
-import ../rules/sun { date_of }
+import ../testing/farms { large_farm }
+import ../testing/parts { date_of }
 import ./plan { drag_piece, piece }
 import ./summary { enter, flicker_minutes, propose }
 import ./year_figures { allow_hours, home_rows, show_year }

@@ -1,6 +1,6 @@
 import json
 import test_tabs { BrowserTab, css, open_blank_tab, open_tab, wait }
-import ../rules/example { two_date_farm, year_farm }
+import ../testing/farms { two_date_farm, year_farm }
 import ./files { open_file }
 import ./plan { drag_piece, piece }
 import ./summary { enter, propose }

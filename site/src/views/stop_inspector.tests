@@ -1,5 +1,5 @@
 import test_tabs { BrowserTab, becomes_true, css }
-import ../rules/example { single }
+import ../testing/farms { single }
 import ./flicker_sources { is_uncovered, lies_between, tab_to }
 import ./year_button { open_farm }
 

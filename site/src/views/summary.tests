@@ -1,10 +1,10 @@
 import json
 import test_tabs { BrowserTab, css, open_tab, wait }
-import ../rules/day_search
-import ../rules/example { example_farm, large_farm }
+import ../rules/example { example_farm }
 import ../rules/farm { Farm }
-import ../rules/sun { date_of }
-import ../rules/track { clip, track_of }
+import ../testing/farms { large_farm }
+import ../testing/parts { clip, date_of, track_of }
+import ../testing/proposals { with_date_proposed }
 
 with test_tabs
 
@@ -75,7 +75,7 @@ test "Propose and Clear unlocked store just what the rules give" {
   tab.store(:local, "farm", json.encode(moor))
   tab.reload()
   propose(tab)
-  day_search.propose_stops(edit moor)
+  moor = with_date_proposed(moor)
   expect stored_farm(tab) == moor and flicker_minutes(tab) == [0, 20, 30, 15, 0]
 
   tab.click("Clear unlocked")
@@ -164,9 +164,8 @@ test "the buttons and the table stay where they are, whatever the summary has to
   (width, height) = each((1280, 800), (360, 740))
   tab.resize(width, height)
   before = table_offset(tab)
-  var within = example_farm(), unshaded = example_farm()
-  day_search.propose_stops(edit within)
-  unshaded.date = date_of("2027-06-21")
+  within = with_date_proposed(example_farm())
+  unshaded = example_farm().on(date_of("2027-06-21"))
   for farm in [within, unshaded, Farm(within.location, within.date), large_farm()] {
     tab.store(:local, "farm", json.encode(farm))
     expect table_offset(tab).is_near(before, 0.5)

@@ -2,9 +2,8 @@ import json
 import test_tabs { BrowserTab, css, open_blank_tab, open_tab, wait }
 import ../rules/example { example_farm }
 import ../rules/farm { Farm }
-import ../rules/sun { date_of }
-import ../rules/track { clip, locked, track_of }
-import ../rules/year_search { with_hours }
+import ../testing/farms { with_hours }
+import ../testing/parts { clip, date_of, locked, track_of }
 import ./files { ask_for_stops }
 import ./over_dates { listed, warnings }
 import ./plan { drag_piece, piece }

@@ -1,6 +1,6 @@
 import json
 import test_tabs { BrowserTab, css, open_tab, wait }
-import ../rules/example { arctic_farm }
+import ../testing/farms { arctic_farm }
 import ./files { ask_for_stops, choose, open_file }
 import ./summary { enter, figures, propose }
 

@@ -1,9 +1,22 @@
+// The farms that tests share, besides the page's own example.
 import json
 import random
-import ./day_search
-import ./year
-import ./sun { date_of }
-import ./track { clip, track_of }
+import ../rules/example { example_farm }
+import ../rules/farm { Farm, Hours, House, Turbine }
+import ../rules/shadow { Point }
+import ../rules/sun { Location }
+import ../rules/year
+import ./parts { clip, date_of, track_of }
+import ./proposals { with_date_proposed }
+
+fn at(east: Int, north: Int) -> Point { Point { east, north } }
+
+// The example, with these yearly allowances for its first homes.
+pub fn with_hours(hours: [Hours?]) -> Farm {
+  var moor = example_farm()
+  for index, allowed in hours { moor.houses[index + 1].yearly_hours = allowed }
+  moor
+}
 
 // The example, grown to 20 turbines and 40 homes.
 pub fn large_farm() -> Farm {
@@ -59,7 +72,7 @@ pub fn two_date_farm() -> Farm {
   var moor = example_farm()
   for date in ["2027-02-10", "2027-02-11"] {
     moor.date = date_of(date)
-    day_search.propose_stops(edit moor)
+    moor = with_date_proposed(moor)
   }
 
   moor.on(date_of("2027-06-21"))
@@ -84,3 +97,29 @@ pub fn arctic_farm() -> Farm {
   arctic.houses[1] = House { name: "Hut", place: at(0, -850), allowance: 0 }
   arctic
 }
+
+// As version 1 wrote it. Turbine 2 has two stops, but isn't there.
+pub const with_stray_stops = """
+  \{"location":\{"latitude":54.6,"longitude":-2.1,"clock_offset":0},"date":"2027-02-10","wind":12,
+  "turbines":[[1,\{"name":"T1","place":\{"east":-420,"north":-170},"model":"small","run_down":3}]],
+  "houses":[[1,\{"name":"Heather Lea","place":\{"east":-800,"north":130},"allowance":25}]],
+  "stops":\{"2027-02-10":[[1,\{"clips":[\{"start":530,"end":550,"is_locked":true}]}],
+  [2,\{"clips":[\{"start":600,"end":630,"is_locked":true}]}]],
+  "2027-03-01":[[2,\{"clips":[\{"start":1,"end":2}]}]]}}
+  """
+
+// As an earlier page wrote it. The ids aren't in the timeline's order, and each turbine has a stop.
+pub const with_shared_names = """
+  \{"stet_version":2,"location":\{"latitude":54.6,"longitude":-2.1,"clock_offset":0},
+  "date":"2027-02-10","wind":12,"turbines":[
+  [4,\{"name":"T3","place":\{"east":-420,"north":-170},"model":"medium","run_down":2}],
+  [2,\{"name":"T3","place":\{"east":-60,"north":-60},"model":"large","run_down":3}],
+  [3,\{"name":"T3 (2)","place":\{"east":250,"north":-230},"model":"medium","run_down":2}],
+  [1,\{"name":"t3","place":\{"east":520,"north":-40},"model":"medium","run_down":2}]],
+  "houses":[[1,\{"name":"Lea","place":\{"east":-800,"north":130},"allowance":25}],
+  [2,\{"name":"Lea","place":\{"east":-560,"north":330},"allowance":20}]],
+  "stops":\{"2027-02-10":[[4,\{"clips":[\{"start":530,"end":550,"is_locked":true}]}],
+  [2,\{"clips":[\{"start":600,"end":610,"is_locked":false}]}],
+  [3,\{"clips":[\{"start":660,"end":670,"is_locked":false}]}],
+  [1,\{"clips":[\{"start":720,"end":730,"is_locked":false}]}]]}}
+  """
