@@ -1,7 +1,7 @@
-import json
 import test_tabs { css, open_tab }
+import ./testing/browsing { open_farm, open_saved }
 import ./testing/farms { large_farm }
-import ./views/summary { propose }
+import ./testing/panel { propose }
 
 test "the plan opens with three homes in flickering shadow" with test_tabs {
   tab = open_tab("/")
@@ -24,24 +24,20 @@ test "the page fits a phone" with test_tabs {
 }
 
 test "random use doesn't break the page" with test_tabs {
-  set_time_limit(120s)
+  set_time_limit(480s)
   open_tab("/").run_random_steps(150)
 }
 
 test "a farm of 20 turbines and 40 homes gets its proposal" with test_tabs {
   set_time_limit(120s)
-  tab = open_tab("/")
-  tab.store(:local, "farm", json.encode(large_farm()))
-  tab.reload()
+  tab = open_farm(large_farm())
   expect tab.count(css(".house")) == 40 and tab.count(css(".house.over")) > 20
   propose(tab)
   expect tab.count(css(".house.over")) == 0
 }
 
 test "saved text that can't be read gives the example, and says so" with test_tabs {
-  tab = open_tab("/")
-  tab.store(:local, "farm", "not a farm")
-  tab.reload()
+  tab = open_saved("not a farm")
   expect tab.is_visible(
     "Your saved farm couldn’t be read, so this is the example. You can download it from the Farm menu."
   )

@@ -1,25 +1,15 @@
-import json
 import test_tabs { BrowserTab, becomes_true, css, open_tab, wait }
+import ../testing/browsing { enter, open_farm, save_elsewhere, stored_farm }
 import ../testing/farms { large_farm, village }
+import ../testing/panel { finish, is_working, start }
 import ../testing/parts { date_of }
 import ../testing/proposals { with_date_proposed }
-import ../views/plan { drag_piece }
-import ../views/summary { enter, stored_farm }
-import ../views/year_button { is_working, open_farm }
+import ../testing/stage { drag_piece }
 
 with test_tabs
 
 const overtaken =
   "The farm changed while 2027-02-10 was being proposed, so none of that proposal was kept."
-
-// In a test, each of the search's steps takes 10 ms.
-fn start(tab: BrowserTab) {
-  tab.press_in("Propose stops", "enter")
-  wait(55ms)
-  expect is_working(tab)
-}
-
-fn finish(tab: BrowserTab) { expect becomes_true(10s, () => not is_working(tab)) }
 
 fn large_proposed() -> Farm { with_date_proposed(large_farm()) }
 
@@ -30,8 +20,9 @@ test "a long proposal shows its progress, and can be canceled by keyboard, with 
   (width, height) = each((1280, 720), (360, 740))
   tab.resize(width, height)
   before = tab.bounding_box(css(".summary")).height
-  start(tab)
-  expect tab.has_text(css(".progress"), "2027-12-01: ")
+  tab.press_in("Propose stops", "enter")
+  wait(55ms)
+  expect is_working(tab) and tab.has_text(css(".progress"), "2027-12-01: ")
   expect tab.bounding_box(css(".summary")).height == before
   expect not tab.overflows_horizontally(css("html, .summary, .progress"))
   for key in ["shift+tab", "enter"] { tab.press(key) }
@@ -43,7 +34,7 @@ test "a long proposal shows its progress, and can be canceled by keyboard, with 
 test "another date can be opened meanwhile, and the stops go to their own, as one step" {
   set_time_limit(120s)
   tab = open_farm(large_farm())
-  start(tab)
+  start(tab, "Propose stops")
   tab.click("Next day")
   expect tab.has_text(css(".progress"), "2027-02-10: ")
   finish(tab)
@@ -58,12 +49,12 @@ test "an edit meanwhile stands, here or in another tab, heard or not, and no sto
   var edited = large_farm()
   tab = open_farm(edited)
   edited.wind = 5
-  start(tab)
+  start(tab, "Propose stops")
   place = each("here", "heard", "unheard")
   if place == "here" {
     enter(tab, "Wind, m/s", "5")
   } else {
-    tab.store(:local, "farm", json.encode(edited), is_heard: place == "heard")
+    save_elsewhere(tab, edited, is_heard: place == "heard")
   }
 
   expect is_working(tab) == (place == "unheard")
@@ -75,7 +66,7 @@ test "an edit meanwhile stands, here or in another tab, heard or not, and no sto
 test "a proposal that's ready during a drag waits, and is only kept if the drag is called off" {
   set_time_limit(120s)
   tab = open_farm(large_farm())
-  start(tab)
+  start(tab, "Propose stops")
   drag_piece(tab, "Beck Cottage", "Curlew Farm")
   wait(1s)
   is_called_off = each(false, true)
@@ -92,7 +83,7 @@ test "if two tabs propose at once, the first to finish is kept" {
   (first, second) = (open_farm(large_farm()), open_tab("/"))
   first.click("Propose stops")
   wait(20ms)
-  start(second)
+  start(second, "Propose stops")
   finish(second)
   expect second.is_visible(overtaken) and not first.is_visible(overtaken)
   expect stored_farm(second) == large_proposed()

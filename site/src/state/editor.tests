@@ -1,24 +1,23 @@
 import json
 import test_tabs { BrowserTab, css, open_tab, wait }
 import ../rules/example { example_farm }
+import ../testing/browsing { enter, save_elsewhere }
+import ../testing/panel { figures }
 import ../testing/parts { clip, track_of }
-import ../views/plan { drag_piece, piece }
-import ../views/summary { enter, figures }
-import ../views/turbine_lane { drag }
+import ../testing/stage { drag, drag_piece, piece }
 
 with test_tabs
 
 // Another tab removes a turbine and a house, and locks a new stop. A tab that's frozen in the
-// background, or busy with a proposal, doesn't hear of that.
+// background doesn't hear of that.
 fn work_unheard(tab: BrowserTab) -> Text {
   var theirs = example_farm()
   theirs.remove(:turbine(3))
   theirs.remove(:house(2))
   theirs.set_track(2, track_of([clip(600, 630)]))
   theirs.set_locked(2, 0, true)
-  saved = json.encode(theirs)
-  tab.store(:local, "farm", saved, is_heard: false)
-  saved
+  save_elsewhere(tab, theirs, is_heard: false)
+  json.encode(theirs)
 }
 
 test "a tab that has slept doesn't erase what another saved meanwhile" {

@@ -1,6 +1,7 @@
 import test_tabs { BrowserTab, css, open_tab, wait }
-import ./plan { piece }
-import ./summary { enter, figures, flicker_minutes, propose }
+import ../testing/browsing { enter }
+import ../testing/panel { figures, flicker_minutes, propose }
+import ../testing/stage { piece }
 
 with test_tabs
 

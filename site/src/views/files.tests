@@ -1,31 +1,12 @@
-import json
 import test_tabs { BrowserTab, css, open_blank_tab, open_tab, role, wait }
-import ../rules/example { example_farm }
-import ../testing/farms { two_date_farm, with_shared_names, with_stray_stops }
-import ./over_dates { open_two_date_farm }
-import ./plan { piece }
-import ./summary { enter, figures, flicker_minutes, propose }
-import ./turbine_lane { clips }
-import ./year_figures { show_year }
+import ../testing/browsing {
+  ask_for_stops, choose, csv_question, enter, open_farm, open_file, open_saved, save_elsewhere,
+}
+import ../testing/farms { two_date_farm, with_hours, with_shared_names, with_stray_stops }
+import ../testing/panel { figures, flicker_minutes, propose, show_year }
+import ../testing/stage { clips, piece }
 
 with test_tabs
-
-pub fn choose(tab: BrowserTab, item: Str) {
-  tab.click("Farm")
-  tab.click(item)
-}
-
-// Returns what the page's question says is over, if it asks.
-pub fn ask_for_stops(tab: BrowserTab) -> List<Text> {
-  choose(tab, "Download the stops as CSV")
-  question(tab)
-}
-
-fn question(tab: BrowserTab) -> List<Text> {
-  wait(50ms)
-  tab.texts(css("dialog.confirm p"))
-    .flat_map(text => text.cut_text(". Turbines").0.split_text(". ").map(it => "{it}"))
-}
 
 // The example's own date is over, so the page asks first.
 fn download_anyway(tab: BrowserTab) {
@@ -33,12 +14,6 @@ fn download_anyway(tab: BrowserTab) {
   expect asked[0] == "1 planned date is over an allowance"
     and asked[3] == "The earliest date is 2027-01-01"
   tab.click("Download anyway")
-}
-
-pub fn open_file(tab: BrowserTab, contents: [u8]) {
-  tab.add_file("farm.json", "application/json", contents)
-  tab.type(css("input[type=file]"), "farm.json")
-  wait(100ms)
 }
 
 test "a saved farm opens in another browser, with its stops" {
@@ -58,29 +33,23 @@ test "a file that isn't a farm changes nothing" {
   expect tab.is_disabled("Undo")
 }
 
-test "a new turbine doesn't get stray stops, from a file or from the browser's storage" {
+// Opens a farm's text from the browser's storage in one run of a test, and from a file in another.
+fn open_either_way(text: Str) -> BrowserTab {
+  if each(true, false) { return open_saved(text) }
   tab = open_tab("/")
-  if each(true, false) {
-    open_file(tab, with_stray_stops)
-  } else {
-    tab.store(:local, "farm", with_stray_stops)
-    tab.reload()
-  }
+  open_file(tab, text)
+  tab
+}
 
+test "a new turbine doesn't get stray stops, from a file or from the browser's storage" {
+  tab = open_either_way(with_stray_stops)
   tab.press_in("Add turbine", "enter")
   expect tab.texts(css(".turbine .name")) == ["T1", "T2"]
   expect clips(tab, "T1") == ["T1 locked stop 08:50–09:10"] and clips(tab, "T2").is_empty()
 }
 
 test "turbines that shared a name keep their own stops, from a file or from the browser's storage" {
-  tab = open_tab("/")
-  if each(true, false) {
-    open_file(tab, with_shared_names)
-  } else {
-    tab.store(:local, "farm", with_shared_names)
-    tab.reload()
-  }
-
+  tab = open_either_way(with_shared_names)
   expect tab.texts(css(".track .name")).flat_map(name => clips(tab, name)) == [
     "T3 locked stop 08:50–09:10",
     "T3 (3) stop 10:00–10:10",
@@ -108,7 +77,7 @@ test "the CSV names the clock that was entered" {
 }
 
 test "the CSV asks about dates with no stops, in a year that has some" {
-  tab = open_two_date_farm()
+  tab = open_farm(two_date_farm())
   expect ask_for_stops(tab) == [
     "No planned date is over an allowance",
     "189 dates with no stops are over",
@@ -119,18 +88,14 @@ test "the CSV asks about dates with no stops, in a year that has some" {
 }
 
 // The Manse gets 111 h 9 min in 2027, and 112 h 27 min in 2028.
-fn open_lenient_farm() -> BrowserTab {
-  var moor = example_farm()
+fn lenient_farm() -> Farm {
+  var moor = with_hours([none, none, none, 112])
   for _, edit house in moor.houses { house.allowance = 1440 }
-  moor.houses[4].yearly_hours = 112
-  tab = open_blank_tab()
-  tab.store(:local, "farm", json.encode(moor))
-  tab.visit("/")
-  tab
+  moor
 }
 
 test "the CSV asks about a yearly allowance, even at once after it's entered" {
-  tab = open_lenient_farm()
+  tab = open_farm(lenient_farm())
   show_year(tab)
   wait(1s)
   tab.type("Hours a year allowed at The Manse", "111")
@@ -143,7 +108,7 @@ test "the CSV asks about a yearly allowance, even at once after it's entered" {
 }
 
 test "the CSV comes with no question while its years are within, even if the open year isn't" {
-  tab = open_lenient_farm()
+  tab = open_farm(lenient_farm())
   enter(tab, "Date", each("2027-06-21", "2028-02-12"))
   expect ask_for_stops(tab).is_empty() and tab.downloads().size == 1
   rows = tab.downloads()[0].text().lines().map(row => "{row}")
@@ -165,7 +130,7 @@ fn an_hour_ahead() -> Farm {
 }
 
 test "the CSV asks first, even at once after a change, and saving the farm doesn't" {
-  tab = open_two_date_farm()
+  tab = open_farm(two_date_farm())
   wait(1s)
   tab.type("Clock, UTC+", "1")
   expect ask_for_stops(tab) == two_dates_over
@@ -190,27 +155,27 @@ test "the CSV asks first, even at once after a change, and saving the farm doesn
 
 test "the CSV goes by another tab's save, heard or not, before or during the check" {
   set_time_limit(120s)
-  tab = open_two_date_farm()
+  tab = open_farm(two_date_farm())
   is_heard = each(true, false)
   if each("before", "during") == "before" {
     wait(1s)
-    tab.store(:local, "farm", json.encode(an_hour_ahead()), is_heard: is_heard)
+    save_elsewhere(tab, an_hour_ahead(), is_heard: is_heard)
     choose(tab, "Download the stops as CSV")
   } else {
     enter(tab, "Wind, m/s", "12")
     choose(tab, "Download the stops as CSV")
-    tab.store(:local, "farm", json.encode(an_hour_ahead()), is_heard: is_heard)
+    save_elsewhere(tab, an_hour_ahead(), is_heard: is_heard)
   }
 
-  expect question(tab) == two_dates_over and tab.downloads().is_empty()
+  expect csv_question(tab) == two_dates_over and tab.downloads().is_empty()
 }
 
 test "a yes isn't carried over to a farm that another tab saves while the page is asking" {
   tab = open_tab("/")
   expect ask_for_stops(tab)[0] == "1 planned date is over an allowance"
-  tab.store(:local, "farm", json.encode(an_hour_ahead()), is_heard: each(true, false))
+  save_elsewhere(tab, an_hour_ahead(), is_heard: each(true, false))
   tab.click("Download anyway")
-  expect question(tab) == two_dates_over and tab.downloads().is_empty()
+  expect csv_question(tab) == two_dates_over and tab.downloads().is_empty()
   tab.click("Download anyway")
   expect tab.downloads().size == 1 and tab.downloads()[0].text().lines()[1].ends_with("UTC+01:00")
 }

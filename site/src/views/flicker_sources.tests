@@ -1,13 +1,14 @@
-import json
 import test_tabs { BrowserTab, becomes_true, css, open_tab, wait }
 import ../rules/example { example_farm }
 import ../rules/farm { Farm, Turbine }
 import ../rules/shadow { Point }
+import ../testing/browsing { enter, open_farm, tab_to }
 import ../testing/farms { large_farm }
+import ../testing/panel {
+  allow_hours, flicker_minutes, home_rows, is_uncovered, lies_between, propose, show_year,
+}
 import ../testing/parts { date_of }
-import ./plan { drag_piece, piece }
-import ./summary { enter, flicker_minutes, propose }
-import ./year_figures { allow_hours, home_rows, show_year }
+import ../testing/stage { drag_piece, piece }
 
 with test_tabs
 
@@ -197,9 +198,7 @@ fn minutes_in(figure: Str) -> Int {
 
 test "on a large farm, each column adds up to the figure that the tabs give the home" {
   set_time_limit(180s)
-  tab = open_tab("/")
-  tab.store(:local, "farm", json.encode(large_farm()))
-  tab.reload()
+  tab = open_farm(large_farm())
   propose(tab)
   on_date = flicker_minutes(tab)
   show_year(tab)
@@ -218,26 +217,16 @@ test "on a large farm, each column adds up to the figure that the tabs give the 
 
 const total_row = ".flicker-sources tbody tr:last-child"
 
-pub fn lies_between(tab: BrowserTab, target: Str, top: F64, bottom: F64) -> Bool {
-  box = tab.bounding_box(target)
-  top <= box.y and box.y + box.height <= bottom
-}
-
-// These two are for a window that's 720 high.
-pub fn is_uncovered(tab: BrowserTab, target: Str) -> Bool {
-  lies_between(tab, target, tab.bounding_box(css(".panel")).y, tab.bounding_box(css("#details")).y)
-}
-
+// This is for a window that's 720 high.
 fn shows_total(tab: BrowserTab) -> Bool {
   lies_between(tab, css(total_row), tab.bounding_box(css("#details")).y, 720.0)
 }
 
-fn open_details(farm: Farm, house: Str) -> BrowserTab {
-  tab = open_tab("/")
+// Goes to Curlew Farm's details, in a small window.
+fn curlew_details(farm: Farm) -> BrowserTab {
+  tab = open_farm(farm)
   tab.resize(1280, 720)
-  tab.store(:local, "farm", json.encode(farm))
-  tab.reload()
-  tab.press_in(piece(house), "enter")
+  tab.press_in(piece("Curlew Farm"), "enter")
   wait(400ms)
   tab
 }
@@ -259,14 +248,14 @@ fn ringed_farm() -> Farm {
 // The heights are those of the details before they had the table.
 test "in a small window the details cover no more than they did, and leave both Propose buttons" {
   (date, height) = each(("2027-02-10", 236.7), ("2027-06-21", 193.5))
-  tab = open_details(example_farm().on(date_of(date)), "Curlew Farm")
+  tab = curlew_details(example_farm().on(date_of(date)))
   expect tab.bounding_box(css("#details")).y >= 720.0 - height
   expect is_uncovered(tab, "Propose stops") and is_uncovered(tab, "Propose the year")
   expect lies_between(tab, css(".flicker-sources h3"), 0.0, 720.0)
 }
 
 test "scrolling reaches the total and each home's allowance" {
-  tab = open_details(example_farm(), "Curlew Farm")
+  tab = curlew_details(example_farm())
   expect not shows_total(tab) and not is_uncovered(tab, "Minutes allowed at Beck Cottage")
   tab.scroll_by(css("#details h2"), 0.0, 400.0)
   tab.scroll_by(css(".verdict"), 0.0, 400.0)
@@ -278,7 +267,7 @@ test "scrolling reaches the total and each home's allowance" {
 
 test "the keyboard reaches each home's allowance, and brings it out from under the details" {
   set_time_limit(120s)
-  tab = open_details(example_farm(), "Curlew Farm")
+  tab = curlew_details(example_farm())
   (period, field) =
     each(("This date", "Minutes allowed"), ("The year 2027", "Hours a year allowed"))
   tab.press_in(period, "enter")
@@ -290,17 +279,8 @@ test "the keyboard reaches each home's allowance, and brings it out from under t
   expect rows(tab) == curlew
 }
 
-pub fn tab_to(tab: BrowserTab, target: Str, key: Str = "tab") {
-  for _ in 0..60 {
-    tab.press(key)
-    if tab.is_focused(target) { return }
-  }
-
-  panic("Tab doesn't reach it")
-}
-
 test "the keyboard reaches the total" {
-  tab = open_details(example_farm(), "Curlew Farm")
+  tab = curlew_details(example_farm())
   tab_to(tab, css(".flicker-sources .lines"))
   expect shows_total(tab) and rows(tab) == curlew
   tab_to(tab, "Minutes allowed at Heather Lea", key: "shift+tab")
@@ -309,7 +289,7 @@ test "the keyboard reaches the total" {
 
 test "with very many shadows and homes, all of both can still be reached" {
   set_time_limit(240s)
-  tab = open_details(ringed_farm(), "Curlew Farm")
+  tab = curlew_details(ringed_farm())
   expect rows(tab).size == 32 and is_uncovered(tab, "Propose the year")
   tab_to(tab, css(".flicker-sources .lines"))
   tab.press("end")
@@ -322,7 +302,7 @@ test "with very many shadows and homes, all of both can still be reached" {
 
 test "the table fits a phone, however long the turbines' names are" {
   set_time_limit(240s)
-  tab = open_details(each(example_farm(), ringed_farm()), "Curlew Farm")
+  tab = curlew_details(each(example_farm(), ringed_farm()))
   tab.resize(360, 740)
   expect rows(tab).last()?.starts_with("Total ") == true
   expect not tab.overflows_horizontally(css("html, .panel, #details, .lines, .flicker-sources td"))

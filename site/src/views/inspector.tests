@@ -1,7 +1,7 @@
 import test_tabs { css, open_tab }
-import ./plan { piece }
-import ./summary { enter, figures, flicker_minutes, propose }
-import ./turbine_lane { clips, drag }
+import ../testing/browsing { enter }
+import ../testing/panel { figures, flicker_minutes, propose }
+import ../testing/stage { clips, drag, piece }
 
 with test_tabs
 

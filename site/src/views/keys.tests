@@ -1,8 +1,7 @@
 import test_tabs { BrowserTab, css, open_tab, role, wait }
-import ./plan { drag_piece, piece }
-import ./summary { figures, flicker_minutes }
-import ./timeline { point_at_time }
-import ./turbine_lane { clips, drag }
+import ../testing/browsing { tab_to }
+import ../testing/panel { figures, flicker_minutes }
+import ../testing/stage { clips, drag, drag_piece, piece, point_at_time }
 
 with test_tabs
 
@@ -79,20 +78,11 @@ test "the space bar plays, unless a button has the focus" {
   expect tab.is_visible("Play the day") and tab.value("Date") == "2027-02-11"
 }
 
-fn tab_to(tab: BrowserTab, selector: Str) {
-  for _ in 0..60 {
-    if tab.count(css("{selector}:focus")) == 1 { return }
-    tab.press("tab")
-  }
-
-  panic("Tab never gets to {selector}")
-}
-
 test "a turbine's settings can be reached with only the keyboard" {
   tab = open_tab("/")
-  tab_to(tab, "[aria-label='T2']")
+  tab_to(tab, piece("T2"))
   tab.press("enter")
-  tab_to(tab, ".inspector button[aria-label^='Back']")
+  tab_to(tab, "Back to the site’s settings")
   expect tab.texts(css(".inspector h2")) == ["Turbine"] and tab.value("Name") == "T2"
 }
 

@@ -1,10 +1,9 @@
 import json
 import test_tabs { BrowserTab, css, open_blank_tab, open_tab, wait }
+import ../testing/browsing { enter, open_farm, open_file, open_saved }
 import ../testing/farms { two_date_farm, year_farm }
-import ./files { open_file }
-import ./plan { drag_piece, piece }
-import ./summary { enter, propose }
-import ./year_figures { allow_hours, show_year }
+import ../testing/panel { allow_hours, listed, open_list, propose, show_year, warnings }
+import ../testing/stage { drag_piece, piece }
 
 with test_tabs
 
@@ -12,38 +11,13 @@ const none_over = "No planned date is over an allowance"
 const one_over = "1 planned date is over an allowance"
 const two_over = "2 planned dates are over an allowance"
 
-pub fn open_two_date_farm() -> BrowserTab {
-  tab = open_blank_tab()
-  tab.store(:local, "farm", json.encode(two_date_farm()))
-  tab.visit("/")
-  tab
-}
-
 // The line about planned dates, or else that it's checking.
 fn says(tab: BrowserTab) -> Text {
   lines = tab.texts(css(".over-dates .lines span"))
   copy lines[min(1, lines.size - 1)]
 }
 
-// The warning's three lines, once it has caught up.
-pub fn warnings(tab: BrowserTab) -> List<Text> {
-  wait(300ms)
-  tab.texts(css(".over-dates .lines span:not(:first-child)"))
-}
-
 fn warning(tab: BrowserTab) -> Text { copy warnings(tab)[0] }
-
-fn open_list(tab: BrowserTab) {
-  wait(300ms)
-  tab.click(css(".over-dates"))
-}
-
-pub fn listed(tab: BrowserTab, kind: Str = "planned") -> List<Text> {
-  open_list(tab)
-  rows = tab.texts(css(".{kind}-over li"))
-  tab.click("Close")
-  rows
-}
 
 test "two dates' proposals leave no planned date over, in any wind" {
   tab = open_tab("/")
@@ -59,7 +33,7 @@ test "two dates' proposals leave no planned date over, in any wind" {
 }
 
 test "another clock brings a warning, which Undo takes away and Redo brings back" {
-  tab = open_two_date_farm()
+  tab = open_farm(two_date_farm())
   expect warning(tab) == none_over
   enter(tab, "Clock, UTC+", "1")
   expect says(tab) == checking
@@ -76,7 +50,7 @@ test "another clock brings a warning, which Undo takes away and Redo brings back
 }
 
 test "a date that's chosen opens, and leaves the list for good once it has a new proposal" {
-  tab = open_two_date_farm()
+  tab = open_farm(two_date_farm())
   tab.focus(piece("T2"))
   enter(tab, "Minutes to stop", "4")
   homes = "Old Forge 1 min over, Curlew Farm 1 min over"
@@ -93,7 +67,7 @@ test "a date that's chosen opens, and leaves the list for good once it has a new
 }
 
 test "a lower allowance lists only the date that's over it, in another tab's open list too" {
-  (tab, other) = (open_two_date_farm(), open_tab("/"))
+  (tab, other) = (open_farm(two_date_farm()), open_tab("/"))
   open_list(other)
   enter(tab, "Minutes allowed at Heather Lea", "29")
   expect other.texts(css(".date-list h3")) == [checking]
@@ -128,7 +102,7 @@ test "the warning follows a file, and a drag once it's let go" {
 }
 
 test "a check that's overtaken by a change is never shown" {
-  tab = open_two_date_farm()
+  tab = open_farm(two_date_farm())
   enter(tab, "Clock, UTC+", "1")
   wait(each(100ms, 205ms))
   enter(tab, "Clock, UTC+", "0")
@@ -137,7 +111,7 @@ test "a check that's overtaken by a change is never shown" {
 }
 
 test "a date can be opened from the list with only the keyboard" {
-  tab = open_two_date_farm()
+  tab = open_farm(two_date_farm())
   enter(tab, "Clock, UTC+", "1")
   tab.focus("Propose stops")
   tab.press("shift+tab")
@@ -147,7 +121,7 @@ test "a date can be opened from the list with only the keyboard" {
 }
 
 test "the warning and its list fit a phone, and nothing moves as it catches up" {
-  tab = open_two_date_farm()
+  tab = open_farm(two_date_farm())
   tab.resize(360, 740)
   enter(tab, "Clock, UTC+", "1")
   before = tab.bounding_box("Propose stops")
@@ -166,9 +140,7 @@ test "the warning and its list fit a phone, and nothing moves as it catches up" 
 
 test "with a year of dates on a large farm, the list agrees with what opening a date shows" {
   set_time_limit(120s)
-  tab = open_blank_tab()
-  tab.store(:local, "farm", year_farm())
-  tab.visit("/")
+  tab = open_saved(year_farm())
   rows = listed(tab)
   expect says(tab) == "365 planned dates are over an allowance" and rows.size == 365
   for row in [rows[0], rows[171], rows[364]] {

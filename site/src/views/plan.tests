@@ -1,35 +1,12 @@
 import test_tabs { BoundingBox, BrowserTab, css, open_blank_tab, open_tab }
 import ../rules/example { example_farm }
-import ./summary { flicker_minutes, propose, stored_farm }
+import ../testing/browsing { open_phone, stored_farm }
+import ../testing/panel { flicker_minutes, propose }
+import ../testing/stage {
+  drag_piece, foot_of, land, middle, piece, pixels_to_the_meter, point_to, slide, spread,
+}
 
 with test_tabs
-
-pub fn piece(name: Str) -> Text { css(".movable[aria-label='{name}']") }
-
-pub fn middle(box: BoundingBox) -> (F64, F64) {
-  (box.x + box.width / 2.0, box.y + box.height / 2.0)
-}
-
-// Where a piece stands on the screen.
-pub fn foot_of(tab: BrowserTab, name: Str) -> (F64, F64) {
-  middle(tab.bounding_box(css("[aria-label='{name}'] :is(.foot, .glow)")))
-}
-
-fn point_to(tab: BrowserTab, spot: (F64, F64)) {
-  plan = tab.bounding_box(css("#plan"))
-  tab.point_at(css("#plan"), spot.0 - plan.x, spot.1 - plan.y)
-}
-
-pub fn drag_piece(tab: BrowserTab, name: Str, onto: Str) {
-  target = foot_of(tab, onto)
-  point_to(tab, foot_of(tab, name))
-  tab.pointer_down()
-  point_to(tab, target)
-}
-
-pub fn pixels_to_the_meter(tab: BrowserTab) -> F64 {
-  (foot_of(tab, "T4").0 - foot_of(tab, "T1").0) / 940.0
-}
 
 test "the plan is to scale, and so is its scale bar" {
   tab = open_tab("/")
@@ -114,32 +91,6 @@ test "only the stopped turbines have shadows that stand still" {
     n => tab.attribute(css("g:nth-child({n}) > g > .shadow"), "data-motion") else ""
   )
   expect motions == ["turning", "still", "turning", "still"]
-}
-
-pub fn open_phone() -> BrowserTab {
-  tab = open_blank_tab()
-  tab.add_touch_screen()
-  tab.resize(360, 740)
-  tab.visit("/")
-  tab
-}
-
-// These two take a spot in the window, which mustn't have been scrolled.
-pub fn land(tab: BrowserTab, finger: Int, spot: (F64, F64)) {
-  tab.finger_down(css(".app"), spot.0, spot.1, finger: finger)
-}
-
-pub fn slide(tab: BrowserTab, finger: Int, spot: (F64, F64), right: F64) {
-  tab.finger_move(css(".app"), spot.0 + right, spot.1, finger: finger)
-}
-
-// Lands a finger on each spot in turn, moves each so far away from the other, and lifts them.
-pub fn spread(tab: BrowserTab, first: (F64, F64), second: (F64, F64), pixels: F64) {
-  land(tab, 1, first)
-  land(tab, 2, second)
-  slide(tab, 1, first, pixels.copysign(first.0 - second.0))
-  slide(tab, 2, second, pixels.copysign(second.0 - first.0))
-  for finger in [1, 2] { tab.finger_up(finger: finger) }
 }
 
 test "a pinch with either finger on a piece zooms the plan, and moves nothing" {

@@ -1,7 +1,7 @@
 import test_tabs { BrowserTab, becomes_true, css }
+import ../testing/browsing { open_farm, tab_to }
 import ../testing/farms { single }
-import ./flicker_sources { is_uncovered, lies_between, tab_to }
-import ./year_button { open_farm }
+import ../testing/panel { is_uncovered, lies_between }
 
 with test_tabs
 

@@ -1,30 +1,13 @@
-import json
 import test_tabs { BrowserTab, css, open_tab, wait }
 import ../rules/example { example_farm }
 import ../rules/farm { Farm }
+import ../testing/browsing { enter, open_farm, save_elsewhere, stored_farm }
 import ../testing/farms { large_farm }
+import ../testing/panel { figures, flicker_minutes, propose }
 import ../testing/parts { clip, date_of, track_of }
 import ../testing/proposals { with_date_proposed }
 
 with test_tabs
-
-pub fn flicker_minutes(tab: BrowserTab) -> List<Int> {
-  tab.texts(css(".homes .minutes"))
-    .map(text => text.strip_suffix(" min")?.to_int() else panic("not minutes"))
-}
-
-pub fn figures(tab: BrowserTab) -> List<Text> { tab.texts(css(".summary dd")) }
-
-pub fn propose(tab: BrowserTab) {
-  tab.click("Propose stops")
-  wait(100ms)
-  while tab.attribute(css(".buttons .primary"), "aria-busy") == "true" { wait(100ms) }
-}
-
-pub fn enter(tab: BrowserTab, field: Str, text: Str) {
-  tab.type(field, text)
-  tab.press("enter")
-}
 
 // At 9 m/s, T2 makes 2,604 kW and the others 1,240 kW each. Beck Cottage is shaded for 30 minutes
 // by T3 and for 43 by T4, but for only 45 in all.
@@ -58,10 +41,6 @@ test "a proposal brings every home within its allowance, and can be undone" {
   expect figures(tab)[3] == "1 stop, 1 locked" and tab.is_disabled("Clear unlocked")
 }
 
-pub fn stored_farm(tab: BrowserTab) -> Farm {
-  json.decode<Farm>(tab.stored(:local, "farm") else panic("nothing is stored"))
-}
-
 // The proofs end at `propose_stops` and `clear_unlocked`, so this goes on from there.
 test "Propose and Clear unlocked store just what the rules give" {
   var moor = example_farm()
@@ -71,9 +50,7 @@ test "Propose and Clear unlocked store just what the rules give" {
     moor.set_locked(3, 1, true)
   }
 
-  tab = open_tab("/")
-  tab.store(:local, "farm", json.encode(moor))
-  tab.reload()
+  tab = open_farm(moor)
   propose(tab)
   moor = with_date_proposed(moor)
   expect stored_farm(tab) == moor and flicker_minutes(tab) == [0, 20, 30, 15, 0]
@@ -167,17 +144,15 @@ test "the buttons and the table stay where they are, whatever the summary has to
   within = with_date_proposed(example_farm())
   unshaded = example_farm().on(date_of("2027-06-21"))
   for farm in [within, unshaded, Farm(within.location, within.date), large_farm()] {
-    tab.store(:local, "farm", json.encode(farm))
+    save_elsewhere(tab, farm)
     expect table_offset(tab).is_near(before, 0.5)
   }
 }
 
 test "the headline keeps to one line, so the buttons below it stay put" {
   set_time_limit(120s)
-  tab = open_tab("/")
+  tab = open_farm(each(example_farm(), large_farm()))
   tab.resize(1280, 720)
-  tab.store(:local, "farm", json.encode(each(example_farm(), large_farm())))
-  tab.reload()
   expect tab.bounding_box(css(".verdict")).height < 30.0
   propose(tab)
   expect tab.is_visible("Every home is within its daily allowance")

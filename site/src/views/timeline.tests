@@ -1,27 +1,7 @@
 import test_tabs { BrowserTab, css, open_tab, wait }
+import ../testing/stage { bands, point_at_time, ruler_limit }
 
 with test_tabs
-
-// The labels of a home's bands, such as "Flicker 08:29–08:52".
-pub fn bands(tab: BrowserTab, home: Str) -> List<Text> {
-  lane = "[aria-label='Flicker at {home}']"
-  List.filled_by(
-    tab.count(css("{lane} .band")),
-    i => tab.attribute(css("{lane} .band:nth-of-type({i + 1})"), "aria-label") else "",
-  )
-}
-
-// Puts the pointer over a time in a lane.
-pub fn point_at_time(tab: BrowserTab, lane: Str, minute: F64) {
-  target = css("[aria-label='{lane}']")
-  box = tab.bounding_box(target)
-  (start, end) = (ruler_limit(tab, "min"), ruler_limit(tab, "max") + 1.0)
-  tab.point_at(target, (minute - start) / (end - start) * box.width, box.height / 2.0)
-}
-
-fn ruler_limit(tab: BrowserTab, name: Str) -> F64 {
-  tab.attribute("Time of day", name)?.to_float() else panic("the ruler has no limit")
-}
 
 test "scrubbing moves the shadows from the western homes to the eastern ones" {
   tab = open_tab("/")

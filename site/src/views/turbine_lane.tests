@@ -1,27 +1,9 @@
 import test_tabs { BrowserTab, css, open_tab, wait }
-import ./plan { middle, open_phone, spread }
-import ./summary { figures, flicker_minutes, propose, stored_farm }
-import ./timeline { bands, point_at_time }
+import ../testing/browsing { open_phone, stored_farm }
+import ../testing/panel { figures, flicker_minutes, propose }
+import ../testing/stage { bands, begin_drag, clips, drag, middle, point_at_time, spread }
 
 with test_tabs
-
-// The labels of a turbine's clips, such as "T2 stop 08:24–08:57".
-pub fn clips(tab: BrowserTab, turbine: Str) -> List<Text> {
-  buttons = "[aria-label='Track of {turbine}'] button"
-  List.filled_by(tab.count(css(buttons)), i => tab.name_of(css("{buttons}:nth-of-type({i + 1})")))
-}
-
-fn begin_drag(tab: BrowserTab, turbine: Str, from: F64, to: F64) {
-  point_at_time(tab, "Track of {turbine}", from)
-  tab.pointer_down()
-  point_at_time(tab, "Track of {turbine}", (from + to) / 2.0)
-  point_at_time(tab, "Track of {turbine}", to)
-}
-
-pub fn drag(tab: BrowserTab, turbine: Str, from: F64, to: F64) {
-  begin_drag(tab, turbine, from, to)
-  tab.pointer_up()
-}
 
 test "a stop is drawn, trimmed and moved, and each drag is one step" {
   tab = open_tab("/")

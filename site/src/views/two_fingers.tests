@@ -1,8 +1,8 @@
 // Gestures of two fingers, on every kind of thing that one finger could change the farm by.
 import random
 import test_tabs { BrowserTab, css, wait }
-import ./plan { land, middle, open_phone, pixels_to_the_meter, slide, spread }
-import ./summary { stored_farm }
+import ../testing/browsing { open_phone, stored_farm }
+import ../testing/stage { land, middle, pixels_to_the_meter, slide, spread }
 
 with test_tabs
 

@@ -1,14 +1,13 @@
-import json
 import test_tabs { BrowserTab, css, open_blank_tab, open_tab, wait }
 import ../rules/example { example_farm }
-import ../rules/farm { Farm }
+import ../testing/browsing { ask_for_stops, enter, open_farm, save_elsewhere, stored_farm }
 import ../testing/farms { with_hours }
+import ../testing/panel {
+  allow_hours, figures, finish, flicker_minutes, home_rows, is_working, listed, propose, show_year,
+  start, totals, warnings,
+}
 import ../testing/parts { clip, date_of, locked, track_of }
-import ./files { ask_for_stops }
-import ./over_dates { listed, warnings }
-import ./plan { drag_piece, piece }
-import ./summary { enter, figures, flicker_minutes, propose, stored_farm }
-import ./year_figures { allow_hours, home_rows, show_year, totals }
+import ../testing/stage { drag_piece, piece }
 
 with test_tabs
 
@@ -21,29 +20,8 @@ const all_clear: List<Text> = [
 const overtaken =
   "The farm changed while 2027 was being proposed, so none of that proposal was kept."
 
-pub fn open_farm(farm: Farm) -> BrowserTab {
-  tab = open_blank_tab()
-  tab.store(:local, "farm", json.encode(farm))
-  tab.visit("/")
-  tab
-}
-
-pub fn is_working(tab: BrowserTab) -> Bool { tab.count(css("progress")) > 0 }
-
-// In a test, each of the search's steps takes 10 ms.
-fn start(tab: BrowserTab) {
-  tab.click("Propose the year")
-  wait(55ms)
-  expect is_working(tab)
-}
-
-fn finish(tab: BrowserTab) {
-  wait(1s)
-  expect not is_working(tab)
-}
-
 fn propose_year(tab: BrowserTab) {
-  start(tab)
+  start(tab, "Propose the year")
   finish(tab)
 }
 
@@ -159,15 +137,15 @@ test "an edit meanwhile stands, here or in another tab, heard or not, and no sto
   tab = open_tab("/")
   var edited = example_farm()
   edited.houses[2].place.east = -500
-  start(tab)
+  start(tab, "Propose the year")
   match each("here", "heard", "unheard") {
     "here" => {
       tab.focus(piece("Old Forge"))
       enter(tab, "East, m", "-500")
       expect not is_working(tab)
     }
-    "heard" => tab.store(:local, "farm", json.encode(edited))
-    else => tab.store(:local, "farm", json.encode(edited), is_heard: false)
+    "heard" => save_elsewhere(tab, edited)
+    else => save_elsewhere(tab, edited, is_heard: false)
   }
 
   finish(tab)
@@ -181,7 +159,7 @@ test "a yes isn't carried over to stops that another tab draws while the page is
   tab.click("Propose the year")
   var theirs = stored_farm(tab)
   theirs.set_track(4, track_of([clip(1, 2)]))
-  tab.store(:local, "farm", json.encode(theirs), is_heard: each(true, false))
+  save_elsewhere(tab, theirs, is_heard: each(true, false))
   tab.click("Replace them")
   finish(tab)
   expect stored_farm(tab) == theirs and tab.is_visible(overtaken)
@@ -190,7 +168,7 @@ test "a yes isn't carried over to stops that another tab draws while the page is
 test "a proposal that's ready during a drag waits, and is only kept if the drag is called off" {
   set_time_limit(120s)
   tab = open_tab("/")
-  start(tab)
+  start(tab, "Propose the year")
   drag_piece(tab, "Old Forge", "Curlew Farm")
   wait(2s)
   is_called_off = each(false, true)
@@ -204,7 +182,7 @@ test "a proposal that's ready during a drag waits, and is only kept if the drag 
 test "another year can be opened meanwhile, here or in another tab, and stays open" {
   set_time_limit(120s)
   (tab, other) = (open_tab("/"), open_tab("/"))
-  start(tab)
+  start(tab, "Propose the year")
   enter(each(tab, other), "Date", "2028-06-21")
   expect is_working(tab) and tab.has_text(css(".progress"), "2027: ")
   finish(tab)
@@ -215,8 +193,8 @@ test "another year can be opened meanwhile, here or in another tab, and stays op
 test "if two tabs propose at once, the first to finish is kept" {
   set_time_limit(120s)
   (first, second) = (open_tab("/"), open_tab("/"))
-  start(first)
-  start(second)
+  start(first, "Propose the year")
+  start(second, "Propose the year")
   finish(first)
   expect second.is_visible(overtaken) and not first.is_visible(overtaken)
   expect stored_farm(second).stops.size == 191

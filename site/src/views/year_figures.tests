@@ -1,28 +1,12 @@
 import json
 import test_tabs { BrowserTab, css, open_tab, wait }
+import ../testing/browsing { ask_for_stops, choose, enter, open_file }
 import ../testing/farms { arctic_farm }
-import ./files { ask_for_stops, choose, open_file }
-import ./summary { enter, figures, propose }
+import ../testing/panel {
+  allow_hours, figures, home_rows, propose, show_year, totals, turbine_rows,
+}
 
 with test_tabs
-
-pub fn show_year(tab: BrowserTab) { tab.click(css("[role=tab]:last-child")) }
-
-pub fn allow_hours(tab: BrowserTab, home: Str, hours: Str) {
-  enter(tab, "Hours a year allowed at {home}", hours)
-}
-
-// These three wait for the figures to catch up.
-pub fn home_rows(tab: BrowserTab) -> List<Text> { caught_up(tab, ".year-homes tbody tr") }
-
-fn turbine_rows(tab: BrowserTab) -> List<Text> { caught_up(tab, ".year-turbines tbody tr") }
-
-pub fn totals(tab: BrowserTab) -> List<Text> { caught_up(tab, ".year-figures dd") }
-
-fn caught_up(tab: BrowserTab, selector: Str) -> List<Text> {
-  wait(400ms)
-  tab.texts(css(selector))
-}
 
 const beck = "Hours a year allowed at Beck Cottage"
 
