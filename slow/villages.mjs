@@ -1,7 +1,8 @@
 // Times both proposals for three villages, on the built site in Chromium. It fails if one is too
 // slow, costs too much, leaves anything over or freezes the page. Run
 // `stet build && node slow/villages.mjs`.
-import { click, inPage, open, texts, timeProposal, village, withHours, withSite } from "../test/browser.mjs"
+import { click, inPage, open, texts, timeProposal, withSite } from "../test/browser.mjs"
+import { village, withHours } from "../test/farms.mjs"
 
 async function check(name, button, mostSeconds, mostEnergy) {
   const { seconds, progress, freeze } = await timeProposal(button, mostSeconds)

@@ -1,14 +1,13 @@
 // Times Propose the year, and editing a planned year, on the built site in Chromium. It fails if a
 // proposal leaves anything over, or misses its target. Run `stet build && node slow/year.mjs`.
 import { setTimeout as sleep } from "node:timers/promises"
-import { catchingUp, click, inPage, open, secondsUntil, send, texts, withHours, withSite, withholdWorker } from "../test/browser.mjs"
+import { click, inPage, open, secondsUntil, send, texts, timeProposal, withSite, withholdWorker } from "../test/browser.mjs"
+import { withHours } from "../test/farms.mjs"
 
-async function proposeYear(name, farm, target) {
+async function checkYear(name, farm, target) {
   await open(farm)
   await click("The year 2027")
-  await click("Propose the year")
-  const seconds = await secondsUntil(async () => (await texts("progress")).length === 0)
-  const check = await catchingUp()
+  const { seconds, check } = await timeProposal("Propose the year", target)
   const [energy] = await texts(".year-figures dd")
   console.log(`${name}: ${seconds.toFixed(1)} s, for ${energy}. The check took ${check.toFixed(1)} s.`)
   if (seconds > target || (await texts(".over-dates .over")).length > 0) throw new Error(`${name} failed`)
@@ -60,7 +59,7 @@ function grown(example) {
 }
 
 // The same, with the largest turbines 300 m apart, which gives three times the shadow.
-function crowded(example) {
+function packed(example) {
   const farm = grown(example)
   farm.turbines.forEach(([, turbine], i) => {
     Object.assign(turbine, { model: "large", run_down: 4, place: { east: i % 5 * 300 - 600, north: Math.floor(i / 5) * -300 } })
@@ -70,16 +69,16 @@ function crowded(example) {
 }
 
 await withSite(async example => {
-  await proposeYear("The example", example, 20)
-  await proposeYear("The example, 30 hours each", withHours(example, 30), 20)
-  await proposeYear("20 turbines and 40 homes", grown(example), 180)
-  await proposeYear("20 turbines and 40 homes, 30 hours each", withHours(grown(example), 30), 180)
+  await checkYear("The example", example, 20)
+  await checkYear("The example, 30 hours each", withHours(example, 30), 20)
+  await checkYear("20 turbines and 40 homes", grown(example), 180)
+  await checkYear("20 turbines and 40 homes, 30 hours each", withHours(grown(example), 30), 180)
   await timeEdits("With the year's tab open")
   await click("This date")
   await timeEdits("With the date's tab open")
-  await proposeYear("Crowded together, 30 hours each", withHours(crowded(example), 30), 180)
-  await timeEdits("Crowded together")
+  await checkYear("Packed together, 30 hours each", withHours(packed(example), 30), 180)
+  await timeEdits("Packed together")
   withholdWorker()
-  await proposeYear("The example, 30 hours each, with no worker", withHours(example, 30), 20)
+  await checkYear("The example, 30 hours each, with no worker", withHours(example, 30), 20)
   await timeEdits("The example, with no worker")
 })

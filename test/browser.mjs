@@ -58,17 +58,13 @@ export async function secondsUntil(isDone) {
   return (performance.now() - start) / 1000
 }
 
-export const catchingUp = () => secondsUntil(async () => (await texts(".over-dates .lines span")).length === 4)
+const catchingUp = () => secondsUntil(async () => (await texts(".over-dates .lines span")).length === 4)
 
 export async function open(farm) {
   await inPage(text => localStorage.setItem("farm", text), JSON.stringify(farm))
   await send("Page.reload")
   await sleep(1000)
   await catchingUp()
-}
-
-export function withHours(farm, yearly_hours) {
-  return { ...farm, houses: farm.houses.map(([id, house]) => [id, { ...house, yearly_hours }]) }
 }
 
 // Opens the site, gives `run` the example farm as it's saved, and then closes the browser.
@@ -91,8 +87,8 @@ export async function withSite(run) {
   }
 }
 
-// Times a proposal, which `button` starts. It's canceled after `patience` seconds. `freeze` is the
-// longest that the page's own thread was held up, until the warning had caught up too.
+// Times a proposal, which `button` starts. It's canceled after `patience` seconds. `check` is how much
+// longer the warning took to catch up, and `freeze` the longest that the page's own thread was held up.
 export async function timeProposal(button, patience = Infinity) {
   await inPage(() => {
     let last = performance.now()
@@ -106,6 +102,7 @@ export async function timeProposal(button, patience = Infinity) {
   const isWorking = async () => (await texts(".summary [aria-busy=true]")).length > 0
   await click(button)
   const seconds = await secondsUntil(async () => !await isWorking() || performance.now() > deadline)
+  const ended = performance.now()
   const progress = await inPage(() => {
     const shown = document.querySelector("progress")?.value
     ;[...document.querySelectorAll(".summary button")].find(it => it.textContent === "Cancel")?.click()
@@ -114,27 +111,6 @@ export async function timeProposal(button, patience = Infinity) {
   await sleep(100)
   if (await isWorking()) throw new Error(`${button} couldn't be canceled`)
   await catchingUp()
-  return { seconds, progress, freeze: await inPage(() => window.freeze / 1000) }
-}
-
-// The example's site on 2027-12-01, with 4.2 MW turbines and homes at these places.
-export function farmOf(example, turbines, houses, { run_down = 2, allowance = 30 } = {}) {
-  return {
-    ...example,
-    date: "2027-12-01",
-    turbines: turbines.map((place, i) => [i + 1, { name: `T${i + 1}`, place, model: "large", run_down }]),
-    houses: houses.map((place, i) => [i + 1, { name: `House ${i + 1}`, place, allowance }]),
-    stops: {},
-  }
-}
-
-export const listOf = (count, make) => Array.from({ length: count }, (_, i) => make(i))
-
-// Forty homes in eight columns, from `north` on, and rows of five turbines to the south of them.
-export function village(example, { rows, spacing, north }) {
-  return farmOf(
-    example,
-    listOf(rows * 5, i => ({ east: (i % 5 - 2) * spacing, north: Math.floor(i / 5) * -spacing })),
-    listOf(40, i => ({ east: i % 8 * 30, north: north + Math.floor(i / 8) * 40 })),
-  )
+  const check = (performance.now() - ended) / 1000
+  return { seconds, progress, check, freeze: await inPage(() => window.freeze / 1000) }
 }

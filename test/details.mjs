@@ -1,7 +1,8 @@
 #!/usr/bin/env node
 // Details never put the rest of the panel out of reach, and nothing in them is cut off. This is a
 // script because scroll bars take up no room in `stet test`.
-import { farmOf, inPage, listOf, open, secondsUntil, send, texts, withSite } from "./browser.mjs"
+import { inPage, open, secondsUntil, send, texts, withSite } from "./browser.mjs"
+import { listOf, villageUnder } from "./farms.mjs"
 
 const resize = (width, height) =>
   send("Emulation.setDeviceMetricsOverride", { width, height, deviceScaleFactor: 1, mobile: false })
@@ -51,8 +52,7 @@ function outOfReach() {
 
 // Forty homes, and turbines that each have a stop that spares most of them.
 function withNames(example, turbineCount, nameOf) {
-  const turbines = listOf(turbineCount, i => ({ east: i * 40, north: 0 }))
-  const farm = farmOf(example, turbines, listOf(40, i => ({ east: i % 8 * 30, north: 500 + Math.floor(i / 8) * 40 })))
+  const farm = villageUnder(example, listOf(turbineCount, i => ({ east: i * 40, north: 0 })), 500)
   for (const [id, piece] of [...farm.turbines, ...farm.houses]) piece.name = nameOf(id)
   farm.stops = { [farm.date]: farm.turbines.map(([id]) => [id, { clips: [{ start: 600, end: 860 }] }]) }
   return farm

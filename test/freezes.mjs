@@ -1,7 +1,8 @@
 #!/usr/bin/env node
 // However 20 turbines and 40 homes stand, a proposal never holds up the page for more than three
 // seconds. One that's still going by then shows its progress, and Cancel leaves the farm as it was.
-import { farmOf, inPage, listOf, open, timeProposal, withHours, withSite, withholdWorker } from "./browser.mjs"
+import { inPage, open, timeProposal, withSite, withholdWorker } from "./browser.mjs"
+import { farmOf, listOf, withHours } from "./farms.mjs"
 
 let seed = 1
 const between = (low, high) => low + (seed = seed * 48271 % 2147483647) % (high - low + 1)
