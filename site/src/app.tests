@@ -1,13 +1,35 @@
 import test_tabs { css, open_tab }
-import ./testing/browsing { open_farm, open_saved }
+import ./testing/browsing { ask_for_stops, open_farm, open_saved }
 import ./testing/farms { large_farm }
-import ./testing/panel { propose }
+import ./testing/panel { all_clear, figures, finish, propose, totals, warnings }
 
 test "the plan opens with three homes in flickering shadow" with test_tabs {
   tab = open_tab("/")
   expect tab.texts(css(".house.flickering .name")) == ["Curlew Farm", "The Manse", "Beck Cottage"]
   expect tab.texts(css(".tally")) == ["28 / 30", "50 / 20", "76 / 30", "43 / 15", "45 / 20"]
   expect tab.count(css(".shadow")) == 4
+}
+
+test "README.md's example runs as it's shown" with test_tabs {
+  set_time_limit(240s)
+  tab = open_tab("/")
+  expect tab.is_visible("4 homes are over their daily allowance")
+  propose(tab)
+  expect tab.is_visible("Every home is within its daily allowance")
+  expect figures(tab)[0] == "5,022 kWh"
+
+  tab.click("Propose the year")
+  expect tab.is_visible("Replace the unlocked stops of 2027?")
+  tab.click("Replace them")
+  finish(tab)
+  tab.click("The year 2027")
+  expect totals(tab) == ["501,030 kWh", "18,090 min"] and warnings(tab) == all_clear
+
+  expect ask_for_stops(tab).is_empty() and tab.downloads().map(it => it.name) == ["stops.csv"]
+  rows = tab.downloads()[0].text().lines().map(row => "{row}")
+  expect rows[0] == "Turbine,Switch off,Switch on,Minutes,Locked,kWh given up,Clock"
+  expect rows[1] == "T4,2027-01-01 09:49,2027-01-01 10:41,52,no,1074.7,UTC+00:00"
+  expect rows.size == 1 + 675
 }
 
 test "the divider gives the timeline more room" with test_tabs {

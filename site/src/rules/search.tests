@@ -1,4 +1,4 @@
-import ../testing/farms { large_farm, village }
+import ../testing/farms { crowded, large_farm, village }
 import ../testing/parts { date_of, home, locked, rotor }
 import ../testing/proposals { proposal_for }
 import ./board { Cell }
@@ -155,8 +155,7 @@ test "on a farm of 20 turbines and 40 homes, no proposed stop could be a minute 
 
 test "the villages' stops cost what they did when every window was tried" {
   set_time_limit(120s)
-  (farm, energy) =
-    each((village(1), 9_287), (village(4), 12_759), (village(4, spacing: 300, north: 350), 42_705))
+  (farm, energy) = each((village(1), 9_287), (village(4), 12_759), (crowded(), 42_705))
   expect extra_energy(day.homes_on_open_date(farm), day.rotors_of(farm)) / 60 == energy
 }
 

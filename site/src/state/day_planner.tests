@@ -1,7 +1,7 @@
 import test_tabs { BrowserTab, becomes_true, css, open_tab, wait }
 import ../testing/browsing { enter, open_farm, save_elsewhere, stored_farm }
-import ../testing/farms { large_farm, village }
-import ../testing/panel { finish, is_working, start }
+import ../testing/farms { crowded, large_farm, village, with_hours }
+import ../testing/panel { figures, finish, flicker_minutes, is_working, propose, start }
 import ../testing/parts { date_of }
 import ../testing/proposals { with_date_proposed }
 import ../testing/stage { drag_piece }
@@ -99,4 +99,82 @@ test "a date's proposal that lands while the year's is on its way drops that" {
   finish(tab)
   expect stored_farm(tab) == large_proposed()
   expect tab.has_text(css(".toast"), "The farm changed while 2027 was being proposed")
+}
+
+test "a date's proposal keeps to what the year leaves, and pressing it again says so" {
+  set_time_limit(120s)
+  tab = open_farm(with_hours([none, none, 178]))
+  propose(tab)
+  expect flicker_minutes(tab) == [28, 20, 5, 15, 20] and figures(tab)[0] == "6,107 kWh"
+  expect tab.count(css(".toast")) == 0
+  propose(tab)
+  expect tab.is_visible(
+    "Every home is already within its daily allowance, and nothing cheaper was found that doesn’t spoil the year."
+  )
+  tab.click("Undo")
+  expect figures(tab)[0] == "413 kWh" and tab.is_disabled("Undo")
+}
+
+// The start of each progress bar's words, which is its date or its year.
+fn periods_under_way(tab: BrowserTab) -> List<Text> {
+  tab.texts(css(".progress span")).map(words => "{words.cut(':').0}")
+}
+
+fn finish_crowded(tab: BrowserTab) { expect becomes_true(10s, () => not is_working(tab)) }
+
+test "Propose stops ignores a press for another date until it's done" {
+  set_time_limit(480s)
+  tab = open_farm(crowded())
+  start(tab, "Propose stops")
+  tab.click("Next day")
+  start(tab, "Propose stops")
+  expect periods_under_way(tab) == ["2027-12-01"]
+  finish_crowded(tab)
+  wait(100ms)
+  expect not is_working(tab) and stored_farm(tab).stops.keys() == [date_of("2027-12-01")]
+  expect tab.value("Date") == "2027-12-02" and tab.count(css(".toast")) == 0
+  tab.click("Previous day")
+  expect figures(tab)[0] == "42,706 kWh"
+}
+
+fn start_both_on_crowded() -> BrowserTab {
+  tab = open_farm(crowded())
+  for button in ["Propose the year", "Propose stops"] { start(tab, button) }
+  expect periods_under_way(tab) == ["2027-12-01", "2027"]
+  tab
+}
+
+test "canceling the year's proposal leaves the date's to finish" {
+  set_time_limit(480s)
+  tab = start_both_on_crowded()
+  tab.click(css(".year-button button", text: "Cancel"))
+  expect periods_under_way(tab) == ["2027-12-01"]
+  finish_crowded(tab)
+  expect figures(tab)[0] == "42,706 kWh"
+}
+
+test "canceling the date's proposal leaves the year's running, and adds no stop" {
+  set_time_limit(480s)
+  tab = start_both_on_crowded()
+  tab.click(css(".line button", text: "Cancel"))
+  wait(100ms)
+  expect periods_under_way(tab) == ["2027"]
+  expect stored_farm(tab) == crowded() and tab.is_disabled("Undo")
+}
+
+test "Redo ends either proposal at once, with one message" {
+  set_time_limit(480s)
+  (button, period) = each(("Propose stops", "2027-12-01"), ("Propose the year", "2027"))
+  tab = open_farm(crowded())
+  tab.click("Add a stop to T1")
+  with_stop = stored_farm(tab)
+  tab.click("Undo")
+  start(tab, button)
+  tab.click("Redo")
+  expect not is_working(tab)
+  wait(10s)
+  expect tab.texts(css(".toast"))
+    == ["The farm changed while {period} was being proposed, so none of that proposal was kept. ×"]
+  expect stored_farm(tab) == with_stop
+  expect figures(tab)[0] == "434 kWh" and figures(tab)[3] == "1 stop, 0 locked"
 }

@@ -41,6 +41,9 @@ pub fn village(rows: Int, spacing: Int = 500, north: Int = 500) -> Farm {
   )
 }
 
+// The village that slow/villages.mjs calls Crowded.
+pub fn crowded() -> Farm { village(4, spacing: 300, north: 350) }
+
 // One turbine, whose first stop spares 30 of the village's homes.
 pub fn single() -> Farm {
   var farm = village_under([at(0, 0)], 500, 15)

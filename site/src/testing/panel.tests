@@ -30,6 +30,12 @@ pub fn finish(tab: BrowserTab) {
   expect not is_working(tab)
 }
 
+pub const all_clear: List<Text> = [
+  "No planned date is over an allowance",
+  "No date without stops is over",
+  "No home is over a yearly allowance",
+]
+
 // The warning's three lines, once it has caught up.
 pub fn warnings(tab: BrowserTab) -> List<Text> {
   wait(300ms)

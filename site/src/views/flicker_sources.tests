@@ -132,6 +132,14 @@ test "a house that no shadow reaches all year has a sentence instead" {
   ]
 }
 
+test "a date with no shadow says so, and the table still has the year" {
+  tab = open_tab("/")
+  enter(tab, "Date", "2027-06-21")
+  expect tab.is_visible("There’s no shadow to stop for.")
+  expect rows_of(tab, "Curlew Farm").last() == "Total 0 min 179 h 11 min"
+  expect tab.is_visible("No shadow reaches it on this date.")
+}
+
 test "where shadows overlap, a row takes the repeats off" {
   tab = open_tab("/")
   expect rows_of(tab, "Beck Cottage") == [

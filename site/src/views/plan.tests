@@ -76,6 +76,18 @@ test "the compass has the afternoon's sun in the southwest" {
   expect (sun.0 - dial.0).atan2(dial.1 - sun.1).to_degrees().is_near(230.0 - 360.0, 1.0)
 }
 
+test "the compass says why there are no shadows, until the sun is 3° high" {
+  tab = open_tab("/")
+  for (minute, words, shadows) in [
+    (7 * 60 + 35, "The sun is down", 0),
+    (8 * 60, "Sun too low to flicker", 0),
+    (8 * 60 + 10, "Sun 3° high", 4),
+  ] {
+    tab.type("Time of day", "{minute}")
+    expect tab.texts(css(".compass p")) == ["{words}"] and tab.count(css(".shadow")) == shadows
+  }
+}
+
 // At noon the sun is 21° high, so the lowest blade tip, 35 m up, is 91 m north of the tower.
 test "a day's sweep comes as near to its tower as the noon shadow does" {
   tab = open_tab("/")

@@ -43,6 +43,17 @@ test "a click on a track only scrubs" {
   expect tab.texts(css(".clock")) == ["11:40"] and tab.is_disabled("Undo")
 }
 
+test "so does a press that only moves up or down" {
+  tab = open_tab("/")
+  lane = css("[aria-label='Track of T3']")
+  tab.point_at(lane, 100.0, 5.0)
+  tab.pointer_down()
+  tab.point_at(lane, 102.0, 25.0)
+  expect clips(tab, "T3").is_empty() and tab.texts(css(".clock")) == ["15:48"]
+  tab.pointer_up()
+  expect tab.texts(css(".clock"))[0].starts_with("08:") and tab.is_disabled("Undo")
+}
+
 test "a locked clip can't be dragged or nudged, and another stops against it" {
   tab = open_tab("/")
   drag(tab, "T1", 540.0, 600.0)

@@ -2,7 +2,8 @@
 import random
 import test_tabs { BrowserTab, css, wait }
 import ../testing/browsing { open_phone, stored_farm }
-import ../testing/stage { land, middle, pixels_to_the_meter, slide, spread }
+import ../testing/panel { flicker_minutes }
+import ../testing/stage { foot_of, land, middle, pixels_to_the_meter, slide, spread }
 
 with test_tabs
 
@@ -65,4 +66,35 @@ test "a pinch zooms the plan as far as the fingers spread, whatever they land on
     spread(tab, from, to, 20.0)
     expect (pixels_to_the_meter(tab) / scale).is_near(1.0, 0.01) and tab.is_disabled("Undo")
   }
+}
+
+test "a finger that joins a pinch after the first has lifted moves no piece either" {
+  set_time_limit(120s)
+  tab = open_phone()
+  (house, turbine) = (foot_of(tab, "Curlew Farm"), foot_of(tab, "T2"))
+  land(tab, 1, house)
+  land(tab, 2, place_of(tab, :ground))
+  tab.finger_up(finger: 1)
+  land(tab, 3, turbine)
+  slide(tab, 3, turbine, 30.0)
+  tab.finger_up(finger: 2)
+  slide(tab, 3, turbine, 60.0)
+  expect flicker_minutes(tab) == [28, 50, 76, 43, 45]
+  tab.finger_up(finger: 3)
+  expect tab.stored(:local, "farm") is none and tab.is_disabled("Undo")
+}
+
+test "a finger on the ground places nothing once a second has landed, even off the plan" {
+  set_time_limit(120s)
+  tab = open_phone()
+  tab.tap("Add house")
+  ground = place_of(tab, :ground)
+  land(tab, 1, ground)
+  land(tab, 2, place_of(tab, :track))
+  for finger in each([1, 2], [2, 1]) { tab.finger_up(finger: finger) }
+  expect tab.count(css(".house")) == 5
+
+  land(tab, 1, ground)
+  tab.finger_up()
+  expect tab.count(css(".house")) == 6
 }

@@ -3,19 +3,13 @@ import ../rules/example { example_farm }
 import ../testing/browsing { ask_for_stops, enter, open_farm, save_elsewhere, stored_farm }
 import ../testing/farms { with_hours }
 import ../testing/panel {
-  allow_hours, figures, finish, flicker_minutes, home_rows, is_working, listed, propose, show_year,
-  start, totals, warnings,
+  all_clear, allow_hours, figures, finish, flicker_minutes, home_rows, is_working, listed, propose,
+  show_year, start, totals, warnings,
 }
 import ../testing/parts { clip, date_of, locked, track_of }
 import ../testing/stage { drag_piece, piece }
 
 with test_tabs
-
-const all_clear: List<Text> = [
-  "No planned date is over an allowance",
-  "No date without stops is over",
-  "No home is over a yearly allowance",
-]
 
 const overtaken =
   "The farm changed while 2027 was being proposed, so none of that proposal was kept."
