@@ -1,7 +1,7 @@
 // What's over an allowance, in each year that has a stop.
 import time { Date, Year }
-import ./day { is_within_allowances }
 import ./farm { Farm }
+import ./farm_rules { is_within_allowances }
 import ./ledger {
   Ledger, OverDate, are_in_order, are_years_of_homes, is_excess_of, is_ledger_of, keeps_year,
   yearly_excess,

@@ -1,10 +1,13 @@
-// Turns a farm into the rotors and homes that the rules of flicker.stet work on. Both lists are in
-// the farm's order.
+// Turns one date of a farm into the rotors and homes that flicker.stet works on, and stores rotors'
+// stops back in it. Both lists are in the farm's order.
 import time { Date, Year }
 import ./board { Cell }
 import ./curfew { without_unlocked }
 import ./farm {
   Farm, House, Turbine, have_same_stops_on, only_open_stops_differ, only_stops_differ,
+}
+import ./farm_rules {
+  energy_given_up, flicker_at, gets_flicker, gets_shadow, is_within_allowances, shadow_at,
 }
 import ./flicker {
   Home, Pass, Rotor, disturbed_minutes, is_disturbed, is_in_shadow, is_moving, price,
@@ -19,44 +22,6 @@ import ./track { minutes_in_day }
 import ./year { dates_in }
 
 part proofs/day
-
-// The brief's rules again, for the farm as it's stored, with no rotors, passes or indexes. A house
-// gets flicker if some turbine shades it, and was switched on at any time during its last run-down.
-pub spec fn gets_flicker(farm: Farm, date: Date, house: House, minute: Int) -> Bool {
-  any id, turbine in farm.turbines {
-    falls_on(turbine.tower(), house.place, light_of(sun.at(farm.location, date, minute)))
-      and any earlier in minute - turbine.run_down..=minute {
-        every clip in clips_on(farm.stops, date, id) { earlier < clip.start or clip.end <= earlier }
-      }
-  }
-}
-
-pub spec fn flicker_at(farm: Farm, date: Date, house: House) -> Int {
-  range_list(0, minutes_in_day).count(minute => gets_flicker(farm, date, house, minute))
-}
-
-pub spec fn gets_shadow(farm: Farm, date: Date, house: House, minute: Int) -> Bool {
-  any _, turbine in farm.turbines {
-    falls_on(turbine.tower(), house.place, light_of(sun.at(farm.location, date, minute)))
-  }
-}
-
-// The flicker that a house would get if no turbine ever stopped.
-pub spec fn shadow_at(farm: Farm, date: Date, house: House) -> Int {
-  range_list(0, minutes_in_day).count(minute => gets_shadow(farm, date, house, minute))
-}
-
-pub spec fn is_within_allowances(farm: Farm, date: Date) -> Bool {
-  every _, house in farm.houses { flicker_at(farm, date, house) <= house.allowance }
-}
-
-// In kilowatt-minutes.
-pub spec fn energy_given_up(farm: Farm, date: Date) -> Int {
-  farm.turbines.entry_list().sum(
-    entry => entry.value.model.power(farm.wind)
-      * clips_on(farm.stops, date, entry.key).sum(clip => clip.end - clip.start)
-  )
-}
 
 pub spec fn are_rotors_of(farm: Farm, date: Date, rotors: [Rotor]) -> Bool {
   rotors.size == farm.turbines.size and every i, rotor in rotors {

@@ -1,8 +1,9 @@
 // Looks for the open date's stops, a step at a time.
 import ./board { Board }
 import ./curfew
-import ./day { are_limited_homes_of, is_within_allowances }
+import ./day { are_limited_homes_of }
 import ./farm { Farm, only_open_stops_differ }
+import ./farm_rules { is_within_allowances }
 import ./flicker { Home }
 import ./limits { keeps_limits }
 import ./search { Search }

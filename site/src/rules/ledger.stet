@@ -1,7 +1,8 @@
 // A calendar year's figures. Every date counts, planned or not, just as opening it would.
 import time { Date, Year }
-import ./day { Tally, flicker_at, is_within_allowances, shadow_at }
+import ./day { Tally }
 import ./farm { Farm, House }
+import ./farm_rules { flicker_at, is_within_allowances, shadow_at }
 import ./outages { minutes_planned_in }
 import ./year { dates_in }
 

@@ -1,7 +1,8 @@
 // How much flicker a proposal for the open date may leave at each home, so as not to spoil the
 // year.
-import ./day { flicker_at }
+import ./day
 import ./farm { Farm, House }
+import ./farm_rules { flicker_at }
 import ./flicker { Allowance }
 import ./ledger { Ledger, yearly_flicker }
 

@@ -1,7 +1,8 @@
 // Which turbines a house's flicker comes from, on one date or in a year.
 import time { Date, Year }
-import ./day { flicker_at }
+import ./day
 import ./farm { Farm, House }
+import ./farm_rules { flicker_at, gets_flicker }
 import ./flicker { Home, Rotor, disturbed_minutes, is_disturbed, is_in_shadow }
 import ./ledger { yearly_flicker }
 import ./shadow { falls_on, light_of }

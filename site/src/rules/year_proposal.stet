@@ -2,8 +2,9 @@
 import time { Date, Year }
 import ./board { Cell }
 import ./curfew
-import ./day { flicker_at }
+import ./day
 import ./farm { Farm, House, have_same_stops_on, only_stops_differ }
+import ./farm_rules { flicker_at }
 import ./ledger { Ledger, keeps_year, yearly_energy, yearly_excess, yearly_flicker }
 import ./outages { is_planned_in, minutes_planned_in }
 import ./proposal
@@ -139,6 +140,6 @@ fn stop_for_every_shadow(edit farm: Farm, date: Date) {
       other == date or flicker_at(farm, other, house) == flicker_at(old farm, other, house)
     }
   } by {
-    if other != date { day.same_flicker(old farm, farm, other, house) }
+    if other != date { farm_rules.same_flicker(old farm, farm, other, house) }
   }
 }

@@ -92,16 +92,6 @@ proof fn minute_shaded_alike(farm: Farm, date: Date, house: House, home: Home, m
   }
 }
 
-// A date's flicker doesn't depend on the other dates' stops.
-pub proof fn same_flicker(before: Farm, after: Farm, date: Date, house: House) {
-  require only_stops_differ(before, after) and have_same_stops_on(before, after, date)
-  claim flicker_at(after, date, house) == flicker_at(before, date, house)
-
-  prove every minute in 0..minutes_in_day {
-    gets_flicker(after, date, house, minute) == gets_flicker(before, date, house, minute)
-  }
-}
-
 proof fn only_open_date_counts(before: Farm, after: Farm, year: Year, house: House) {
   require only_open_stops_differ(before, after)
   claim yearly_flicker(after, year, house) - yearly_flicker(before, year, house)
@@ -115,7 +105,7 @@ proof fn only_open_date_counts(before: Farm, after: Farm, year: Year, house: Hou
   prove every date in dates {
     date == before.date or flicker_at(after, date, house) == flicker_at(before, date, house)
   } by {
-    if date != before.date { same_flicker(before, after, date, house) }
+    if date != before.date { farm_rules.same_flicker(before, after, date, house) }
   }
 
   if dates.find(before.date) is some(at) {

@@ -2,9 +2,9 @@
 part of sources
 
 proof fn flickers_in_a_crowd(farm: Farm, date: Date, house: House, minute: Int) {
-  claim day.gets_flicker(farm, date, house, minute) == (crowd(farm, date, house, minute) > 0)
+  claim gets_flicker(farm, date, house, minute) == (crowd(farm, date, house, minute) > 0)
 
-  prove day.gets_flicker(farm, date, house, minute)
+  prove gets_flicker(farm, date, house, minute)
     == any index in 0..farm.turbines.size { disturbs(farm, date, house, index, minute) }
 }
 
@@ -25,7 +25,7 @@ proof fn date_adds_up(farm: Farm, date: Date, house: House) {
 
 proof fn crowds_add_up(farm: Farm, date: Date, house: House, to: Int) {
   claim range_list(0, to).sum(minute => crowd(farm, date, house, minute))
-    == range_list(0, to).count(minute => day.gets_flicker(farm, date, house, minute))
+    == range_list(0, to).count(minute => gets_flicker(farm, date, house, minute))
       + range_list(0, to).sum(minute => max(crowd(farm, date, house, minute) - 1, 0))
   decreases max(to, 0)
 
@@ -40,7 +40,7 @@ proof fn is_part_of_the_whole(farm: Farm, date: Date, house: House, index: Int) 
   claim reaches_on(farm, date, house, index) or flicker_from(farm, date, house, index) == 0
 
   prove every minute in 0..minutes_in_day {
-    if disturbs(farm, date, house, index, minute) { day.gets_flicker(farm, date, house, minute) }
+    if disturbs(farm, date, house, index, minute) { gets_flicker(farm, date, house, minute) }
   }
 }
 

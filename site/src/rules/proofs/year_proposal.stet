@@ -37,6 +37,6 @@ proof fn other_years_stay(before: Farm, after: Farm, year: Year, other: Year, ho
   prove every date in dates_in(other) {
     flicker_at(after, date, house) == flicker_at(before, date, house)
   } by {
-    day.same_flicker(before, after, date, house)
+    farm_rules.same_flicker(before, after, date, house)
   }
 }
