@@ -1,5 +1,5 @@
-// The blanket curfew, which stops a turbine whenever its shadow is on any home. It's wasteful but
-// always safe, so it's both what a proposal is measured against and what it can fall back on.
+// The ways in which both proposals change a date's unlocked stops. None touches a locked one.
+import ./board { Cell }
 import ./flicker { Home, Rotor, disturbed_minutes, is_moving, price }
 import ./track { minutes_in_day }
 
@@ -44,6 +44,20 @@ pub fn hold_still(edit rotors: List<Rotor>, index: Size, start: Int, end: Int) {
   for minute in start - rotors[index].run_down..end { rotors[index].track.switch_off(minute) }
 }
 
+// Adds the stops that hold these cells still.
+pub fn with_holds(rotors: [Rotor], cells: [Cell]) -> List<Rotor> {
+  claim only_unlocked_differ(rotors, result)
+
+  var stopped: List<Rotor> = rotors
+  for cell in cells {
+    hold_still(edit stopped, cell.rotor, cell.minute, cell.minute + 1)
+  }
+
+  stopped
+}
+
+// This stops a turbine whenever its shadow is on any home. It's wasteful but always safe, so it's
+// both what a proposal is measured against and what it can fall back on.
 pub fn blanket(homes: [Home], rotors: [Rotor]) -> List<Rotor> {
   claim only_unlocked_differ(rotors, result)
   claim every home in homes { disturbed_minutes(home, result) == 0 }

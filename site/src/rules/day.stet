@@ -1,25 +1,17 @@
 // Turns one date of a farm into the rotors and homes that flicker.stet works on, and stores rotors'
 // stops back in it. Both lists are in the farm's order.
-import time { Date, Year }
-import ./board { Cell }
-import ./curfew { without_unlocked }
-import ./farm {
-  Farm, House, Turbine, have_same_stops_on, only_open_stops_differ, only_stops_differ,
-}
+import time { Date }
+import ./farm { Farm, House, Turbine, have_same_stops_on, only_stops_differ }
 import ./farm_rules {
   energy_given_up, flicker_at, gets_flicker, gets_shadow, is_within_allowances, shadow_at,
 }
 import ./flicker {
-  Home, Pass, Rotor, disturbed_minutes, is_disturbed, is_in_shadow, is_moving, price,
+  Home, Pass, Rotor, disturbed_minutes, is_disturbed, is_in_shadow, keeps_allowances, price,
 }
-import ./ledger { yearly_excess, yearly_flicker }
-import ./limits { keeps_limits, limit_at }
-import ./proposal { keeps_allowances }
-import ./shadow { Light, falls_on, is_in_runs, light_of }
+import ./shadow { Light, falls_on, light_of }
 import ./stops { clips_on, keeps_locks }
 import ./sun { Sun }
 import ./track { minutes_in_day }
-import ./year { dates_in }
 
 part proofs/day
 
@@ -60,19 +52,6 @@ pub spec fn lights_of(farm: Farm, date: Date) -> [Light?] {
 pub spec fn are_homes_of(farm: Farm, date: Date, homes: [Home]) -> Bool {
   homes.size == farm.houses.size and every i, home in homes {
     is_home_of(home, farm.houses.value_at(i), farm.turbines.values(), lights_of(farm, date))
-  }
-}
-
-// The same for the open date, with each house's limit in place of its allowance.
-pub spec fn are_limited_homes_of(farm: Farm, homes: [Home]) -> Bool {
-  homes.size == farm.houses.size and every i, home in homes {
-    home.allowance == limit_at(farm, farm.houses.value_at(i))
-      and has_shadows_of(
-        home,
-        farm.houses.value_at(i),
-        farm.turbines.values(),
-        lights_of(farm, farm.date),
-      )
   }
 }
 
@@ -140,48 +119,6 @@ pub fn tallies_on(farm: Farm, date: Date) -> List<Tally> {
     flicker: home.flicker_minutes(rotors),
     unstopped: home.shaded_minutes(),
   })
-}
-
-// Replaces the unlocked stops of the date that's open. `holds` is the search's suggestion.
-pub fn propose_stops(edit farm: Farm, homes: [Home], holds: [Cell]) {
-  proved require are_limited_homes_of(farm, homes)
-  claim is_within_allowances(farm, farm.date)
-  claim keeps_limits(old farm, farm)
-  claim keeps_locks(old farm.stops, farm.stops)
-  claim only_open_stops_differ(old farm, farm)
-
-  // No home goes over a yearly allowance that it was within, or further over one, in any year.
-  claim every year: Year {
-    every _, house in farm.houses {
-      yearly_excess(farm, year, house) <= yearly_excess(old farm, year, house)
-    }
-  }
-
-  // If the stops already kept every limit, the new ones cost no more.
-  claim if keeps_limits(old farm, old farm) {
-    energy_given_up(farm, farm.date) <= energy_given_up(old farm, farm.date)
-  }
-
-  // No turbine is stopped for nothing, when the locked stops are enough.
-  claim if keeps_allowances(homes, without_unlocked(rotors_of(old farm))) {
-    every id, _ in farm.turbines {
-      every clip in clips_on(farm.stops, farm.date, id) { clip.is_locked }
-    }
-  }
-
-  rotors = rotors_of(farm)
-  proof limits_judged_alike(farm, farm, homes, rotors)
-  proposed = proposal.propose(homes, rotors, holds)
-  store(edit farm, farm.date, proposed)
-  proof limits_judged_alike(old farm, farm, homes, proposed)
-  proof limits_keep_the_years(old farm, farm)
-}
-
-pub fn limited_homes(farm: Farm) -> List<Home> {
-  claim are_limited_homes_of(farm, result)
-
-  (homes, allowed) = (homes_on_open_date(farm), limits.on_open_date(farm))
-  List.filled_by(homes.size, i => Home { ..homes[i], allowance: allowed[i] })
 }
 
 pub fn store(edit farm: Farm, date: Date, rotors: [Rotor]) {

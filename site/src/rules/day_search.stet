@@ -1,30 +1,30 @@
-// Looks for the open date's stops, a step at a time.
-import ./board { Board }
+// Looks for the open date's cheap stops, a step at a time. Nothing here is trusted:
+// day_proposal.stet checks what it finds.
+import ./board { Board, Cell }
 import ./curfew
-import ./day { are_limited_homes_of }
-import ./farm { Farm, only_open_stops_differ }
-import ./farm_rules { is_within_allowances }
-import ./flicker { Home }
-import ./limits { keeps_limits }
+import ./day
+import ./day_proposal { Request }
+import ./farm { Farm }
 import ./search { Search }
-import ./stops { keeps_locks }
 
 // A step looks over about this many minutes of shadow, which is enough to finish a small farm.
 const shadow_per_step = 500_000
 
-// The homes are kept, since their limits may take a whole year to work out.
-pub type DaySearch { farm: Farm, homes: List<Home>, board: Board, search: Search }
-  claim are_limited_homes_of(@farm, @homes)
+pub type DaySearch { pub readonly request: Request, board: Board, search: Search }
+  // So what a proposal promises of its request's farm is about the farm that the search was given.
+  claim every method { identical(@request, old @request) }
 
 pub fn DaySearch.new(farm: Farm) -> DaySearch {
-  homes = day.limited_homes(farm)
-  board = Board(homes, curfew.without_unlocked(day.rotors_of(farm)))
-  DaySearch { farm, homes, board, search: Search(search.usual_rounds) }
+  claim identical(result.request.farm, farm)
+
+  request = Request(farm)
+  board = Board(request.homes, curfew.without_unlocked(day.rotors_of(farm)))
+  DaySearch { request, board, search: Search(search.usual_rounds) }
 }
 
 // Does the next step, and returns how far the search has got. It's over at 100.
 pub fn DaySearch.advance(edit self) -> Int {
-  for _ in 0..=shadow_per_step / max(search.shadow_in(@homes), 1) {
+  for _ in 0..=shadow_per_step / max(search.shadow_in(@request.homes), 1) {
     if @search.percent() == 100 { break }
     @search.advance(edit @board)
   }
@@ -32,12 +32,4 @@ pub fn DaySearch.advance(edit self) -> Int {
   @search.percent()
 }
 
-// The farm with the stops that have been found, or safe ones if the search hasn't got far enough.
-pub fn DaySearch.proposed(self) -> Farm {
-  claim is_within_allowances(result, @farm.date) and keeps_limits(@farm, result)
-  claim keeps_locks(@farm.stops, result.stops) and only_open_stops_differ(@farm, result)
-
-  var changed = copy @farm
-  day.propose_stops(edit changed, @homes, @board.held_cells())
-  changed
-}
+pub fn DaySearch.holds(self) -> List<Cell> { @board.held_cells() }

@@ -16,5 +16,5 @@ test "a village's progress never goes back, and its stops don't depend on where 
     percent = next
   }
 
-  expect searching.board.held_cells() == find_holds(searching.homes, day.rotors_of(farm))
+  expect searching.holds() == find_holds(searching.request.homes, day.rotors_of(farm))
 }

@@ -141,6 +141,10 @@ pub proof fn stops_only_take_flicker_away(home: Home, rotors: [Rotor]) {
   }
 }
 
+pub spec fn keeps_allowances(homes: [Home], rotors: [Rotor]) -> Bool {
+  every home in homes { disturbed_minutes(home, rotors) <= home.allowance }
+}
+
 pub fn are_all_within(homes: [Home], rotors: [Rotor]) -> Bool {
   claim result == every home in homes { disturbed_minutes(home, rotors) <= home.allowance }
 

@@ -1,6 +1,6 @@
 // Looks for cheap stops. This is a covering problem with no quick exact answer, so it builds a good
 // plan greedily, and then keeps tearing out a part and rebuilding it. Nothing here is trusted:
-// proposal.stet checks what it finds.
+// day_proposal.stet checks what it finds.
 import random { Rng }
 import ./board { Board, Relief }
 import ./flicker { Home }

@@ -1,7 +1,7 @@
 import ../testing/farms { crowded, large_farm, village }
 import ../testing/parts { date_of, home, locked, rotor }
 import ../testing/proposals { proposal_for }
-import ./board { Cell }
+import ./board
 import ./day
 import ./example { example_farm }
 import ./flicker { Rotor, are_all_within, lost_energy }

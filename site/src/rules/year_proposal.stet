@@ -7,7 +7,6 @@ import ./farm { Farm, House, have_same_stops_on, only_stops_differ }
 import ./farm_rules { flicker_at }
 import ./ledger { Ledger, keeps_year, yearly_energy, yearly_excess, yearly_flicker }
 import ./outages { is_planned_in, minutes_planned_in }
-import ./proposal
 import ./stops { clips_on, keeps_locks }
 import ./year { dates_in }
 
@@ -104,7 +103,7 @@ fn suggested(farm: Farm, year: Year, holds: [List<Cell>]) -> Farm {
 
   var changed = copy farm
   for index, date in dates_in(year) {
-    day.store(edit changed, date, proposal.with_holds(day.rotors_on(changed, date), holds[index]))
+    day.store(edit changed, date, curfew.with_holds(day.rotors_on(changed, date), holds[index]))
   }
 
   changed

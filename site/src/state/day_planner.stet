@@ -1,6 +1,7 @@
 // Proposes one date's stops in the background, for the farm as it stood when that began.
 import worker
 import widgets/toasts
+import ../rules/day_proposal
 import ../rules/day_search { DaySearch }
 import ../rules/farm { Farm }
 import ./editor
@@ -63,7 +64,7 @@ fn find(farm: Farm) -> Farm {
   if farm.turbines.size * farm.houses.size <= small_farm { return await find_here(farm) }
   var kept = await worker.keep(() => DaySearch(farm)) else return await find_here(farm)
   while @reached.percent < 100 { @reached.percent = await kept.run((edit it) => it.advance()) }
-  await kept.run((edit it) => it.proposed())
+  await kept.run((edit it) => day_proposal.propose(it.request, it.holds()))
 }
 
 // The page does the work, with a pause between steps.
@@ -71,7 +72,10 @@ fn find_here(farm: Farm) -> Farm {
   var searching = DaySearch(farm)
   loop {
     @reached.percent = searching.advance()
-    if @reached.percent == 100 { return searching.proposed() }
+    if @reached.percent == 100 {
+      return day_proposal.propose(searching.request, searching.holds())
+    }
+
     await sleep(20ms)
   }
 }

@@ -3,10 +3,10 @@ import time { Year }
 import ../rules/board { Board, Cell }
 import ../rules/curfew
 import ../rules/day
+import ../rules/day_proposal
 import ../rules/day_search { DaySearch }
 import ../rules/farm { Farm }
 import ../rules/flicker { Home, Rotor }
-import ../rules/proposal
 import ../rules/search
 import ../rules/year_proposal
 import ../rules/year_search { YearSearch }
@@ -15,7 +15,7 @@ import ../rules/year_search { YearSearch }
 pub fn with_date_proposed(farm: Farm) -> Farm {
   var searching = DaySearch(farm)
   while searching.advance() < 100 {}
-  searching.proposed()
+  day_proposal.propose(searching.request, searching.holds())
 }
 
 // What Propose the year should make of it, for 2027.
@@ -30,7 +30,7 @@ pub fn holds_for(farm: Farm, year: Year) -> List<List<Cell>> {
 }
 
 pub fn proposal_for(homes: [Home], rotors: [Rotor]) -> List<Rotor> {
-  proposal.propose(homes, rotors, find_holds(homes, curfew.without_unlocked(rotors)))
+  day_proposal.with_new_stops(homes, rotors, find_holds(homes, curfew.without_unlocked(rotors)))
 }
 
 // The cells that the whole search holds still, beyond what the rotors' clips already do.

@@ -1,4 +1,4 @@
-import test_tabs { BrowserTab, css, open_blank_tab, open_tab, role, wait }
+import test_tabs { BrowserTab, css, open_tab, role, wait }
 import ../testing/browsing {
   ask_for_stops, choose, csv_question, enter, open_farm, open_file, open_saved, save_elsewhere,
 }

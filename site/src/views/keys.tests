@@ -1,4 +1,4 @@
-import test_tabs { BrowserTab, css, open_tab, role, wait }
+import test_tabs { css, open_tab, role, wait }
 import ../testing/browsing { tab_to }
 import ../testing/panel { figures, flicker_minutes }
 import ../testing/stage { clips, drag, drag_piece, piece, point_at_time }

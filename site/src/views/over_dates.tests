@@ -1,5 +1,5 @@
 import json
-import test_tabs { BrowserTab, css, open_blank_tab, open_tab, wait }
+import test_tabs { BrowserTab, css, open_tab, wait }
 import ../testing/browsing { enter, open_farm, open_file, open_saved }
 import ../testing/farms { two_date_farm, year_farm }
 import ../testing/panel { allow_hours, listed, open_list, propose, show_year, warnings }

@@ -1,4 +1,4 @@
-import test_tabs { BoundingBox, BrowserTab, css, open_blank_tab, open_tab }
+import test_tabs { css, open_tab }
 import ../rules/example { example_farm }
 import ../testing/browsing { open_phone, stored_farm }
 import ../testing/panel { flicker_minutes, propose }

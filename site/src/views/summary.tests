@@ -41,7 +41,7 @@ test "a proposal brings every home within its allowance, and can be undone" {
   expect figures(tab)[3] == "1 stop, 1 locked" and tab.is_disabled("Clear unlocked")
 }
 
-// The proofs end at `propose_stops` and `clear_unlocked`, so this goes on from there.
+// The proofs end at `day_proposal.propose` and `clear_unlocked`, so this goes on from there.
 test "Propose and Clear unlocked store just what the rules give" {
   var moor = example_farm()
   for date in ["2027-12-22", "2027-12-21"] {

@@ -1,4 +1,4 @@
-import test_tabs { BrowserTab, css, open_tab, wait }
+import test_tabs { css, open_tab, wait }
 import ../testing/stage { bands, point_at_time, ruler_limit }
 
 with test_tabs

@@ -1,4 +1,4 @@
-import test_tabs { BrowserTab, css, open_tab, wait }
+import test_tabs { css, open_tab, wait }
 import ../testing/browsing { open_phone, stored_farm }
 import ../testing/panel { figures, flicker_minutes, propose }
 import ../testing/stage { bands, begin_drag, clips, drag, middle, point_at_time, spread }

@@ -1,4 +1,4 @@
-import test_tabs { BrowserTab, css, open_blank_tab, open_tab, wait }
+import test_tabs { BrowserTab, css, open_tab, wait }
 import ../rules/example { example_farm }
 import ../testing/browsing { ask_for_stops, enter, open_farm, save_elsewhere, stored_farm }
 import ../testing/farms { with_hours }

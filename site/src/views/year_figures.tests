@@ -1,5 +1,5 @@
 import json
-import test_tabs { BrowserTab, css, open_tab, wait }
+import test_tabs { css, open_tab }
 import ../testing/browsing { ask_for_stops, choose, enter, open_file }
 import ../testing/farms { arctic_farm }
 import ../testing/panel {

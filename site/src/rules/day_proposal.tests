@@ -1,6 +1,7 @@
 import random
-import ../testing/parts { clip, home, locked, rotor }
-import ../testing/proposals { find_holds, proposal_for }
+import ../testing/parts { clip, date_of, home, locked, rotor, track_of }
+import ../testing/proposals { find_holds, proposal_for, with_date_proposed }
+import ./example { example_farm }
 import ./flicker { RunDown }
 
 test "a stop is just long enough, and allows for the run-down" {
@@ -39,6 +40,39 @@ test "a plan that's already as cheap as any is left as it is" {
   }
 }
 
+test "a proposal goes to the right turbines after one has been removed" {
+  var moor = example_farm()
+  moor.remove(:turbine(2))
+  moor = with_date_proposed(moor)
+  expect are_all_within(day.homes_on_open_date(moor), day.rotors_of(moor))
+  expect moor.track(1).clips == [locked(530, 550)]
+  expect moor.track(2).clips.is_empty() and not moor.track(4).clips.is_empty()
+}
+
+test "a proposal follows the turbines' ids, in whatever order they were added" {
+  var moor = example_farm()
+  first = copy moor.turbines[1]
+  moor.remove(:turbine(1))
+  expect moor.add_turbine(first.place) == :turbine(1) and moor.turbines.keys() == [2, 3, 4, 1]
+  moor.houses[1].allowance = 0
+  moor = with_date_proposed(moor)
+  expect moor.track(1).clips == [clip(507, 555)]
+}
+
+test "a proposal changes nothing but the unlocked stops of its own date" {
+  var moor = example_farm()
+  moor.set_track(3, track_of([clip(100, 200)]))
+  moor.date = date_of("2027-12-21")
+  moor.set_track(4, track_of([clip(100, 200)]))
+  before = copy moor
+  moor = with_date_proposed(moor)
+  expect not moor.track(4).is_off(150) and not moor.track(4).clips.is_empty()
+
+  moor.clear_unlocked()
+  moor.set_track(4, track_of([clip(100, 200)]))
+  expect moor == before
+}
+
 type Few = Int where 0 <= it <= 40
 type Which = Int where 0 <= it <= 2
 
@@ -68,7 +102,7 @@ test "the search keeps every allowance by itself" (
     rotor(clips, power: 500 + 400 * index, run_down: if index == 0 { 1 } else { run_down })
   })
 
-  expect are_all_within(homes, with_holds(rotors, find_holds(homes, rotors)))
+  expect are_all_within(homes, curfew.with_holds(rotors, find_holds(homes, rotors)))
 }
 
 const span = 6
