@@ -104,7 +104,7 @@ pub fn Audit.homes_over(self) -> List<Int> {
 }
 
 // A file may have a date whose tracks are all empty.
-fn is_planned(farm: Farm, date: Date) -> Bool {
+fn is_planned_date(farm: Farm, date: Date) -> Bool {
   claim result == has_stops(farm, date)
 
   farm.turbines.any((id, _) => not farm.track_on(date, id).clips.is_empty())
@@ -125,7 +125,7 @@ fn judged_years(farm: Farm) -> List<Year> {
       every earlier in 0..later { years[earlier] != years[later] }
     }
 
-    if not years.has(date.year) and is_planned(farm, date) { years.push(date.year) }
+    if not years.has(date.year) and is_planned_date(farm, date) { years.push(date.year) }
   }
 
   years.sorted()
@@ -135,7 +135,7 @@ fn dates_over(farm: Farm, ledgers: [Ledger], with_stops: Bool) -> List<OverDate>
   proved require are_ledgers_of(farm, ledgers)
   claim lists_dates_over(farm, result, with_stops)
 
-  all_dates_over(farm, ledgers).filter(entry => is_planned(farm, entry.date) == with_stops)
+  all_dates_over(farm, ledgers).filter(entry => is_planned_date(farm, entry.date) == with_stops)
 }
 
 fn all_dates_over(farm: Farm, ledgers: [Ledger]) -> List<OverDate> {

@@ -55,6 +55,7 @@ pub spec fn are_homes_of(farm: Farm, date: Date, homes: [Home]) -> Bool {
   }
 }
 
+// `rotors_of` and `homes_of` are for the open date.
 pub fn rotors_of(farm: Farm) -> List<Rotor> { rotors_on(farm, farm.date) }
 
 pub fn rotors_on(farm: Farm, date: Date) -> List<Rotor> {
@@ -67,7 +68,16 @@ pub fn rotors_on(farm: Farm, date: Date) -> List<Rotor> {
   })
 }
 
-pub fn homes_of(turbines: [Turbine], houses: [House], suns: [Sun]) -> List<Home> {
+pub fn homes_of(farm: Farm) -> List<Home> { homes_on(farm, farm.date) }
+
+pub fn homes_on(farm: Farm, date: Date) -> List<Home> {
+  claim are_homes_of(farm, date, result)
+
+  homes_from(farm.turbines.values(), farm.houses.values(), sun.path(farm.location, date))
+}
+
+// This takes just what shadows depend on, so a caller can keep its answer while the stops change.
+pub fn homes_from(turbines: [Turbine], houses: [House], suns: [Sun]) -> List<Home> {
   claim result.size == houses.size
   claim every i, house in houses { is_home_of(result[i], house, turbines, suns.map(light_of)) }
 
@@ -93,14 +103,6 @@ fn home_of(turbines: [Turbine], house: House, lights: [Light?]) -> Home {
   }
 
   Home { allowance: house.allowance, passes }
-}
-
-pub fn homes_on_open_date(farm: Farm) -> List<Home> { homes_on(farm, farm.date) }
-
-pub fn homes_on(farm: Farm, date: Date) -> List<Home> {
-  claim are_homes_of(farm, date, result)
-
-  homes_of(farm.turbines.values(), farm.houses.values(), sun.path(farm.location, date))
 }
 
 // A home's minutes of flicker on one date, with the stops and without.

@@ -4,8 +4,7 @@ import ./example { example_farm }
 fn passes_on(date: Str) -> List<List<(Int, Int, Int)>> {
   var moor = example_farm()
   moor.date = date_of(date)
-  homes_on_open_date(moor)
-    .map(home => home.passes.map(pass => (Int(pass.rotor), pass.start, pass.end)))
+  homes_of(moor).map(home => home.passes.map(pass => (Int(pass.rotor), pass.start, pass.end)))
 }
 
 // These were worked out apart from this code, with NOAA's solar equations and a ray in 3D.

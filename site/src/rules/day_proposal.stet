@@ -36,7 +36,7 @@ pub type Request { pub readonly farm: Farm, pub readonly homes: List<Home> }
 pub fn Request.new(farm: Farm) -> Request {
   claim identical(result.farm, farm)
 
-  (homes, allowed) = (day.homes_on_open_date(farm), limits.on_open_date(farm))
+  (homes, allowed) = (day.homes_of(farm), limits.on_open_date(farm))
   Request {
     farm,
     homes: List.filled_by(homes.size, i => Home { ..homes[i], allowance: allowed[i] }),

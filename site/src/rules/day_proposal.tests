@@ -44,7 +44,7 @@ test "a proposal goes to the right turbines after one has been removed" {
   var moor = example_farm()
   moor.remove(:turbine(2))
   moor = with_date_proposed(moor)
-  expect are_all_within(day.homes_on_open_date(moor), day.rotors_of(moor))
+  expect are_all_within(day.homes_of(moor), day.rotors_of(moor))
   expect moor.track(1).clips == [locked(530, 550)]
   expect moor.track(2).clips.is_empty() and not moor.track(4).clips.is_empty()
 }

@@ -41,7 +41,8 @@ pub spec fn is_out(outages: [Outage], minute: Int) -> Bool {
   any outage in outages { outage.start <= minute < outage.end }
 }
 
-pub spec fn is_planned(farm: Farm, id: Int, minute: Int) -> Bool {
+// Whether a stop of any date has the turbine off in this minute.
+pub spec fn is_planned_minute(farm: Farm, id: Int, minute: Int) -> Bool {
   any date, _ in farm.stops {
     any clip in clips_on(farm.stops, date, id) { clip.start <= minute - midnight(date) < clip.end }
   }
@@ -65,7 +66,7 @@ pub fn of_turbine(farm: Farm, id: Int) -> List<Outage> {
   // Nor between stops that follow on, since the homes were promised that its rotor stays still.
   claim every start: Int {
     every end: Int {
-      if start < end and every minute in start..end { is_planned(farm, id, minute) } {
+      if start < end and every minute in start..end { is_planned_minute(farm, id, minute) } {
         is_unbroken(result, start, end)
       }
     }
@@ -73,7 +74,7 @@ pub fn of_turbine(farm: Farm, id: Int) -> List<Outage> {
 
   // Nor is it off in a minute for which no stop was planned.
   claim every minute: Int {
-    if is_out(result, minute) { is_planned(farm, id, minute) }
+    if is_out(result, minute) { is_planned_minute(farm, id, minute) }
   }
 
   joined = join(planned_for(farm, id).sorted_by(outage => outage.start))
@@ -92,7 +93,7 @@ pub fn of_turbine(farm: Farm, id: Int) -> List<Outage> {
 }
 
 // Whether a stop of one of this year's dates has the turbine off in this minute.
-pub spec fn is_planned_in(farm: Farm, id: Int, year: Year, minute: Int) -> Bool {
+pub spec fn is_planned_minute_in(farm: Farm, id: Int, year: Year, minute: Int) -> Bool {
   any date: Date {
     date.year == year and any clip in clips_on(farm.stops, date, id) {
       clip.start <= minute - midnight(date) < clip.end
@@ -104,7 +105,7 @@ pub spec fn is_planned_in(farm: Farm, id: Int, year: Year, minute: Int) -> Bool 
 const all_time = 5_000_000_000
 
 pub spec fn minutes_planned_in(farm: Farm, id: Int, year: Year) -> Int {
-  range_list(-all_time, all_time).count(minute => is_planned_in(farm, id, year, minute))
+  range_list(-all_time, all_time).count(minute => is_planned_minute_in(farm, id, year, minute))
 }
 
 // How long the stops of a year's dates have a turbine off. A minute that two share counts once.
@@ -113,7 +114,7 @@ pub fn minutes_in_year(farm: Farm, id: Int, year: Year) -> Int {
 
   joined = join(planned_in(farm, id, year).sorted_by(outage => outage.start))
   prove every minute: Int {
-    is_out(joined, minute) == is_planned_in(farm, id, year, minute)
+    is_out(joined, minute) == is_planned_minute_in(farm, id, year, minute)
   }
 
   prove every outage in joined { -all_time <= outage.start and outage.end <= all_time } by {
@@ -126,14 +127,14 @@ pub fn minutes_in_year(farm: Farm, id: Int, year: Year) -> Int {
 
 fn planned_in(farm: Farm, id: Int, year: Year) -> List<Outage> {
   claim every minute: Int {
-    is_out(result, minute) == is_planned_in(farm, id, year, minute)
+    is_out(result, minute) == is_planned_minute_in(farm, id, year, minute)
   }
 
   var planned = List<Outage>()
   dates = dates_in(year)
   for done, date in dates {
     invariant every outage in planned {
-      every minute in outage.start..outage.end { is_planned_in(farm, id, year, minute) }
+      every minute in outage.start..outage.end { is_planned_minute_in(farm, id, year, minute) }
     }
 
     invariant every earlier in dates[..done] {
@@ -164,7 +165,7 @@ fn planned_for(farm: Farm, id: Int) -> List<Outage> {
   }
 
   claim every outage in result {
-    every minute in outage.start..outage.end { is_planned(farm, id, minute) }
+    every minute in outage.start..outage.end { is_planned_minute(farm, id, minute) }
   }
 
   var planned = List<Outage>()

@@ -124,7 +124,7 @@ test "on 1,000 farms with locked stops, all but two proposals are the cheapest p
 test "no plan at all is cheaper than the example's proposal" {
   set_time_limit(120s)
   moor = example_farm()
-  (homes, rotors) = (day.homes_on_open_date(moor), day.rotors_of(moor))
+  (homes, rotors) = (day.homes_of(moor), day.rotors_of(moor))
   least = [(0, 1), (1, 2), (2, 4), (4, 5)].sum(
     ((from, to)) => least_extra_energy(homes[from..to], rotors)
   )
@@ -136,7 +136,7 @@ test "on a farm of 20 turbines and 40 homes, no proposed stop could be a minute 
   set_time_limit(120s)
   var large = large_farm()
   large.date = date_of(each("2027-02-10", "2027-04-20", "2027-06-21", "2027-12-21"))
-  homes = day.homes_on_open_date(large)
+  homes = day.homes_of(large)
   proposed = proposal_for(homes, day.rotors_of(large))
   expect lost_energy(proposed) > lost_energy(day.rotors_of(large))
   for index, stopped in proposed {
@@ -153,10 +153,11 @@ test "on a farm of 20 turbines and 40 homes, no proposed stop could be a minute 
   }
 }
 
-test "the villages' stops cost what they did when every window was tried" {
+// A search that skips no trial gives these costs too.
+test "skipping the trials that can't win costs the villages nothing" {
   set_time_limit(120s)
   (farm, energy) = each((village(1), 9_287), (village(4), 12_759), (crowded(), 42_705))
-  expect extra_energy(day.homes_on_open_date(farm), day.rotors_of(farm)) / 60 == energy
+  expect extra_energy(day.homes_of(farm), day.rotors_of(farm)) / 60 == energy
 }
 
 test "no window is worth more than its reliefs allow, whatever is held, locked or charged" {

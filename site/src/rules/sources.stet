@@ -97,7 +97,7 @@ pub fn on_date(farm: Farm, date: Date, house: House) -> Sources {
   claim are_sources_on(farm, date, house, result)
   claim adds_up(result)
 
-  home = day.homes_of(farm.turbines.values(), [house], sun.path(farm.location, date))[0]
+  home = day.homes_from(farm.turbines.values(), [house], sun.path(farm.location, date))[0]
   rotors = day.rotors_on(farm, date)
   turbines = List.filled_by(rotors.size, index => source_on(farm, date, house, home, rotors, index))
   total = home.flicker_minutes(rotors)

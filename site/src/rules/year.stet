@@ -1,15 +1,5 @@
-// How much flicker a layout gives through the year, if no turbine ever stops.
+// The dates of a calendar year. Every yearly figure, allowance and proposal goes by `dates_in`.
 import time { Date, Year }
-import ./day
-import ./farm { House, Turbine }
-import ./sun { Location }
-
-// Shadows shift slowly, so only the middle day of each five is worked out.
-pub const days_per_sample = 5
-pub const sample_count = 73
-
-// Both are minutes, added up over the homes. `over` is the part that's beyond their allowances.
-pub data Sample { shaded: Int, over: Int }
 
 pub fn length(year: Int) -> Int {
   if Date.of(year, 2, 29) is none { 365 } else { 366 }
@@ -27,22 +17,4 @@ pub fn dates_in(year: Year) -> List<Date> {
 // January 1 is day 1.
 pub fn date_of_day(year: Int, number: Int) -> Date {
   Date.of(year, 1, 1)?.plus_days(number.clamp(1, length(year)) - 1) else panic("no such year")
-}
-
-pub fn sample(
-  location: Location,
-  turbines: [Turbine],
-  houses: [House],
-  year: Int,
-  index: Int,
-) -> Sample {
-  date = date_of_day(year, index * days_per_sample + 3)
-  var total = Sample { shaded: 0, over: 0 }
-  for home in day.homes_of(turbines, houses, sun.path(location, date)) {
-    minutes = home.shaded_minutes()
-    total.shaded += minutes
-    total.over += max(minutes - home.allowance, 0)
-  }
-
-  total
 }

@@ -6,7 +6,7 @@ import ./day
 import ./farm { Farm, House, have_same_stops_on, only_stops_differ }
 import ./farm_rules { flicker_at }
 import ./ledger { Ledger, keeps_year, yearly_energy, yearly_excess, yearly_flicker }
-import ./outages { is_planned_in, minutes_planned_in }
+import ./outages { is_planned_minute_in, minutes_planned_in }
 import ./stops { clips_on, keeps_locks }
 import ./year { dates_in }
 

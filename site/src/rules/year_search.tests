@@ -32,7 +32,7 @@ test "if no yearly allowance is in the way, each date gets what it would by itse
     == dates_in(2027).map(date => find_holds(day.homes_on(moor, date), day.rotors_on(moor, date)))
 }
 
-// The owner found a plan for 648,679 kWh, and lowering the daily allowances costs about 696,000.
+// To compare, lowering the daily allowances until the years fit costs about 696,000 kWh.
 test "the example's homes spend their 30 hours where stops would cost most" {
   (energy, flicker) = outcome(with_hours([30, 30, 30, 30, 30]))
   expect energy <= 640_000 and flicker.all(minutes => minutes <= 1800)

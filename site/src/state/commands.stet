@@ -1,4 +1,5 @@
-// Things that the planner can ask for from more than one place.
+// The edits behind the buttons and keys: adding, nudging, locking and removing stops, and removing
+// a piece.
 import widgets/toasts
 import ../rules/farm { Piece }
 import ../rules/trimming { Grip }

@@ -49,7 +49,7 @@ pub live turbines = @farm.turbines
 pub live houses = @farm.houses
 
 pub live suns = sun.path(@location, @date)
-pub live homes = day.homes_of(@turbines.values(), @houses.values(), @suns)
+pub live homes = day.homes_from(@turbines.values(), @houses.values(), @suns)
 pub live rotors = day.rotors_of(@farm)
 pub live saved_clips = day.rotors_of(@store.value).flat_map(rotor => rotor.track.clips)
 

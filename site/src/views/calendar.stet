@@ -1,7 +1,8 @@
 // Picking the date, from a field or from a chart of the year's flicker.
 import icons { Icon }
 import locale
-import ../rules/year { Sample, days_per_sample, sample_count }
+import ../rules/year
+import ../rules/year_chart { Sample, days_per_sample, sample_count }
 import ../state/editor
 
 const chart_height = 24.0
@@ -17,7 +18,7 @@ task survey {
   var found = List<Sample>()
   for index in 0..sample_count {
     found.push(
-      year.sample(
+      year_chart.sample(
         editor.location,
         editor.turbines.values(),
         editor.houses.values(),

@@ -253,8 +253,8 @@ fn ringed_farm() -> Farm {
   ringed
 }
 
-// The heights are those of the details before they had the table.
-test "in a small window the details cover no more than they did, and leave both Propose buttons" {
+// The heights are those of a house's settings, with a row of shadows and without.
+test "in a small window the table makes the details no taller, and both Propose buttons show" {
   (date, height) = each(("2027-02-10", 236.7), ("2027-06-21", 193.5))
   tab = curlew_details(example_farm().on(date_of(date)))
   expect tab.bounding_box(css("#details")).y >= 720.0 - height

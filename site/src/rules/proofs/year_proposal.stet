@@ -16,7 +16,9 @@ proof fn fewer_stops_cost_less(before: Farm, after: Farm, year: Year) {
     }
 
     prove every minute: Int {
-      if is_planned_in(after, id, year, minute) { is_planned_in(before, id, year, minute) }
+      if is_planned_minute_in(after, id, year, minute) {
+        is_planned_minute_in(before, id, year, minute)
+      }
     }
   }
 }
