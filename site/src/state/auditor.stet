@@ -1,57 +1,34 @@
 // Keeps track of what's over an allowance, in the years that have stops, and of the open year's
 // figures.
-import worker
 import ../rules/audit { Audit }
-import ../rules/farm { Farm }
 import ../rules/ledger { Ledger }
+import ./answers { Question, kept_answer }
 import ./editor
 
-var latest: Audit? = none
+live check = kept_answer(Question { ask: Audit.new(_) }, is_wanted: true, delay: 200ms)
 
 // It's none from the moment that the farm changes until the check has caught up.
-pub live current: Audit? = if @latest is some(last) and is_current(last) { last } else { none }
+pub live current: Audit? = @check.current
 
 pub fn is_current(audit: Audit) -> Bool { audit.farm == editor.undated }
-
-task keep_up {
-  restart on editor.undated
-
-  await sleep(200ms)
-  if @current is none { await check() }
-}
-
-// A year of dates takes a while, so the page's own thread only does it if there's no worker.
-fn check() {
-  farm = copy editor.undated
-  @latest = await worker.run(() => Audit(farm)) else Audit(farm)
-}
 
 // Waits for an audit of the farm as it stands, which may change meanwhile, here or in another tab.
 pub fn up_to_date() -> Audit {
   loop {
     editor.read_again()
     if @current is some(audit) { return audit }
-    await check()
+    await @check.work_out()
   }
 }
 
-// The figures of a year that the audit leaves out, and the farm that they're for.
-var unjudged: (Farm, Ledger)? = none
+// The audit has the open year's figures if that has a stop. Otherwise they're worked out after it.
+live judged: Ledger? = @current?.ledgers.first_where(it => it.year == editor.year)
 
-// The open year's figures. Like the audit, they're none until they've caught up.
-pub live figures: Ledger? = if @current is some(audit) { figures_beside(audit) } else { none }
+live unjudged = kept_answer(
+  Question { ask: Ledger.new(_, editor.year) },
+  is_wanted: @current is not none and @judged is none,
+  delay: 50ms,
+)
 
-fn figures_beside(audit: Audit) -> Ledger? {
-  if audit.ledgers.first_where(it => it.year == editor.year) is some(judged) { return judged }
-  (farm, other) = try @unjudged
-  if other.year == editor.year and farm == audit.farm { other } else { none }
-}
-
-task add_up_unjudged_year {
-  run while @current is not none and @figures is none
-  restart on editor.year
-
-  await sleep(50ms)
-  (farm, year) = (copy editor.undated, editor.year)
-  @unjudged = (farm, await worker.run(() => Ledger(farm, year)) else Ledger(farm, year))
-}
+// Like the audit, they're none until they've caught up.
+pub live figures: Ledger? = if @current is none { none } else { @judged else @unjudged.current }

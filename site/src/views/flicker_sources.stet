@@ -1,56 +1,36 @@
 // The table of the turbines that a house's flicker comes from.
 import fields
 import time { Year }
-import worker
 import extra/data_table
 import ../rules/farm { Farm, House }
 import ../rules/sources { Sources }
 import ../rules/wording { hours_and_minutes }
+import ../state/answers { Question, kept_answer }
 import ../state/auditor
 import ../state/editor
 import ./year_figures { catching_up, minutes_text, pending }
-
-// A year's figures, and the farm that they're for.
-data Reckoning { farm: Farm, year: Year, sources: Sources }
 
 data Line { id: Text, name: Text, date: Text, year: Text }
 Line is fields.Fields
 
 // Give it the house's id as its key, so that it never has another house's year.
 pub view FlickerSources(id: Int, house: House) {
-  var latest: Reckoning? = none
-
-  live in_saved_year: Sources? = if @latest is some(last)
-      and last.year == editor.year
-      and last.farm == editor.undated {
-    last.sources
-  } else {
-    none
-  }
+  // This waits for the audit, so that a run of edits sends the farm to one worker and not two.
+  live yearly = kept_answer(
+    Question { ask: sources_in(_, editor.year, id) },
+    is_wanted: auditor.current is not none,
+    delay: 50ms,
+  )
 
   // The date's figures follow a drag, so the year's can't stay beside them.
-  live in_year: Sources? = if editor.has_dragged_change { none } else { @in_saved_year }
+  live in_year: Sources? = if editor.has_dragged_change { none } else { @yearly.current }
   live on_date = sources.on_date(editor.farm, editor.date, house)
-  live is_unreached = @latest?.sources.is_empty() == true and @on_date.is_empty()
-
-  // This waits for the audit, so that a run of edits sends the farm to one worker and not two. The
-  // page's own thread only does the work if there's no worker.
-  task keep_up {
-    run while auditor.current is not none and @in_saved_year is none
-    restart on editor.undated, editor.year
-
-    await sleep(50ms)
-    (farm, year) = (copy editor.undated, editor.year)
-    saved = copy farm.houses.get(id) else return
-    found = await worker.run(() => sources.in_year(farm, year, saved))
-      else sources.in_year(farm, year, saved)
-    @latest = Reckoning { farm, year, sources: found }
-  }
+  live is_unreached = @yearly.latest?.is_empty() == true and @on_date.is_empty()
 
   <div class="flicker-sources">
     if not @is_unreached {
       <h3>"Where its flicker comes from"</h3>
-      <LineTable lines={lines(@on_date, @in_year, @latest?.sources)}/>
+      <LineTable lines={lines(@on_date, @in_year, @yearly.latest)}/>
     }
     <p role="status">
       if @in_year is none {
@@ -62,6 +42,10 @@ pub view FlickerSources(id: Int, house: House) {
       }
     </p>
   </div>
+}
+
+fn sources_in(farm: Farm, year: Year, id: Int) -> Sources {
+  sources.in_year(farm, year, farm.houses[id])
 }
 
 // While the year catches up, the last one that was worked out keeps its rows in place.
