@@ -4,9 +4,9 @@ import widgets/dialog
 import widgets/shortcuts { Command }
 import ../rules/shadow { lowest_sun }
 import ../state/commands
-import ../state/day_planner
 import ../state/editor
 import ../state/placing
+import ../state/planner
 import ../state/playhead
 import ./calendar { step_date }
 
@@ -71,7 +71,7 @@ fn run(action: Action) {
     :later => playhead.jump(playhead.minute + 1)
     :previous_day => step_date(-1)
     :next_day => step_date(1)
-    :propose => day_planner.propose()
+    :propose => planner.propose_stops()
     :lock => if editor.selection is :clip(turbine, index) { commands.toggle_lock(turbine, index) }
     :remove => remove_selected()
     :cancel => if placing.kind is none { editor.select(:nothing) } else { placing.stop() }

@@ -1,5 +1,5 @@
 // How far a proposal has got, and its Cancel.
-import ../state/proposing { Progress }
+import ../state/planner { Progress }
 
 pub view ProgressBar(progress: Progress, on.cancel) {
   <div class="progress">

@@ -5,8 +5,8 @@ import ../rules/flicker { lost_energy }
 import ../rules/track { minutes_in_day }
 import ../rules/wording { energy }
 import ../state/commands
-import ../state/day_planner
 import ../state/editor
+import ../state/planner
 import ./over_dates { OverDates }
 import ./progress_bar { ProgressBar }
 import ./year_button { YearButton }
@@ -41,8 +41,8 @@ pub view Summary() {
     </dl>
     // There's always a line here, or the buttons could move in the middle of a click.
     <div class="line" tabindex="-1">
-      if day_planner.progress is some(progress) {
-        <ProgressBar progress={progress} on.cancel={day_planner.cancel()}/>
+      if planner.date_progress is some(progress) {
+        <ProgressBar progress={progress} on.cancel={planner.cancel_date()}/>
       } else if editor.homes.any(home => not home.passes.is_empty()) {
         <p class="blanket">"Stopping for every shadow would cost {energy(@blanket)}."</p>
       } else {
@@ -53,9 +53,9 @@ pub view Summary() {
       <button
         class="primary"
         data-tip="Replaces the unlocked stops, and keeps the locked ones"
-        aria-busy={day_planner.propose.running}
+        aria-busy={planner.is_date_busy}
         disabled={editor.turbines.is_empty()}
-        on.click={day_planner.propose()}
+        on.click={planner.propose_stops()}
       >
         <Icon name={icons.wand_sparkles}/>"Propose stops"
       </button>
