@@ -7,4 +7,7 @@ limits site
   // Only the planner's own Lock and Unlock change a lock.
   only site/src/state/commands, site/src/rules/example may use site/src/rules/farm.Farm.set_locked
 
+  // Only the editor writes the farm, so that each change has its step for Undo.
+  only site/src/state/editor may use site/src/state/saving.save
+
 ui site/

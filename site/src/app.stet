@@ -7,6 +7,7 @@ import widgets/toasts
 import widgets/tooltips
 import ./rules/timetable
 import ./state/editor
+import ./state/saving
 import ./state/viewport
 import ./views/files
 import ./views/homes { Homes }
@@ -52,7 +53,7 @@ view Page() {
     <main class="workspace">
       <Stage/>
       <aside class="panel" on.mount={inspector.uncover_focus(element)}>
-        if editor.is_unreadable {
+        if saving.is_unreadable {
           <p class="alert warning" role="alert">
             "Your saved farm couldn’t be read, so this is the example. You can download it from the Farm menu."
           </p>

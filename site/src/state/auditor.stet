@@ -4,6 +4,7 @@ import ../rules/audit { Audit }
 import ../rules/ledger { Ledger }
 import ./answers { Question, kept_answer }
 import ./editor
+import ./saving
 
 live check = kept_answer(Question { ask: Audit.new(_) }, is_wanted: true, delay: 200ms)
 
@@ -15,7 +16,7 @@ pub fn is_current(audit: Audit) -> Bool { audit.farm == editor.undated }
 // Waits for an audit of the farm as it stands, which may change meanwhile, here or in another tab.
 pub fn up_to_date() -> Audit {
   loop {
-    editor.read_again()
+    saving.read_again()
     if @current is some(audit) { return audit }
     await @check.work_out()
   }

@@ -6,6 +6,7 @@ import ../rules/trimming { Grip }
 import ../rules/wording { clock }
 import ./editor
 import ./playhead
+import ./selection
 
 pub fn clear_unlocked() { editor.change((edit farm) => farm.clear_unlocked()) }
 
@@ -49,7 +50,7 @@ pub fn toggle_lock(turbine: Int, index: Size) {
     farm.set_locked(turbine, index, not farm.track(turbine).clips[index].is_locked)
   })
 
-  if outcome == :saved { editor.select(:clip(turbine, index)) }
+  if outcome == :saved { selection.set(:clip(turbine, index)) }
 }
 
 pub fn remove_stop(turbine: Int, index: Size) {

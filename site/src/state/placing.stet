@@ -1,6 +1,7 @@
 // Putting a new turbine or house on the plan.
 import ../rules/shadow { Point }
 import ./editor
+import ./selection
 import ./viewport
 
 pub type Kind = turbine | house
@@ -17,11 +18,11 @@ pub fn stop() { @kind = none }
 pub fn place(chosen: Kind, at: Point) {
   // The timeline gains a row, which would otherwise shift the plan under the new piece.
   viewport.hold_still()
-  var added = editor.Selection.nothing
+  var added = selection.Selection.nothing
   outcome = editor.change((edit farm) => {
     added = :piece(if chosen == :turbine { farm.add_turbine(at) } else { farm.add_house(at) })
   })
 
-  if outcome == :saved { editor.select(added) }
+  if outcome == :saved { selection.set(added) }
   stop()
 }

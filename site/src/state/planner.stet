@@ -9,6 +9,7 @@ import ../rules/farm { Farm }
 import ../rules/year_proposal
 import ../rules/year_search { YearSearch }
 import ./editor { Outcome }
+import ./saving
 import ./steps
 
 type Period = date(Date) | year(Year)
@@ -109,7 +110,7 @@ fn in_words(period: Period) -> Text {
 // there. So it looks before it starts, and before it ends. A date's proposal is like any other
 // edit, which finds that out as it's saved.
 fn look_for_missed_save(period: Period) {
-  if period is :year(_) { editor.read_again() }
+  if period is :year(_) { saving.read_again() }
 }
 
 // Up to this many turbines times homes, a date's search is usually over before a worker could

@@ -13,6 +13,8 @@ import ../rules/timetable
 import ../rules/wording { planned_over, unplanned_over, yearly_over }
 import ../state/auditor
 import ../state/editor
+import ../state/saving
+import ../state/selection
 import ../state/viewport
 
 pub view FileTools() {
@@ -42,7 +44,7 @@ pub view FileTools() {
 
 // This is drawn afresh each time that the menu opens.
 view UnreadFarms() {
-  var texts = editor.unread_texts()
+  var texts = saving.unread_texts()
 
   for index, text in @texts key index {
     <menus.MenuItem on.click={download(text, "unread-farm.json")}>
@@ -67,7 +69,7 @@ action ask_for_csv() {
 
     // If another tab has saved since, the answer was about a farm that's gone, so this starts
     // again.
-    editor.read_again()
+    saving.read_again()
     if auditor.is_current(audit) { return download_csv(audit) }
   }
 }
@@ -111,7 +113,7 @@ action switch_to(other: Farm) {
     if not agrees { return }
   }
 
-  editor.select(:nothing)
+  selection.clear()
   if editor.change((edit farm) => farm = other) == :saved {
     toasts.show("Undo brings back the farm that you had.")
   }

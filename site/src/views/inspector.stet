@@ -7,6 +7,7 @@ import ../rules/wording { energy, times }
 import ../state/commands
 import ../state/editor
 import ../state/playhead
+import ../state/selection
 import ./flicker_sources { FlickerSources }
 import ./stop_inspector { StopInspector }
 
@@ -32,12 +33,12 @@ pub view Inspector() {
   <section
     id="details"
     class="inspector"
-    class.has-selection={editor.selection != :nothing}
-    class.has-house={editor.selection is :piece(:house(_))}
+    class.has-selection={selection.current != :nothing}
+    class.has-house={selection.current is :piece(:house(_))}
     aria-label="Details"
     tabindex="-1"
   >
-    match editor.selection {
+    match selection.current {
       :nothing => <SiteSettings/>
       :clip(id, index) => <StopInspector turbine={id} index={index}/>
       :piece(:turbine(id)) => if editor.turbines.get(id) is some(turbine) {
@@ -56,7 +57,7 @@ pub view Heading(title: Str) {
     <button
       class="icon ghost small"
       aria-label="Back to the site’s settings"
-      on.click={editor.select(:nothing)}
+      on.click={selection.clear()}
     >
       <Icon name={icons.x}/>
     </button>

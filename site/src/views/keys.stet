@@ -8,6 +8,7 @@ import ../state/editor
 import ../state/placing
 import ../state/planner
 import ../state/playhead
+import ../state/selection
 import ./calendar { step_date }
 
 type Action =
@@ -72,9 +73,9 @@ fn run(action: Action) {
     :previous_day => step_date(-1)
     :next_day => step_date(1)
     :propose => planner.propose_stops()
-    :lock => if editor.selection is :clip(turbine, index) { commands.toggle_lock(turbine, index) }
+    :lock => if selection.current is :clip(turbine, index) { commands.toggle_lock(turbine, index) }
     :remove => remove_selected()
-    :cancel => if placing.kind is none { editor.select(:nothing) } else { placing.stop() }
+    :cancel => if placing.kind is none { selection.clear() } else { placing.stop() }
     :undo => editor.undo_step()
     :redo => editor.redo_step()
     :help => show_help()
@@ -82,7 +83,7 @@ fn run(action: Action) {
 }
 
 fn remove_selected() {
-  match editor.selection {
+  match selection.current {
     :nothing => {}
     :piece(piece) => commands.remove_piece(piece)
     :clip(turbine, index) => commands.remove_stop(turbine, index)

@@ -4,6 +4,7 @@ import ../rules/farm { Piece }
 import ../rules/shadow { Point }
 import ../state/editor
 import ../state/placing
+import ../state/selection
 import ../state/viewport
 import ./inspector
 
@@ -22,7 +23,7 @@ pub view Movable(piece: Piece, name: Str, place: Point, children: view(), on.gra
     if event.button != 0 or placing.kind is not none or not editor.begin_drag(event.id) { return }
     event.stop_propagation()
     on.grab(event)
-    editor.select(:piece(piece))
+    selection.set(:piece(piece))
     @press = Press { x: event.client_x, y: event.client_y, place }
   }
 
@@ -44,7 +45,7 @@ pub view Movable(piece: Piece, name: Str, place: Point, children: view(), on.gra
   }
 
   fn choose() {
-    editor.select(:piece(piece))
+    selection.set(:piece(piece))
     if not editor.is_dragging {
       viewport.bring_into_sight(editor.farm.place_of(piece) else return)
     }
@@ -81,7 +82,7 @@ pub view Movable(piece: Piece, name: Str, place: Point, children: view(), on.gra
     role="button"
     tabindex="0"
     aria-label={name}
-    aria-pressed={editor.selection == :piece(piece)}
+    aria-pressed={selection.current == :piece(piece)}
     on.focus={choose()}
     on.keydown={
       if event.key == "Enter" {

@@ -7,6 +7,7 @@ import ../rules/shadow { plan_reach }
 import ../state/editor
 import ../state/placing
 import ../state/playhead
+import ../state/selection
 import ../state/viewport
 import ./markers { HouseMarker, TurbineMarker }
 import ./movable { Movable }
@@ -92,7 +93,7 @@ fn tap(event: PointerEvent) {
   if placing.kind is some(kind) {
     placing.place(kind, camera.place_under(viewport.placement, event.x, event.y))
   } else {
-    editor.select(:nothing)
+    selection.clear()
   }
 }
 

@@ -7,6 +7,7 @@ import ../rules/wording { energy }
 import ../state/commands
 import ../state/editor
 import ../state/planner
+import ../state/selection
 import ./over_dates { OverDates }
 import ./progress_bar { ProgressBar }
 import ./year_button { YearButton }
@@ -19,7 +20,7 @@ pub view Summary() {
   live locked_only = curfew.without_unlocked(editor.rotors)
   live blanket = lost_energy(curfew.blanket(editor.homes, @locked_only))
 
-  <section class="summary" class.pinned={editor.selection is :clip(_, _)} aria-label="Summary">
+  <section class="summary" class.pinned={selection.current is :clip(_, _)} aria-label="Summary">
     <p class="verdict" class.over={@over > 0} role="status">
       <Icon name={if @over > 0 { icons.triangle_alert } else { icons.circle_check }}/>
       {verdict(@over)}

@@ -8,6 +8,7 @@ import ../rules/wording { times }
 import ../state/commands
 import ../state/editor
 import ../state/playhead
+import ../state/selection
 import ./inspector
 import ./lane { Row, Stretch, left_of, scrub_to, time_under }
 
@@ -25,7 +26,7 @@ pub view TurbineLane(id: Int, rotor_index: Size, name: Str, rotor: Rotor) {
     if event.button != 0 or not editor.begin_drag(event.id) { return }
     grip = grip_under(event, id)
     @press = Press { x: event.x, time: time_under(event), grip }
-    editor.select(if grip is some(held) { :clip(id, held.index) } else { :nothing })
+    selection.set(if grip is some(held) { :clip(id, held.index) } else { :nothing })
   }
 
   fn follow(event: PointerEvent) {
@@ -47,7 +48,7 @@ pub view TurbineLane(id: Int, rotor_index: Size, name: Str, rotor: Rotor) {
     began = replace(edit @press, none) else return
     editor.finish_drag(event.id)
     if not began.has_moved { scrub_to(event) }
-    if editor.selection is :clip(_, index) { Window.focus("clip-{id}-{index}") }
+    if selection.current is :clip(_, index) { Window.focus("clip-{id}-{index}") }
   }
 
   <Row class="track">
@@ -116,18 +117,18 @@ fn trim(event: PointerEvent, turbine: Int, grip: Grip, from: F64) {
 
 fn draw(event: PointerEvent, turbine: Int, from: F64) {
   (anchor, to) = (nearest_minute(from), nearest_minute(time_under(event)))
-  var drawn = editor.Selection.nothing
+  var drawn = selection.Selection.nothing
   editor.preview(event.id, (edit farm) => farm.change_track(turbine, (edit track) => {
     if trimming.draw(edit track, anchor, to) { drawn = :clip(turbine, track.clips.size - 1) }
   }))
 
-  editor.select(drawn)
+  selection.set(drawn)
   scrub_to(event)
 }
 
 view ClipButton(turbine: Int, name: Str, index: Size, clip: Clip) {
   fn choose() {
-    editor.select(:clip(turbine, index))
+    selection.set(:clip(turbine, index))
     if clip.end <= playhead.shown.start or clip.start >= playhead.shown.end {
       playhead.jump(clip.start)
     }
@@ -153,7 +154,7 @@ view ClipButton(turbine: Int, name: Str, index: Size, clip: Clip) {
     class="clip plain"
     class.locked={clip.is_locked}
     aria-label="{name} {if clip.is_locked { "locked stop" } else { "stop" }} {times(clip.start, clip.end)}"
-    aria-pressed={editor.selection == :clip(turbine, index)}
+    aria-pressed={selection.current == :clip(turbine, index)}
     style.left="{left_of(clip.start)}%"
     style.width="{left_of(clip.end) - left_of(clip.start)}%"
     on.focus={if not editor.is_dragging { choose() }}
