@@ -8,6 +8,7 @@ import widgets/tooltips
 import ./rules/timetable
 import ./state/editor
 import ./state/saving
+import ./state/two_fingers
 import ./state/viewport
 import ./views/files
 import ./views/homes { Homes }
@@ -31,24 +32,8 @@ const least_plan_height = 160
 // This leaves room for the toolbar and a few rows of the timeline.
 fn most_plan_height() -> Int { max(Window.size().1 - 200, least_plan_height) }
 
-// A button that's let go in another window may never be reported.
-task cancel_drag_on_leaving {
-  loop {
-    await Window.wait_for(["blur"])
-    editor.cancel_drag()
-  }
-}
-
-// A finger is only primary if no other was down when it landed.
-fn watch_for_pinches(app: HTMLElement) {
-  app.on_pointerdown(
-    event => editor.hear_press(event.pointer_type == "touch" and not event.is_primary),
-    capture: true,
-  )
-}
-
 view Page() {
-  <div class="app dark" on.keydown={keys.press(event)} on.mount={watch_for_pinches(element)}>
+  <div class="app dark" on.keydown={keys.press(event)} on.mount={two_fingers.watch(element)}>
     <Toolbar/>
     <main class="workspace">
       <Stage/>

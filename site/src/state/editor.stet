@@ -9,25 +9,18 @@ import ../rules/track { Track }
 import ./saving
 import ./selection
 
-// A press that moves by fewer pixels than this is a click, and not a drag.
-pub const click_slack = 3.0
-
 // A change is overtaken if another tab has saved since the farm was drawn. It's then dropped, since
 // its ids and indexes may mean something else by now.
 pub type Outcome = saved | unchanged | overtaken
 
-// A drag shows a draft of the farm, which is only saved when that pointer is lifted.
-data Drag { pointer: Int, draft: Farm }
-
 var history = undo.History<Farm>.new(max_steps: 200)
-var drag: Drag? = none
 
-// Whether the latest press was a second finger's. Then no finger that's down may edit the farm.
-pub var is_pinching = false
+// A change that's shown but not yet saved, as it is during a drag.
+var draft: Farm? = none
 
-pub live farm = @drag?.draft else saving.farm
-pub live is_dragging = @drag is not none
-pub live has_dragged_change = @is_dragging and @farm != saving.farm
+pub live farm = @draft else saving.farm
+pub live has_draft = @draft is not none
+pub live has_unsaved_change = @has_draft and @farm != saving.farm
 pub live can_undo = @history.can_undo()
 pub live can_redo = @history.can_redo()
 
@@ -49,7 +42,7 @@ pub live saved_clips = day.rotors_of(saving.farm).flat_map(rotor => rotor.track.
 
 // Makes one step that Undo can take back.
 pub fn change(make_change: fn(edit Farm)) -> ignorable Outcome {
-  cancel_drag()
+  drop_draft()
   var changed = copy saving.farm
   make_change(edit changed)
   if changed == saving.farm { return :unchanged }
@@ -77,20 +70,20 @@ pub fn change_clip(turbine: Int, index: Size, make_change: fn(edit Track)) -> ig
 
 // This isn't a step for Undo, which goes back to the date on which a change was made.
 pub fn open_date(chosen: Date) {
-  cancel_drag()
+  drop_draft()
   var opened = copy saving.farm
   opened.date = chosen
   save(opened)
 }
 
 pub fn undo_step() {
-  cancel_drag()
+  drop_draft()
   var restored = copy saving.farm
   if @history.undo(edit restored) { restore(restored) }
 }
 
 pub fn redo_step() {
-  cancel_drag()
+  drop_draft()
   var restored = copy saving.farm
   if @history.redo(edit restored) { restore(restored) }
 }
@@ -110,46 +103,34 @@ fn save(changed: Farm) -> ignorable Outcome {
 // Undoing a step from here, or finishing a drag, would erase the other tab's work.
 pub fn hear_other_tab() {
   @history.clear()
-  @drag = none
+  @draft = none
   selection.clear()
 }
 
-// This hears every press on the page, before whatever it lands on does.
-pub fn hear_press(is_second_finger: Bool) {
-  @is_pinching = is_second_finger
-  if is_second_finger { cancel_drag() }
+pub fn begin_draft() {
+  drop_draft()
+  @draft = saving.farm
 }
 
-// Returns false for a finger of a pinch.
-pub fn begin_drag(pointer: Int) -> Bool {
-  if @is_pinching { return false }
-  cancel_drag()
-  @drag = Drag { pointer, draft: saving.farm }
-  true
+// Each preview starts again from the farm as it's saved.
+pub fn preview(make_change: fn(edit Farm)) {
+  if not @has_draft { return }
+  var changed = copy saving.farm
+  make_change(edit changed)
+  @draft = changed
 }
 
-// This turns false if a drag is called off, so that the rest of it does nothing.
-pub fn is_dragged_by(pointer: Int) -> Bool { @drag?.pointer == pointer }
-
-// Each preview starts again from the farm as it was before the drag.
-pub fn preview(pointer: Int, make_change: fn(edit Farm)) {
-  if not is_dragged_by(pointer) { return }
-  var draft = copy saving.farm
-  make_change(edit draft)
-  @drag = Drag { pointer, draft }
-}
-
-pub fn finish_drag(pointer: Int) {
-  if not is_dragged_by(pointer) { return }
+// Makes the draft one step that Undo can take back.
+pub fn keep_draft() {
   if @farm != saving.farm {
     @history.record(saving.farm)
     save(@farm)
   }
 
-  @drag = none
+  @draft = none
 }
 
-pub fn cancel_drag() {
-  @drag = none
+pub fn drop_draft() {
+  @draft = none
   selection.clear_if_gone(@farm)
 }

@@ -8,6 +8,7 @@ import ../rules/day_search { DaySearch }
 import ../rules/farm { Farm }
 import ../rules/year_proposal
 import ../rules/year_search { YearSearch }
+import ./dragging
 import ./editor { Outcome }
 import ./saving
 import ./steps
@@ -80,7 +81,7 @@ helper proposal() {
     proposed = await find(farm, period, percent => @reached.percent = percent)
 
     // Saving now would call off a drag, and a move has to stand.
-    while editor.is_dragging { await sleep(50ms) }
+    while dragging.is_under_way { await sleep(50ms) }
     look_for_missed_save(period)
     if farm != editor.undated { return say_overtaken(@reached.period) }
     announce(period, editor.change((edit open) => open = proposed.on(open.date)))

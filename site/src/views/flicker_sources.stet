@@ -23,7 +23,7 @@ pub view FlickerSources(id: Int, house: House) {
   )
 
   // The date's figures follow a drag, so the year's can't stay beside them.
-  live in_year: Sources? = if editor.has_dragged_change { none } else { @yearly.current }
+  live in_year: Sources? = if editor.has_unsaved_change { none } else { @yearly.current }
   live on_date = sources.on_date(editor.farm, editor.date, house)
   live is_unreached = @yearly.latest?.is_empty() == true and @on_date.is_empty()
 

@@ -4,6 +4,7 @@ import widgets/dialog
 import widgets/shortcuts { Command }
 import ../rules/shadow { lowest_sun }
 import ../state/commands
+import ../state/dragging
 import ../state/editor
 import ../state/placing
 import ../state/planner
@@ -61,8 +62,8 @@ fn is_for_focused_control(event: KeyEvent) -> Bool {
 }
 
 fn run(action: Action) {
-  if editor.is_dragging {
-    if action is :cancel | :undo { editor.cancel_drag() }
+  if dragging.is_under_way {
+    if action is :cancel | :undo { dragging.cancel() }
     return
   }
 

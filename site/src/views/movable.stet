@@ -2,9 +2,11 @@
 import ../rules/camera
 import ../rules/farm { Piece }
 import ../rules/shadow { Point }
+import ../state/dragging
 import ../state/editor
 import ../state/placing
 import ../state/selection
+import ../state/two_fingers
 import ../state/viewport
 import ./inspector
 
@@ -12,41 +14,34 @@ import ./inspector
 live piece_scale = (viewport.placement.scale * 3.5).clamp(0.72, 1.0)
 live is_crowded = viewport.placement.scale < 0.3 and editor.turbines.size + editor.houses.size > 16
 
-// Where the pointer and the piece were when a drag began.
-data Press { x: F64, y: F64, place: Point, has_moved: Bool = false }
+pub view Movable(piece: Piece, name: Str, place: Point, children: view()) {
+  var dragged_from: Point? = none
 
-pub view Movable(piece: Piece, name: Str, place: Point, children: view(), on.grab: PointerEvent) {
-  var press: Press? = none
-
-  // While a new piece is being placed, or in a pinch, the press goes through to the plan.
+  // A press that doesn't begin a drag goes through to the ground, as it should while a new piece is
+  // being placed.
   fn begin(event: PointerEvent) {
-    if event.button != 0 or placing.kind is not none or not editor.begin_drag(event.id) { return }
+    if placing.kind is not none or not dragging.begin(event) { return }
     event.stop_propagation()
-    on.grab(event)
+    two_fingers.press_plan(event)
     selection.set(:piece(piece))
-    @press = Press { x: event.client_x, y: event.client_y, place }
+    @dragged_from = place
   }
 
   fn follow(event: PointerEvent) {
-    began = @press else return
-    (right, down) = (event.client_x - began.x, event.client_y - began.y)
-    if not began.has_moved and right.hypot(down) < editor.click_slack { return }
-    @press = Press { ..began, has_moved: true }
+    from = @dragged_from else return
+    (right, down) = dragging.follow(event) else return
     scale = viewport.placement.scale
-    editor.preview(
-      event.id,
-      (edit farm) => farm.move(piece, began.place.moved(right / scale, -down / scale)),
-    )
+    editor.preview((edit farm) => farm.move(piece, from.moved(right / scale, -down / scale)))
   }
 
   fn finish(event: PointerEvent) {
-    @press = none
-    editor.finish_drag(event.id)
+    @dragged_from = none
+    dragging.finish(event)
   }
 
   fn choose() {
     selection.set(:piece(piece))
-    if not editor.is_dragging {
+    if not dragging.is_under_way {
       viewport.bring_into_sight(editor.farm.place_of(piece) else return)
     }
   }
@@ -62,7 +57,7 @@ pub view Movable(piece: Piece, name: Str, place: Point, children: view(), on.gra
 
     event.prevent_default()
     event.stop_propagation()
-    if editor.is_dragging { return }
+    if dragging.is_under_way { return }
     meters = if event.shift { 50.0 } else { 10.0 }
     outcome = editor.change(
       (edit farm) => farm.move(
@@ -96,8 +91,8 @@ pub view Movable(piece: Piece, name: Str, place: Point, children: view(), on.gra
     on.pointermove={follow(event)}
     on.pointerup={finish(event)}
     on.pointercancel={
-      @press = none
-      editor.cancel_drag()
+      @dragged_from = none
+      dragging.cancel()
     }
   >
     children()

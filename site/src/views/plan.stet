@@ -4,10 +4,12 @@ import extra/gestures
 import extra/zoomable/buttons
 import ../rules/camera
 import ../rules/shadow { plan_reach }
+import ../state/dragging
 import ../state/editor
 import ../state/placing
 import ../state/playhead
 import ../state/selection
+import ../state/two_fingers
 import ../state/viewport
 import ./markers { HouseMarker, TurbineMarker }
 import ./movable { Movable }
@@ -19,32 +21,6 @@ live in_meters =
   "translate({viewport.placement.x} {viewport.placement.y}) scale({viewport.placement.scale})"
 
 pub view Plan() {
-  // Any two fingers pinch, whatever they land on, but only a pointer on the ground pans or taps.
-  var pointers = gestures.Pointers.new()
-  var on_ground = Set<Int>()
-
-  // A press on a piece or a button is noted too, since a second finger may yet make it a pinch.
-  fn press(event: PointerEvent, is_on_ground: Bool = false) {
-    if event.button != 0 { return }
-    if not editor.is_pinching { (@pointers, @on_ground) = (gestures.Pointers.new(), Set()) }
-    if is_on_ground { @on_ground.add(event.id) }
-    plan = page.rect("#plan") else return
-    @pointers.press(PointerEvent {
-      ..event,
-      x: event.client_x - plan.x,
-      y: event.client_y - plan.y,
-    })
-  }
-
-  fn follow(event: PointerEvent) {
-    motion = @pointers.move(event) else return
-    if motion.pointer_count > 1 or @on_ground.has(event.id) { viewport.follow(motion) }
-  }
-
-  fn lift(event: PointerEvent) {
-    if @pointers.lift(event) and @on_ground.has(event.id) and not editor.is_pinching { tap(event) }
-  }
-
   task measure {
     await page.watch_rect("#plan", box => if box is some(found) {
       viewport.resize(found.width, found.height)
@@ -58,25 +34,25 @@ pub view Plan() {
     class="plan"
     aria-label="Plan"
     style.background-color="rgb({red} {green} {blue})"
-    on.pointermove={follow(event)}
-    on.pointerup={lift(event)}
-    on.pointercancel={@pointers.cancel(event)}
+    on.pointermove={if two_fingers.move_on_plan(event) is some(motion) { viewport.follow(motion) }}
+    on.pointerup={if two_fingers.lift_from_plan(event) { tap(event) }}
+    on.pointercancel={two_fingers.cancel_on_plan(event)}
   >
     <Ground/>
     // The empty handler keeps the pointer's moves coming when it leaves the plan.
     <svg
       class="layer top"
       class.placing={placing.kind is not none}
-      on.pointerdown={press(event, is_on_ground: true)}
+      on.pointerdown={two_fingers.press_plan(event, is_on_ground: true)}
       on.pointermove={}
       on.wheel.prevent={
-        if not editor.is_dragging { viewport.follow(gestures.wheel(event, always_zooms: true)) }
+        if not dragging.is_under_way { viewport.follow(gestures.wheel(event, always_zooms: true)) }
       }
     >
       <Shadows/>
-      <Pieces on.grab={press(value)}/>
+      <Pieces/>
     </svg>
-    <div on.pointerdown={press(event)}>
+    <div on.pointerdown={two_fingers.press_plan(event)}>
       <PlacingTools/>
       <Compass/>
       <ScaleBar/>
@@ -127,21 +103,16 @@ view Shadows() {
   </g>
 }
 
-view Pieces(on.grab: PointerEvent) {
+view Pieces() {
   for index, id in editor.turbines.keys() key id {
     turbine = editor.turbines[id]
-    <Movable
-      piece={:turbine(id)}
-      name={turbine.name}
-      place={turbine.place}
-      on.grab={on.grab(value)}
-    >
+    <Movable piece={:turbine(id)} name={turbine.name} place={turbine.place}>
       <TurbineMarker turbine={turbine} motion={editor.rotors[index].motion(playhead.minute)}/>
     </Movable>
   }
   for index, id in editor.houses.keys() key id {
     house = editor.houses[id]
-    <Movable piece={:house(id)} name={house.name} place={house.place} on.grab={on.grab(value)}>
+    <Movable piece={:house(id)} name={house.name} place={house.place}>
       <HouseMarker house={house} home={editor.homes[index]}/>
     </Movable>
   }

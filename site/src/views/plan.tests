@@ -1,9 +1,8 @@
 import test_tabs { css, open_tab }
-import ../rules/example { example_farm }
-import ../testing/browsing { open_phone, stored_farm }
+import ../testing/browsing { open_phone }
 import ../testing/panel { flicker_minutes, propose }
 import ../testing/stage {
-  drag_piece, foot_of, land, middle, piece, pixels_to_the_meter, point_to, slide, spread,
+  drag_piece, foot_of, land, middle, piece, pixels_to_the_meter, point_to, slide,
 }
 
 with test_tabs
@@ -103,39 +102,6 @@ test "only the stopped turbines have shadows that stand still" {
     n => tab.attribute(css("g:nth-child({n}) > g > .shadow"), "data-motion") else ""
   )
   expect motions == ["turning", "still", "turning", "still"]
-}
-
-test "a pinch with either finger on a piece zooms the plan, and moves nothing" {
-  set_time_limit(120s)
-  tab = open_phone()
-  (scale, spot) = (pixels_to_the_meter(tab), foot_of(tab, each("Curlew Farm", "T3")))
-  (first, second) = each((spot, (spot.0 - 80.0, spot.1)), ((spot.0 - 80.0, spot.1), spot))
-  spread(tab, first, second, 40.0)
-  expect (pixels_to_the_meter(tab) / scale).is_near(2.0, 0.05) and tab.is_disabled("Undo")
-  tab.reload()
-  expect tab.stored(:local, "farm") is none and flicker_minutes(tab)[2] == 76
-}
-
-test "a second finger puts back what the first has dragged, and a new drag then works" {
-  set_time_limit(120s)
-  tab = open_phone()
-  spot = foot_of(tab, "Curlew Farm")
-  land(tab, 1, spot)
-  slide(tab, 1, spot, 30.0)
-  expect flicker_minutes(tab)[2] != 76
-  land(tab, 2, (spot.0 - 80.0, spot.1))
-  expect flicker_minutes(tab)[2] == 76
-  tab.finger_up(finger: 2)
-  slide(tab, 1, spot, 60.0)
-  tab.finger_up()
-  expect foot_of(tab, "Curlew Farm") == spot and tab.is_disabled("Undo")
-
-  land(tab, 1, spot)
-  slide(tab, 1, spot, 30.0)
-  tab.finger_up()
-  expect foot_of(tab, "Curlew Farm").0.is_near(spot.0 + 30.0, 1.0)
-  tab.click("Undo")
-  expect stored_farm(tab) == example_farm() and tab.is_disabled("Undo")
 }
 
 test "one finger taps the plan's buttons and its ground, and doesn't pan from a button" {

@@ -6,33 +6,33 @@ import ../rules/track { Clip }
 import ../rules/trimming { Grip, Part, grip_at }
 import ../rules/wording { times }
 import ../state/commands
+import ../state/dragging
 import ../state/editor
 import ../state/playhead
 import ../state/selection
 import ./inspector
 import ./lane { Row, Stretch, left_of, scrub_to, time_under }
 
-// Where a drag began. It has no grip if that was on the empty lane, where it draws a new clip.
-data Press { x: F64, time: F64, grip: Grip?, has_moved: Bool = false }
+// What a drag took hold of. It has no grip if that was the empty lane, where it draws a new clip.
+data Held { time: F64, grip: Grip? }
 
 pub view TurbineLane(id: Int, rotor_index: Size, name: Str, rotor: Rotor) {
-  var press: Press? = none
+  var held: Held? = none
   var hovered: Part? = none
 
   live on_homes = bands.on_homes(editor.homes, rotor_index)
   live slowing = bands.slowing(rotor)
 
   fn begin(event: PointerEvent) {
-    if event.button != 0 or not editor.begin_drag(event.id) { return }
+    if not dragging.begin(event) { return }
     grip = grip_under(event, id)
-    @press = Press { x: event.x, time: time_under(event), grip }
-    selection.set(if grip is some(held) { :clip(id, held.index) } else { :nothing })
+    @held = Held { time: time_under(event), grip }
+    selection.set(if grip is some(on_clip) { :clip(id, on_clip.index) } else { :nothing })
   }
 
   fn follow(event: PointerEvent) {
-    if editor.is_dragged_by(event.id) and @press is some(began) {
-      if not began.has_moved and (event.x - began.x).abs() < editor.click_slack { return }
-      @press = Press { ..began, has_moved: true }
+    if dragging.is_by(event) and @held is some(began) {
+      if dragging.follow(event, only_sideways: true) is none { return }
       if began.grip is some(grip) {
         trim(event, id, grip, began.time)
       } else {
@@ -44,10 +44,10 @@ pub view TurbineLane(id: Int, rotor_index: Size, name: Str, rotor: Rotor) {
   }
 
   fn finish(event: PointerEvent) {
-    if not editor.is_dragged_by(event.id) { return }
-    began = replace(edit @press, none) else return
-    editor.finish_drag(event.id)
-    if not began.has_moved { scrub_to(event) }
+    if not dragging.is_by(event) or @held is none { return }
+    @held = none
+    was_click = dragging.finish(event)
+    if was_click { scrub_to(event) }
     if selection.current is :clip(_, index) { Window.focus("clip-{id}-{index}") }
   }
 
@@ -71,7 +71,7 @@ pub view TurbineLane(id: Int, rotor_index: Size, name: Str, rotor: Rotor) {
       on.pointerdown={begin(event)}
       on.pointermove={follow(event)}
       on.pointerup={finish(event)}
-      on.pointercancel={editor.cancel_drag()}
+      on.pointercancel={dragging.cancel()}
     >
       for i, (start, end) in @on_homes key i {
         <Stretch
@@ -100,17 +100,16 @@ fn nearest_minute(time: F64) -> Int { time.round().to_int_clamped() }
 
 fn trim(event: PointerEvent, turbine: Int, grip: Grip, from: F64) {
   if commands.refuses(turbine, grip.index) {
-    editor.cancel_drag()
+    dragging.cancel()
     return
   }
 
   minutes = nearest_minute(time_under(event) - from)
   editor.preview(
-    event.id,
     (edit farm) => farm.change_track(
       turbine,
       (edit track) => trimming.drag(edit track, grip, minutes),
-    ),
+    )
   )
   playhead.scrub(commands.edge_of(turbine, grip))
 }
@@ -118,7 +117,7 @@ fn trim(event: PointerEvent, turbine: Int, grip: Grip, from: F64) {
 fn draw(event: PointerEvent, turbine: Int, from: F64) {
   (anchor, to) = (nearest_minute(from), nearest_minute(time_under(event)))
   var drawn = selection.Selection.nothing
-  editor.preview(event.id, (edit farm) => farm.change_track(turbine, (edit track) => {
+  editor.preview((edit farm) => farm.change_track(turbine, (edit track) => {
     if trimming.draw(edit track, anchor, to) { drawn = :clip(turbine, track.clips.size - 1) }
   }))
 
@@ -144,7 +143,7 @@ view ClipButton(turbine: Int, name: Str, index: Size, clip: Clip) {
 
     event.prevent_default()
     event.stop_propagation()
-    if editor.is_dragging { return }
+    if dragging.is_under_way { return }
     part: Part = if event.shift { :end } else if event.alt { :start } else { :whole }
     commands.nudge(turbine, Grip { index, part }, minutes)
   }
@@ -157,7 +156,7 @@ view ClipButton(turbine: Int, name: Str, index: Size, clip: Clip) {
     aria-pressed={selection.current == :clip(turbine, index)}
     style.left="{left_of(clip.start)}%"
     style.width="{left_of(clip.end) - left_of(clip.start)}%"
-    on.focus={if not editor.is_dragging { choose() }}
+    on.focus={if not dragging.is_under_way { choose() }}
     on.click={
       if event.click_count == 0 {
         choose()

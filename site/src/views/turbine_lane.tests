@@ -1,7 +1,6 @@
-import test_tabs { css, open_tab, wait }
-import ../testing/browsing { open_phone, stored_farm }
+import test_tabs { css, open_tab }
 import ../testing/panel { figures, flicker_minutes, propose }
-import ../testing/stage { bands, begin_drag, clips, drag, middle, point_at_time, spread }
+import ../testing/stage { bands, begin_drag, clips, drag, point_at_time }
 
 with test_tabs
 
@@ -92,22 +91,6 @@ test "a drag doesn't overwrite what another tab saves meanwhile" {
   point_at_time(first, "Track of T2", 700.0)
   first.pointer_up()
   expect clips(first, "T2").is_empty() and clips(first, "T3") == ["T3 stop 15:48–15:58"]
-}
-
-test "a pinch neither moves a stop nor draws one" {
-  set_time_limit(120s)
-  tab = open_phone()
-  tab.press("p")
-  wait(100ms)
-  proposed = stored_farm(tab)
-  stop = middle(tab.bounding_box("T2 stop 08:44–09:17"))
-  spread(tab, (stop.0 + 60.0, stop.1), stop, 30.0)
-  expect stored_farm(tab) == proposed
-  empty = middle(tab.bounding_box(css("[aria-label='Track of T1']")))
-  spread(tab, empty, (empty.0 + 40.0, empty.1), 30.0)
-  expect stored_farm(tab) == proposed and figures(tab)[0] == "5,022 kWh"
-  tab.click("Undo")
-  expect figures(tab)[0] == "413 kWh" and tab.is_disabled("Undo")
 }
 
 test "a clip that's out of sight comes into it when it gets the focus" {

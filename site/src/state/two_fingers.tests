@@ -1,12 +1,62 @@
-// Gestures of two fingers, on every kind of thing that one finger could change the farm by.
 import random
 import test_tabs { BrowserTab, css, wait }
+import ../rules/example { example_farm }
 import ../testing/browsing { open_phone, stored_farm }
-import ../testing/panel { flicker_minutes }
+import ../testing/panel { figures, flicker_minutes }
 import ../testing/stage { foot_of, land, middle, pixels_to_the_meter, slide, spread }
 
 with test_tabs
 
+test "a pinch with either finger on a piece zooms the plan, and moves nothing" {
+  set_time_limit(120s)
+  tab = open_phone()
+  (scale, spot) = (pixels_to_the_meter(tab), foot_of(tab, each("Curlew Farm", "T3")))
+  (first, second) = each((spot, (spot.0 - 80.0, spot.1)), ((spot.0 - 80.0, spot.1), spot))
+  spread(tab, first, second, 40.0)
+  expect (pixels_to_the_meter(tab) / scale).is_near(2.0, 0.05) and tab.is_disabled("Undo")
+  tab.reload()
+  expect tab.stored(:local, "farm") is none and flicker_minutes(tab)[2] == 76
+}
+
+test "a second finger puts back what the first has dragged, and a new drag then works" {
+  set_time_limit(120s)
+  tab = open_phone()
+  spot = foot_of(tab, "Curlew Farm")
+  land(tab, 1, spot)
+  slide(tab, 1, spot, 30.0)
+  expect flicker_minutes(tab)[2] != 76
+  land(tab, 2, (spot.0 - 80.0, spot.1))
+  expect flicker_minutes(tab)[2] == 76
+  tab.finger_up(finger: 2)
+  slide(tab, 1, spot, 60.0)
+  tab.finger_up()
+  expect foot_of(tab, "Curlew Farm") == spot and tab.is_disabled("Undo")
+
+  land(tab, 1, spot)
+  slide(tab, 1, spot, 30.0)
+  tab.finger_up()
+  expect foot_of(tab, "Curlew Farm").0.is_near(spot.0 + 30.0, 1.0)
+  tab.click("Undo")
+  expect stored_farm(tab) == example_farm() and tab.is_disabled("Undo")
+}
+
+test "a pinch neither moves a stop nor draws one" {
+  set_time_limit(120s)
+  tab = open_phone()
+  tab.press("p")
+  wait(100ms)
+  proposed = stored_farm(tab)
+  stop = middle(tab.bounding_box("T2 stop 08:44–09:17"))
+  spread(tab, (stop.0 + 60.0, stop.1), stop, 30.0)
+  expect stored_farm(tab) == proposed
+  empty = middle(tab.bounding_box(css("[aria-label='Track of T1']")))
+  spread(tab, empty, (empty.0 + 40.0, empty.1), 30.0)
+  expect stored_farm(tab) == proposed and figures(tab)[0] == "5,022 kWh"
+  tab.click("Undo")
+  expect figures(tab)[0] == "413 kWh" and tab.is_disabled("Undo")
+}
+
+// Every kind of thing that one finger could change the farm by.
 table Spot    | target: Str                       | is_on_plan: Bool {
   ground      | ".scale"                          | true
   house       | "[aria-label='Old Forge'] .glow"  | true
@@ -56,9 +106,9 @@ test "no gesture of two fingers changes the farm, or adds a step to Undo" {
 test "a pinch zooms the plan as far as the fingers spread, whatever they land on there" {
   set_time_limit(240s)
   tab = open_phone()
-  on_plan = Spot.all.filter(spot => spot.is_on_plan)
-  first = on_plan[each(0..on_plan.size)]
-  for second in on_plan.filter(spot => spot != first) {
+  spots = Spot.all.filter(spot => spot.is_on_plan)
+  first = spots[each(0..spots.size)]
+  for second in spots.filter(spot => spot != first) {
     tab.press_in("Show all", "enter")
     (from, to) = (place_of(tab, first), place_of(tab, second))
     (across, down) = ((to.0 - from.0).abs(), to.1 - from.1)
