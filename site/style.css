@@ -19,6 +19,13 @@
 
 body { background: var(--chrome) }
 
+/* The panel's tables, which have no frame of their own. Each sets its columns' widths. */
+.panel .panel-table { --row-background: var(--panel); margin: 0; padding: 0; border: 0; background: none }
+.panel .panel-table table { width: 100%; min-width: 0; table-layout: fixed; font-size: 13px }
+.panel .panel-table :is(th, td) { height: var(--cell-height, 32px); min-width: 0; padding: 0 2px; background: var(--panel); vertical-align: middle }
+.panel .panel-table input { width: 56px; min-width: 0; height: 26px; min-height: 0; padding: 0 8px; text-align: right }
+.panel .panel-table input:invalid { border-color: var(--flicker) }
+
 /* This covers its parent, and its thumb has no width, so the value is just what's under the pointer. */
 .unseen-slider {
   position: absolute;

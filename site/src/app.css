@@ -21,11 +21,19 @@
 .divider:is(:hover, :focus-visible, .dragging) { outline: none; background: var(--sun) }
 
 .panel {
+  /* The headline and the details stick to the panel's very edges, so summary.css and inspector.css
+     reach across this padding. They also leave this much room at each side for a focus ring. */
+  --panel-padding: 14px;
+  --ring-room: 4px;
+
+  /* The summary's rows are this far apart too, since at times they're the panel's own rows. */
+  --panel-gap: 10px;
+
   display: flex;
   flex-direction: column;
   container-type: inline-size;
-  gap: 10px;
-  padding: 14px;
+  gap: var(--panel-gap);
+  padding: var(--panel-padding);
   overflow-y: auto;
   border-left: 1px solid var(--line);
   background: var(--panel);
@@ -34,7 +42,8 @@
 .periods, .period { flex: none; margin: 0 }
 .period { padding: 0 }
 
-/* On a narrow screen the parts go one below another, and the page scrolls. */
+/* On a narrow screen the parts go one below another, and the page scrolls. A media query can't use a
+   variable, so inspector.css, summary.css, timeline.css and transport.css repeat this width. */
 @media (max-width: 860px) {
   .app { display: block; height: auto }
   .workspace { display: block }

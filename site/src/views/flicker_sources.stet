@@ -4,11 +4,10 @@ import time { Year }
 import extra/data_table
 import ../rules/farm { Farm, House }
 import ../rules/sources { Sources }
-import ../rules/wording { hours_and_minutes }
 import ../state/answers { Question, kept_answer }
 import ../state/auditor
 import ../state/editor
-import ./year_figures { catching_up, minutes_text, pending }
+import ./pending { catching_up, hours_text, minutes_text }
 
 data Line { id: Text, name: Text, date: Text, year: Text }
 Line is fields.Fields
@@ -78,8 +77,6 @@ fn lines(date: Sources, year: Sources?, last_year: Sources?) -> List<Line> {
   found
 }
 
-fn hours_text(minutes: Int?) -> Text { minutes.map(it => hours_and_minutes(it)) else pending }
-
 fn minus(minutes: Int?) -> Text {
   if (minutes else 0) > 0 { "−" } else { "" }
 }
@@ -92,7 +89,12 @@ view LineTable(lines: List<Line>) {
   ]
   live table = data_table.table(lines, line => line.id, @columns, is_paged: false)
 
-  <data_table.Table class="lines" table={@table} label="Where its flicker comes from" cards={false}>
+  <data_table.Table
+    class="panel-table lines"
+    table={@table}
+    label="Where its flicker comes from"
+    cards={false}
+  >
     // The table's own body would draw only some of a long list, and takes its rows to be of one
     // height.
     view body() {

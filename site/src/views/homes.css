@@ -1,6 +1,4 @@
-.homes { --row-background: var(--panel); flex: none; margin: 0; padding: 0; border: 0; background: none }
-.homes :global(table) { width: 100%; min-width: 0; table-layout: fixed; font-size: 13px }
-.homes :global(:is(th, td)) { height: 32px; min-width: 0; padding: 0 2px; background: var(--panel); vertical-align: middle }
+.homes { flex: none }
 .homes :global(th:nth-child(2)) { width: 132px }
 .homes :global(th:nth-child(3)) { width: 76px }
 
@@ -16,6 +14,3 @@
 .left { background: var(--spared); transition: width 0.2s }
 .over .left { background: var(--flicker) }
 .bars .mark { inset-block: -3px; width: 2px; margin-left: -1px; background: #fff }
-
-input { width: 56px; min-width: 0; height: 26px; min-height: 0; padding: 0 8px; text-align: right }
-input:invalid { border-color: var(--flicker) }

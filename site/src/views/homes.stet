@@ -27,7 +27,7 @@ pub view Homes() {
   live table = data_table.table(@rows, row => "{row.id}", @columns, is_paged: false)
 
   <data_table.Table
-    class="homes"
+    class="panel-table homes"
     table={@table}
     label="Minutes of flicker at each home"
     empty="Add a house to the plan."

@@ -1,20 +1,20 @@
 .inspector { display: grid; grid-template-columns: minmax(0, 1fr); gap: 8px; background: var(--panel); outline: none }
 .inspector:focus-visible { border-radius: 3px; outline: 2px solid var(--sun); outline-offset: 4px }
 
-.has-selection { padding-bottom: 14px }
+.has-selection { padding-bottom: var(--panel-padding) }
 
 /* What's selected stays in sight, however long the table above it is, and leaves most of the panel
-   uncovered. It scrolls to the rest. */
+   uncovered. It scrolls to the rest. This is for any screen that app.css doesn't call narrow. */
 @media (min-width: 861px) {
   .has-selection {
     position: sticky;
-    bottom: -14px;
+    bottom: calc(-1 * var(--panel-padding));
     z-index: 3;
     flex: none;
     grid-auto-rows: max-content;
     max-height: 45%;
-    margin-inline: -4px;
-    padding-inline: 4px;
+    margin-inline: calc(-1 * var(--ring-room));
+    padding-inline: var(--ring-room);
     overflow: hidden auto;
     scrollbar-width: thin;
     box-shadow: 0 -1px var(--line);
@@ -22,11 +22,16 @@
 
   .has-selection:focus-visible { outline-offset: -2px }
 
-  /* A house's details are as tall as their settings and a line of their table, and grow only into
-     spare room. Their scroll bar is in the panel's padding, and cqw may not allow for the panel's own. */
-  .has-house { flex-grow: 1; grid-template-columns: min(100cqw, 100%); margin-right: -14px }
+  /* A house's details grow only into spare room. Their scroll bar is in the panel's padding, and cqw
+     may not allow for the panel's own. */
+  .has-house { flex-grow: 1; grid-template-columns: min(100cqw, 100%); margin-right: calc(-1 * var(--panel-padding)) }
+
+  /* A house's table spills out of this box, so it's scrolled to, and doesn't make the details taller.
+     With the padding below it, the box is just tall enough to show the table's heading. */
   .below { height: 10px }
-  .below > :global(*) { padding-bottom: 14px }
+
+  /* The details' own padding doesn't follow what spills out. */
+  .below > :global(*) { padding-bottom: var(--panel-padding) }
 }
 
 @media (max-width: 860px) {

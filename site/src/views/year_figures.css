@@ -6,16 +6,10 @@ dl { display: grid; grid-template-columns: 1.25fr 1fr; gap: 8px }
 dl > div { display: block; padding: 8px 10px; border-radius: var(--radius); background: var(--chrome) }
 dd { color: var(--foreground); font-size: 17px; font-weight: 650 }
 
-.year-homes, .year-turbines { --row-background: var(--panel); margin: 0; padding: 0; border: 0; background: none }
-.year-figures :global(table) { width: 100%; min-width: 0; table-layout: fixed; font-size: 13px }
-.year-figures :global(:is(th, td)) { height: 32px; min-width: 0; padding: 0 2px; background: var(--panel); vertical-align: middle }
-.year-homes :global(td) { height: 50px }
+.year-homes :global(td) { --cell-height: 50px }
 .year-homes :global(th:nth-child(2)) { width: 126px }
 .year-homes :global(th:nth-child(3)) { width: 96px }
 
 .year-homes span { display: block; overflow: hidden; line-height: 26px; text-overflow: ellipsis; white-space: nowrap }
 small { display: block; min-height: 16px; color: var(--muted-foreground); font-size: 11px; line-height: 16px; white-space: normal }
 small.over { color: var(--flicker) }
-
-input { width: 56px; min-width: 0; height: 26px; min-height: 0; padding: 0 8px; text-align: right }
-input:invalid { border-color: var(--flicker) }

@@ -6,22 +6,13 @@ import ../rules/ledger { HomeYear }
 import ../rules/wording { energy, hours_and_minutes, over_by }
 import ../state/auditor
 import ../state/editor
-
-// This stands in for a figure that hasn't caught up. The rows stay, so a field keeps the focus.
-pub const pending = "…"
-pub const catching_up = "The year’s figures are catching up…"
+import ./pending { catching_up, energy_text, hours_text, minutes_text, pending }
 
 data HomeRow { id: Int, name: Text, hours: Hours? }
 HomeRow is fields.Fields
 
 data TurbineRow { id: Int, name: Text, stopped: Text, energy: Text }
 TurbineRow is fields.Fields
-
-pub fn minutes_text(minutes: Int?) -> Text {
-  minutes.map(it => "{it.with_commas()} min") else pending
-}
-
-fn energy_text(amount: Int?) -> Text { amount.map(it => energy(it)) else pending }
 
 pub view YearFigures() {
   <div class="year-figures">
@@ -59,7 +50,7 @@ view HomeTable() {
   live table = data_table.table(@rows, row => "{row.id}", @columns, is_paged: false)
 
   <data_table.Table
-    class="year-homes"
+    class="panel-table year-homes"
     table={@table}
     label="The year’s flicker at each home"
     empty="Add a house to the plan."
@@ -80,7 +71,7 @@ view HomeCell(row: HomeRow, field: Str) {
       </small>
     }
     "flicker" => {
-      <span>{@found.map(home => hours_and_minutes(home.flicker)) else pending}</span>
+      <span>{hours_text(@found?.flicker)}</span>
       <small>
         {@found.map(home => "{hours_and_minutes(home.unstopped)} unstopped") else pending}
       </small>
@@ -128,7 +119,7 @@ view TurbineTable() {
   live table = data_table.table(@rows, row => "{row.id}", @columns, is_paged: false)
 
   <data_table.Table
-    class="year-turbines"
+    class="panel-table year-turbines"
     table={@table}
     label="The year’s stops at each turbine"
     empty="Add a turbine to the plan."
